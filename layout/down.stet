@@ -1,0 +1,55 @@
+// Bands that are read down each column in turn.
+
+import ../columns { Item, Options }
+import ./grid { Slot }
+
+// Returns the fewest rows that hold the items, none of which may be too wide.
+//
+// It tries every count of rows. Bisecting would miss some, since items that fit in four rows
+// needn't fit in five. So would going by the count of columns, since 6 + 4 items may fit where 5 +
+// 5 don't.
+pub fn fewest_rows(items: [Item], options: Options) -> Size {
+  next_wider = find_next_wider(items)
+  for rows in 1..items.size {
+    if reach(items, next_wider, rows, options) == items.size { return rows }
+  }
+
+  items.size
+}
+
+// For each item, the position of the next one that's wider, or the count of items if none is. These
+// links lead to a column's widest item in a few steps, however tall the column is.
+fn find_next_wider(items: [Item]) -> List<Int> {
+  var next_wider = List.filled(items.size, items.size)
+  for index in reverse 0..items.size {
+    var next = index + 1
+    while next < items.size and items[next].width <= items[index].width { next = next_wider[next] }
+    next_wider[index] = next
+  }
+
+  next_wider
+}
+
+// Returns the position of the first item that doesn't fit, in columns of this many rows.
+fn reach(items: [Item], next_wider: [Int], rows: Size, options: Options) -> Size {
+  var top = 0, room: Int = options.width
+  while top < items.size {
+    end = min(top + rows, items.size)
+    var at = top, widest = 0
+    while at < end {
+      if items[at].width > room { return at }
+      widest = max(widest, items[at].width)
+      at = next_wider[at]
+    }
+
+    room -= widest + options.gap
+    top = end
+  }
+
+  items.size
+}
+
+// Fills columns of this many rows.
+pub fn slots(items: [Item], rows: Size) -> List<Slot> {
+  List.filled_by(items.size, index => Slot { row: index % rows, column: index / rows })
+}

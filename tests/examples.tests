@@ -1,0 +1,38 @@
+import columns { Options, arrange, entry }
+import ./pictures { picture }
+
+test "no items take no cells" { expect arrange([], Options { width: 80 }).cells.is_empty() }
+
+test "each column is only as wide as its own items" {
+  expect picture("a b cherry damson e f g", Options { width: 15 }) == [
+    "a  cherry  e  g",
+    "b  damson  f",
+  ]
+}
+
+test "a row may end exactly at the width, with no gap after it" {
+  expect picture("ab cd", Options { width: 6 }) == ["ab  cd"]
+  expect picture("ab cd", Options { width: 5 }) == ["ab", "cd"]
+  expect picture("ab cd", Options { width: 4, gap: 0 }) == ["abcd"]
+}
+
+test "uneven columns are used where even ones don't fit" {
+  expect picture("a b cherry damson e f", Options { width: 9 }) == [
+    "a       e",
+    "b       f",
+    "cherry",
+    "damson",
+  ]
+}
+
+test "an item that's too wide is flagged, and has a row between those before and after it" {
+  expect picture("a b c watermelon d e", Options { width: 5 }) == [
+    "a  c",
+    "b",
+    "watermelon",
+    "d  e",
+  ]
+
+  cells = arrange([entry(5), entry(6)], Options { width: 5 }).cells
+  expect cells.map(cell => (cell.is_too_wide, cell.width)) == [(false, 5), (true, 5)]
+}
