@@ -5,6 +5,7 @@
 
 pub module
 
+import ./layout/across
 import ./layout/down
 import ./layout/grid { Grid }
 
@@ -12,10 +13,14 @@ pub data Item { width: Size }
 
 pub fn entry(width: Size) -> Item { Item { width } }
 
+// The order in which a band is read: down each column, or across each row.
+pub type Direction = down | across
+
 pub data Options {
   width: Size,
   // The least space between neighbors in a row.
   gap: Size = 2,
+  direction: Direction = :down,
 }
 
 // Where one item goes. Rows, columns and bands count from 0.
@@ -49,16 +54,20 @@ pub fn arrange(items: [Item], options: Options) -> Layout {
 
     var end = start + 1
     while end < items.size and items[end].width <= options.width { end += 1 }
-    run = items[start..end]
-    slots = down.slots(run, down.fewest_rows(run, options))
-    sheet.add_grid(
-      grid.measure(run, slots, options) else panic("the search found that these fit"),
-      options,
-    )
+    sheet.add_grid(tightest_grid(items[start..end], options), options)
     start = end
   }
 
   Layout { cells: take sheet.cells }
+}
+
+fn tightest_grid(items: [Item], options: Options) -> Grid {
+  slots = match options.direction {
+    :down => down.slots(items, down.fewest_rows(items, options))
+    :across => across.slots(items, across.most_columns(items, options))
+  }
+
+  grid.measure(items, slots, options) else panic("the search found that these items fit")
 }
 
 // The cells so far, and where the next band goes.

@@ -36,3 +36,18 @@ test "an item that's too wide is flagged, and has a row between those before and
   cells = arrange([entry(5), entry(6)], Options { width: 5 }).cells
   expect cells.map(cell => (cell.is_too_wide, cell.width)) == [(false, 5), (true, 5)]
 }
+
+test "reading across, each row is filled in turn" {
+  expect picture("a cherry b c damson d e", Options { width: 12, direction: :across }) == [
+    "a  cherry  b",
+    "c  damson  d",
+    "e",
+  ]
+}
+
+test "three columns are found where two don't fit" {
+  expect picture("apple b c grape e f", Options { width: 11, direction: :across }) == [
+    "apple  b  c",
+    "grape  e  f",
+  ]
+}
