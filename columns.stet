@@ -7,7 +7,8 @@ pub module
 
 import ./layout/across
 import ./layout/down
-import ./layout/grid { Grid }
+import ./layout/grid
+import ./layout/sheet as sheets { Sheet }
 
 pub data Item { width: Size }
 
@@ -16,18 +17,24 @@ pub fn entry(width: Size) -> Item { Item { width } }
 // The order in which a band is read: down each column, or across each row.
 pub type Direction = down | across
 
+pub type Height = Size where it >= 1
+
 pub data Options {
   width: Size,
   // The least space between neighbors in a row.
   gap: Size = 2,
   direction: Direction = :down,
+  // The most rows on a screen. With none, everything goes on one screen.
+  height: Height? = none,
 }
 
-// Where one item goes. Rows, columns and bands count from 0.
+// Where one item goes. Everything counts from 0.
 pub data Cell {
+  screen: Size,
   // A band is a stack of rows that share their columns. An item that has a row to itself is a band
-  // of its own, so it ends the band above it.
+  // of its own, so it ends the band above it. Bands are counted through all the screens.
   band: Size,
+  // The row on its screen.
   row: Size,
   column: Size,
   // The distance from the left edge.
@@ -38,68 +45,70 @@ pub data Cell {
   is_too_wide: Bool,
 }
 
+pub data Screen {
+  // The positions of the items in each row, from left to right, which is how a terminal draws them.
+  rows: List<List<Size>>,
+}
+
 pub data Layout {
   // One for each item, in the items' order.
   cells: List<Cell>,
+  screens: List<Screen>,
 }
 
 pub fn arrange(items: [Item], options: Options) -> Layout {
-  var sheet = Sheet {}, start = 0
+  var sheet = Sheet.new(options), start = 0
   while start < items.size {
     if items[start].width > options.width {
-      sheet.add_lone(items[start], options)
+      sheet.add_lone(items[start])
       start += 1
       continue
     }
 
     var end = start + 1
     while end < items.size and items[end].width <= options.width { end += 1 }
-    sheet.add_grid(tightest_grid(items[start..end], options), options)
+    add_run(edit sheet, items[start..end], options)
     start = end
   }
 
-  Layout { cells: take sheet.cells }
+  Layout { screens: screens_of(sheet.cells), cells: sheet.cells }
 }
 
-fn tightest_grid(items: [Item], options: Options) -> Grid {
-  slots = match options.direction {
-    :down => down.slots(items, down.fewest_rows(items, options))
-    :across => across.slots(items, across.most_columns(items, options))
+// Adds items that may share rows, as one band on each screen that they reach.
+fn add_run(edit sheet: Sheet, run: [Item], options: Options) {
+  next_wider = down.find_next_wider(run)
+  var start = 0
+  while start < run.size {
+    sheet.make_room(1)
+    max_rows = sheet.rows_left() else (run.size - start)
+    slots = match options.direction {
+      :down => {
+        fit = down.search(run, next_wider, start, max_rows, options)
+        down.slots(run[start..fit.end], fit.line_size)
+      }
+      :across => {
+        fit = across.search(run[start..], max_rows, options)
+        across.slots(run[start..][..fit.end], fit.line_size)
+      }
+    }
+
+    band =
+      grid.measure(run[start..], slots, options) else panic("the search found that these items fit")
+    sheet.add_grid(band)
+    start += band.slots.size
+    if start < run.size { sheet.next_screen() }
+  }
+}
+
+// In either direction, the items of a row come in the order of their offsets.
+fn screens_of(cells: [Cell]) -> List<Screen> {
+  var screens = List<Screen>()
+  for index, cell in cells {
+    screens.grow_to(cell.screen + 1, Screen { rows: [] })
+    edit rows = screens[cell.screen].rows
+    rows.grow_to(cell.row + 1, [])
+    rows[cell.row].push(index)
   }
 
-  grid.measure(items, slots, options) else panic("the search found that these items fit")
-}
-
-// The cells so far, and where the next band goes.
-type Sheet { cells: List<Cell> = [], band: Size = 0, top: Size = 0 }
-
-fn Sheet.add_lone(edit self, item: Item, options: Options) {
-  @cells.push(Cell {
-    band: @band,
-    row: @top,
-    column: 0,
-    offset: 0,
-    width: min(item.width, options.width),
-    is_too_wide: item.width > options.width,
-  })
-
-  @band += 1
-  @top += 1
-}
-
-fn Sheet.add_grid(edit self, band: Grid, options: Options) {
-  for slot in band.slots {
-    offset = band.edges[slot.column]
-    @cells.push(Cell {
-      band: @band,
-      row: @top + slot.row,
-      column: slot.column,
-      offset,
-      width: band.edges[slot.column + 1] - options.gap - offset,
-      is_too_wide: false,
-    })
-  }
-
-  @band += 1
-  @top += band.rows
+  screens
 }

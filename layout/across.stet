@@ -1,25 +1,29 @@
 // Bands that are read across each row in turn.
 
 import ../columns { Item, Options }
-import ./grid { Slot }
+import ./grid { Fit, Slot }
 
-// Returns the most columns that hold the items, none of which may be too wide. More columns never
-// take more rows.
+// Fits as many of the first items as it can, in the most columns that hold that many. More columns
+// never take more rows.
 //
 // It tries every count of columns, since items that fit in four columns needn't fit in three.
-pub fn most_columns(items: [Item], options: Options) -> Size {
-  in_first_row = reach(items, items.size, options)
-  for columns in reverse 2..=in_first_row {
-    if reach(items, columns, options) == items.size { return columns }
+pub fn search(items: [Item], max_rows: Size, options: Options) -> Fit {
+  in_first_row = reach(items, items.size, 1, options)
+  var best = Fit { end: 0, line_size: 1 }
+  for columns in reverse 1..=in_first_row {
+    end = reach(items, columns, max_rows, options)
+    if end > best.end { best = Fit { end, line_size: columns } }
+    if end == items.size { break }
   }
 
-  1
+  best
 }
 
 // Returns the position of the first item that doesn't fit, in rows of this many columns.
-fn reach(items: [Item], columns: Size, options: Options) -> Size {
-  var widths = List<Int>(), room = options.width + options.gap, column = 0
+fn reach(items: [Item], columns: Size, max_rows: Size, options: Options) -> Size {
+  var widths = List<Int>(), room = options.width + options.gap, row = 0, column = 0
   for index, item in items {
+    if row == max_rows { return index }
     if column == widths.size {
       widths.push(0)
       room -= options.gap
@@ -29,7 +33,12 @@ fn reach(items: [Item], columns: Size, options: Options) -> Size {
     if growth > room { return index }
     widths[column] += growth
     room -= growth
-    column = if column + 1 == columns { 0 } else { column + 1 }
+
+    column += 1
+    if column == columns {
+      column = 0
+      row += 1
+    }
   }
 
   items.size

@@ -1,25 +1,33 @@
 // Bands that are read down each column in turn.
 
 import ../columns { Item, Options }
-import ./grid { Slot }
+import ./grid { Fit, Slot }
 
-// Returns the fewest rows that hold the items, none of which may be too wide.
+// Fits as many items as it can from `start` on, in the fewest rows that hold that many.
 //
 // It tries every count of rows. Bisecting would miss some, since items that fit in four rows
-// needn't fit in five. So would going by the count of columns, since 6 + 4 items may fit where 5 +
-// 5 don't.
-pub fn fewest_rows(items: [Item], options: Options) -> Size {
-  next_wider = find_next_wider(items)
-  for rows in 1..items.size {
-    if reach(items, next_wider, rows, options) == items.size { return rows }
+// needn't fit in five. So would going by the count of columns, since 6 + 4 items may fit where
+// 5 + 5 don't.
+pub fn search(
+  items: [Item],
+  next_wider: [Int],
+  start: Size,
+  max_rows: Size,
+  options: Options,
+) -> Fit {
+  var best = Fit { end: start, line_size: 1 }
+  for rows in 1..=max_rows {
+    end = reach(items, next_wider, start, rows, options)
+    if end > best.end { best = Fit { end, line_size: rows } }
+    if end == items.size { break }
   }
 
-  items.size
+  best
 }
 
 // For each item, the position of the next one that's wider, or the count of items if none is. These
 // links lead to a column's widest item in a few steps, however tall the column is.
-fn find_next_wider(items: [Item]) -> List<Int> {
+pub fn find_next_wider(items: [Item]) -> List<Int> {
   var next_wider = List.filled(items.size, items.size)
   for index in reverse 0..items.size {
     var next = index + 1
@@ -31,8 +39,8 @@ fn find_next_wider(items: [Item]) -> List<Int> {
 }
 
 // Returns the position of the first item that doesn't fit, in columns of this many rows.
-fn reach(items: [Item], next_wider: [Int], rows: Size, options: Options) -> Size {
-  var top = 0, room: Int = options.width
+fn reach(items: [Item], next_wider: [Int], start: Size, rows: Size, options: Options) -> Size {
+  var top = start, room: Int = options.width
   while top < items.size {
     end = min(top + rows, items.size)
     var at = top, widest = 0

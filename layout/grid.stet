@@ -4,6 +4,10 @@ import ../columns { Item, Options }
 
 pub data Slot { row: Size, column: Size }
 
+// What a search found: the items before `end` fit, with this many in each column (down) or row
+// (across).
+pub data Fit { end: Size, line_size: Size }
+
 pub data Grid {
   slots: List<Slot>,
   rows: Size,

@@ -1,7 +1,10 @@
 import columns { Options, arrange, entry }
 import ./pictures { picture }
 
-test "no items take no cells" { expect arrange([], Options { width: 80 }).cells.is_empty() }
+test "no items take no cells and no screens" {
+  layout = arrange([], Options { width: 80 })
+  expect layout.cells.is_empty() and layout.screens.is_empty()
+}
 
 test "each column is only as wide as its own items" {
   expect picture("a b cherry damson e f g", Options { width: 15 }) == [
@@ -49,5 +52,37 @@ test "three columns are found where two don't fit" {
   expect picture("apple b c grape e f", Options { width: 11, direction: :across }) == [
     "apple  b  c",
     "grape  e  f",
+  ]
+}
+
+test "each screen is read down by itself, and has columns of its own" {
+  expect picture("a b c d e f cherry h i j k", Options { width: 9, height: 2 }) == [
+    "a  c  e",
+    "b  d  f",
+    "~",
+    "cherry  i",
+    "h       j",
+    "~",
+    "k",
+  ]
+}
+
+test "reading across, a long item only costs its own screen a column" {
+  expect picture("a b c d e f cherry h i", Options { width: 9, height: 2, direction: :across }) == [
+    "a  b  c",
+    "d  e  f",
+    "~",
+    "cherry  h",
+    "i",
+  ]
+}
+
+test "a row that's too wide counts toward the height" {
+  expect picture("watermelon a b c pineapple", Options { width: 4, height: 2 }) == [
+    "watermelon",
+    "a  b",
+    "~",
+    "c",
+    "pineapple",
   ]
 }

@@ -32,30 +32,45 @@ fn Table.fits(self, items: [Item], options: Options) -> Bool {
   all.sum(column => widest(items, column)) + options.gap * (all.size - 1) <= options.width
 }
 
-// Of the tables with the fewest rows, it takes the one with the most columns.
-fn best_table(items: [Item], start: Int, end: Int, options: Options) -> Table? {
-  tables = List.filled_by(end - start, less => deal(start, end, less + 1, options.direction))
-  fitting = tables.filter(table => table.fits(items, options))
-  copy try fitting.min_by(table => (table.rows(), -table.columns().size))
+// Takes the table with the most items, then the fewest rows, and then the most columns.
+fn best_table(items: [Item], start: Int, last_end: Int, max_rows: Int, options: Options) -> Table? {
+  for end in reverse start + 1..=last_end {
+    tables = List.filled_by(end - start, less => deal(start, end, less + 1, options.direction))
+    fitting = tables.filter(table => table.rows() <= max_rows and table.fits(items, options))
+    if fitting.min_by(table => (table.rows(), -table.columns().size)) is some(best) { return best }
+  }
+
+  none
 }
 
 fn model(items: [Item], options: Options) -> List<Cell> {
-  var cells = List<Cell>(), band = 0, top = 0
+  height = options.height else items.size
+  var cells = List<Cell>(), screen = 0, band = 0, top = 0
   while cells.size < items.size {
     start = cells.size
     is_too_wide = items[start].width > options.width
     count = items[start..].find_where(item => item.width > options.width) else (items.size - start)
-    table = if is_too_wide {
-      deal(start, start + 1, 1, :down)
+    found = if not is_too_wide {
+      best_table(items, start, start + count, height - top, options)
+    } else if top < height {
+      some(deal(start, start + 1, 1, :down))
     } else {
-      best_table(items, start, start + count, options) else panic("one column fits")
+      none
+    }
+
+    table = found else {
+      screen += 1
+      top = 0
+      continue
     }
 
     var placed = List<(Int, Cell)>(), offset = 0
     for column, indexes in table.columns() {
       width = if is_too_wide { options.width } else { widest(items, indexes) }
       for row, index in indexes {
-        placed.push((index, Cell { band, row: top + row, column, offset, width, is_too_wide }))
+        placed.push(
+          (index, Cell { screen, band, row: top + row, column, offset, width, is_too_wide })
+        )
       }
 
       offset += width + options.gap
@@ -63,7 +78,7 @@ fn model(items: [Item], options: Options) -> List<Cell> {
 
     cells.append(placed.sorted_by(pair => pair.0).map(pair => pair.1))
     band += 1
-    top += table.rows()
+    top = if cells.size < start + count { height } else { top + table.rows() }
   }
 
   cells
@@ -72,20 +87,28 @@ fn model(items: [Item], options: Options) -> List<Cell> {
 type Small = Int where 0 <= it <= 12
 type Space = Int where 0 <= it <= 40
 type Gap = Int where 0 <= it <= 3
+type Short = Int where 1 <= it <= 5
 
 test "it agrees with the model" (
   widths: List<Small>,
   width: Space,
   gap: Gap,
   direction: Direction,
+  height: Short?,
 ) {
   items = widths.map(size => entry(size))
-  options = Options { width, gap, direction }
+  options = Options { width, gap, direction, height }
   expect arrange(items, options).cells == model(items, options)
 }
 
 test "it agrees with the model on every list of up to six items, of three widths" {
-  options = Options { width: each(3, 6, 7, 9), gap: 1, direction: each(Direction.all) }
+  options = Options {
+    width: each(3, 6, 7, 9),
+    gap: 1,
+    direction: each(Direction.all),
+    height: each(none, 1, 2, 3),
+  }
+
   for size in 0..=6 {
     for digits in 0..3.pow(size) {
       items = List.filled_by(size, place => entry([0, 1, 4][digits / 3.pow(place) % 3]))

@@ -1,0 +1,62 @@
+// Stacks bands on screens, and turns their slots into cells.
+
+import ../columns { Cell, Item, Options }
+import ./grid { Grid }
+
+pub type Sheet {
+  options: Options,
+  pub readonly cells: List<Cell> = [],
+  // Where the next band goes.
+  screen: Size = 0,
+  band: Size = 0,
+  top: Size = 0,
+}
+
+pub fn Sheet.new(options: Options) -> Sheet { Sheet { options } }
+
+// Returns none if the height isn't limited.
+pub fn Sheet.rows_left(self) -> Size? { (try @options.height) - @top }
+
+pub fn Sheet.next_screen(edit self) {
+  @screen += 1
+  @top = 0
+}
+
+pub fn Sheet.make_room(edit self, rows: Size) {
+  if @rows_left() is some(left) and left < rows { @next_screen() }
+}
+
+// Gives an item a row to itself.
+pub fn Sheet.add_lone(edit self, item: Item) {
+  @make_room(1)
+  @cells.push(Cell {
+    screen: @screen,
+    band: @band,
+    row: @top,
+    column: 0,
+    offset: 0,
+    width: min(item.width, @options.width),
+    is_too_wide: item.width > @options.width,
+  })
+
+  @band += 1
+  @top += 1
+}
+
+pub fn Sheet.add_grid(edit self, grid: Grid) {
+  for slot in grid.slots {
+    offset = grid.edges[slot.column]
+    @cells.push(Cell {
+      screen: @screen,
+      band: @band,
+      row: @top + slot.row,
+      column: slot.column,
+      offset,
+      width: grid.edges[slot.column + 1] - @options.gap - offset,
+      is_too_wide: false,
+    })
+  }
+
+  @band += 1
+  @top += grid.rows
+}
