@@ -9,10 +9,14 @@ import ./layout/across
 import ./layout/down
 import ./layout/grid
 import ./layout/sheet as sheets { Sheet }
+import ./layout/titles
 
-pub data Item { width: Size }
+pub data Item { width: Size, is_title: Bool = false }
 
 pub fn entry(width: Size) -> Item { Item { width } }
+
+// A section's title. If an entry follows it, that entry goes directly below it, on the same screen.
+pub fn title(width: Size) -> Item { Item { width, is_title: true } }
 
 // The order in which a band is read: down each column, or across each row.
 pub type Direction = down | across
@@ -56,17 +60,34 @@ pub data Layout {
   screens: List<Screen>,
 }
 
-pub fn arrange(items: [Item], options: Options) -> Layout {
+// The height is 1, so the title at this position can't be on a screen with its first entry.
+pub data ScreenTooShort { title: Size }
+
+ScreenTooShort is Shown {
+  fn text(self) -> Text {
+    "a height of 1 leaves no room for an entry below the title at position {@title}"
+  }
+}
+
+// Gives each item a cell. It can only fail if the height is 1 and there are titles.
+pub fn arrange(items: [Item], options: Options) -> Layout fails ScreenTooShort {
+  if options.height == 1 {
+    for index in 0..items.size {
+      if titles.has_entry(items, index) { fail ScreenTooShort { title: index } }
+    }
+  }
+
   var sheet = Sheet.new(options), start = 0
   while start < items.size {
-    if items[start].width > options.width {
+    if is_lone(items, start, options) {
+      sheet.make_room(titles.rows_needed(items, start))
       sheet.add_lone(items[start])
       start += 1
       continue
     }
 
     var end = start + 1
-    while end < items.size and items[end].width <= options.width { end += 1 }
+    while end < items.size and not is_lone(items, end, options) { end += 1 }
     add_run(edit sheet, items[start..end], options)
     start = end
   }
@@ -74,12 +95,17 @@ pub fn arrange(items: [Item], options: Options) -> Layout {
   Layout { screens: screens_of(sheet.cells), cells: sheet.cells }
 }
 
+// Whether this item gets a row to itself.
+fn is_lone(items: [Item], index: Size, options: Options) -> Bool {
+  items[index].width > options.width or titles.needs_own_row(items, index, options)
+}
+
 // Adds items that may share rows, as one band on each screen that they reach.
 fn add_run(edit sheet: Sheet, run: [Item], options: Options) {
   next_wider = down.find_next_wider(run)
   var start = 0
   while start < run.size {
-    sheet.make_room(1)
+    sheet.make_room(titles.rows_needed(run, start))
     max_rows = sheet.rows_left() else (run.size - start)
     slots = match options.direction {
       :down => {

@@ -2,6 +2,7 @@
 
 import ../columns { Item, Options }
 import ./grid { Fit, Slot }
+import ./titles
 
 // Fits as many items as it can from `start` on, in the fewest rows that hold that many.
 //
@@ -42,10 +43,12 @@ pub fn find_next_wider(items: [Item]) -> List<Int> {
 fn reach(items: [Item], next_wider: [Int], start: Size, rows: Size, options: Options) -> Size {
   var top = start, room: Int = options.width
   while top < items.size {
-    end = min(top + rows, items.size)
+    end = titles.break_before(items, min(top + rows, items.size))
+    if end == top { return top }
+
     var at = top, widest = 0
     while at < end {
-      if items[at].width > room { return at }
+      if items[at].width > room { return titles.break_before(items, at) }
       widest = max(widest, items[at].width)
       at = next_wider[at]
     }
@@ -57,7 +60,18 @@ fn reach(items: [Item], next_wider: [Int], start: Size, rows: Size, options: Opt
   items.size
 }
 
-// Fills columns of this many rows.
+// Fills columns of this many rows. A title that would be at the foot of one starts the next.
 pub fn slots(items: [Item], rows: Size) -> List<Slot> {
-  List.filled_by(items.size, index => Slot { row: index % rows, column: index / rows })
+  var placed = List<Slot>(), row = 0, column = 0
+  for index in 0..items.size {
+    if row + titles.rows_needed(items, index) > rows {
+      row = 0
+      column += 1
+    }
+
+    placed.push(Slot { row, column })
+    row += 1
+  }
+
+  placed
 }

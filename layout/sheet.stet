@@ -28,7 +28,6 @@ pub fn Sheet.make_room(edit self, rows: Size) {
 
 // Gives an item a row to itself.
 pub fn Sheet.add_lone(edit self, item: Item) {
-  @make_room(1)
   @cells.push(Cell {
     screen: @screen,
     band: @band,

@@ -1,4 +1,4 @@
-import columns { Options, arrange, entry }
+import columns { Options, ScreenTooShort, arrange, entry, title }
 import ./pictures { picture }
 
 test "no items take no cells and no screens" {
@@ -85,4 +85,42 @@ test "a row that's too wide counts toward the height" {
     "c",
     "pineapple",
   ]
+}
+
+test "reading down, a title isn't left at the foot of a column" {
+  expect picture("A: a B: b c", Options { width: 6 }) == ["A:  B:", "a   b", "    c"]
+}
+
+test "reading across, a title has a row to itself" {
+  expect picture("A: a b c B: cherry d", Options { width: 9, direction: :across }) == [
+    "A:",
+    "a  b  c",
+    "B:",
+    "cherry  d",
+  ]
+}
+
+test "a title isn't left at the foot of a screen" {
+  options = Options { width: 2, height: 3, direction: each(:down, :across) }
+  expect picture("A: a B: b", options) == ["A:", "a", "~", "B:", "b"]
+}
+
+test "a title stays with an entry that's too wide" {
+  expect picture("a b B: watermelon c", Options { width: 9, height: 2 }) == [
+    "a  b",
+    "~",
+    "B:",
+    "watermelon",
+    "~",
+    "c",
+  ]
+}
+
+test "the title of an empty section has nothing to stay with" {
+  expect picture("a A: B:", Options { width: 9, height: 1 }) == ["a  A:  B:"]
+}
+
+test "a screen of one row can't hold a title and its entry" {
+  items = [entry(1), title(1), entry(1)]
+  expect arrange(items, Options { width: 80, height: 1 }) fails ScreenTooShort { title: 1 }
 }

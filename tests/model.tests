@@ -1,14 +1,25 @@
 // Compares the package with a slow model, which builds every grid and keeps the best that fits.
 
-import columns { Cell, Direction, Item, Options, arrange, entry }
+import columns { Cell, Direction, Item, Options, ScreenTooShort, arrange, entry }
 
 // A table of the items' positions. Each line is a column if it's read down, and otherwise a row.
 data Table { lines: List<List<Int>>, direction: Direction }
 
-fn deal(start: Int, end: Int, line_size: Int, direction: Direction) -> Table {
+fn heads_entry(items: [Item], index: Int) -> Bool {
+  items[index].is_title and items.get(index + 1)?.is_title == false
+}
+
+fn is_alone(items: [Item], index: Int, options: Options) -> Bool {
+  items[index].width > options.width
+    or (items[index].is_title and options.direction is :across)
+    or (heads_entry(items, index) and items[index + 1].width > options.width)
+}
+
+fn deal(items: [Item], start: Int, end: Int, line_size: Int, direction: Direction) -> Table {
   var lines = List<List<Int>>(), line = List<Int>()
   for index in start..end {
-    if line.size == line_size { lines.push(replace(edit line, [])) }
+    is_full = line.size == line_size or (line.size == line_size - 1 and heads_entry(items, index))
+    if is_full and not line.is_empty() { lines.push(replace(edit line, [])) }
     line.push(index)
   }
 
@@ -28,6 +39,7 @@ fn widest(items: [Item], column: [Int]) -> Size {
 }
 
 fn Table.fits(self, items: [Item], options: Options) -> Bool {
+  if @lines.any(line => heads_entry(items, line[line.size - 1])) { return false }
   all = @columns()
   all.sum(column => widest(items, column)) + options.gap * (all.size - 1) <= options.width
 }
@@ -35,7 +47,8 @@ fn Table.fits(self, items: [Item], options: Options) -> Bool {
 // Takes the table with the most items, then the fewest rows, and then the most columns.
 fn best_table(items: [Item], start: Int, last_end: Int, max_rows: Int, options: Options) -> Table? {
   for end in reverse start + 1..=last_end {
-    tables = List.filled_by(end - start, less => deal(start, end, less + 1, options.direction))
+    tables =
+      List.filled_by(end - start, less => deal(items, start, end, less + 1, options.direction))
     fitting = tables.filter(table => table.rows() <= max_rows and table.fits(items, options))
     if fitting.min_by(table => (table.rows(), -table.columns().size)) is some(best) { return best }
   }
@@ -49,11 +62,12 @@ fn model(items: [Item], options: Options) -> List<Cell> {
   while cells.size < items.size {
     start = cells.size
     is_too_wide = items[start].width > options.width
-    count = items[start..].find_where(item => item.width > options.width) else (items.size - start)
-    found = if not is_too_wide {
+    var count = 0
+    while start + count < items.size and not is_alone(items, start + count, options) { count += 1 }
+    found = if count > 0 {
       best_table(items, start, start + count, height - top, options)
-    } else if top < height {
-      some(deal(start, start + 1, 1, :down))
+    } else if top + (if heads_entry(items, start) { 1 } else { 0 }) < height {
+      some(deal(items, start, start + 1, 1, :down))
     } else {
       none
     }
@@ -84,6 +98,15 @@ fn model(items: [Item], options: Options) -> List<Cell> {
   cells
 }
 
+fn compare(items: [Item], options: Options) {
+  first_title = List.filled_by(items.size, index => heads_entry(items, index)).find(true)
+  if options.height == 1 and first_title is some(title) {
+    expect arrange(items, options) fails ScreenTooShort { title }
+  } else {
+    expect arrange(items, options).cells == model(items, options)
+  }
+}
+
 type Small = Int where 0 <= it <= 12
 type Space = Int where 0 <= it <= 40
 type Gap = Int where 0 <= it <= 3
@@ -97,8 +120,18 @@ test "it agrees with the model" (
   height: Short?,
 ) {
   items = widths.map(size => entry(size))
-  options = Options { width, gap, direction, height }
-  expect arrange(items, options).cells == model(items, options)
+  compare(items, Options { width, gap, direction, height })
+}
+
+test "it agrees with the model where there are titles" (
+  drawn: List<(Small, Gap)>,
+  width: Space,
+  gap: Gap,
+  direction: Direction,
+  height: Short?,
+) {
+  items = drawn.map(((size, kind)) => Item { width: size, is_title: kind == 1 })
+  compare(items, Options { width, gap, direction, height })
 }
 
 test "it agrees with the model on every list of up to six items, of three widths" {
@@ -112,7 +145,21 @@ test "it agrees with the model on every list of up to six items, of three widths
   for size in 0..=6 {
     for digits in 0..3.pow(size) {
       items = List.filled_by(size, place => entry([0, 1, 4][digits / 3.pow(place) % 3]))
-      expect arrange(items, options).cells == model(items, options)
+      compare(items, options)
     }
+  }
+}
+
+test "it agrees with the model on every list of five items, short or long, titles or entries" {
+  options = Options {
+    width: each(3, 6, 7),
+    gap: 1,
+    direction: each(Direction.all),
+    height: each(none, 1, 2, 3),
+  }
+
+  for digits in 0..4.pow(5) {
+    kinds = List.filled_by(5, place => digits / 4.pow(place) % 4)
+    compare(kinds.map(kind => Item { width: [1, 4][kind % 2], is_title: kind >= 2 }), options)
   }
 }

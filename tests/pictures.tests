@@ -1,11 +1,15 @@
 // Draws a listing of words, so that an example can show what it expects.
 
-import columns { Options }
+import columns { Item, Options }
 
-// Puts a line of "~" between screens. Fails the test if two words overlap.
+// A word that ends in a colon is a title. A line of "~" goes between screens. The test fails if two
+// words overlap.
 pub fn picture(words: Str, options: Options) -> List<Text> {
   labels = words.words().list()
-  layout = columns.arrange(labels.map(label => columns.entry(label.size)), options)
+  layout = columns.arrange(
+    labels.map(label => Item { width: label.size, is_title: label.ends_with(":") }),
+    options,
+  )
   var lines = List<Text>()
   for screen in layout.screens {
     if not lines.is_empty() { lines.push("~") }
