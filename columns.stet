@@ -7,7 +7,7 @@ pub module
 
 import ./layout/across
 import ./layout/down
-import ./layout/grid
+import ./layout/grid { Span }
 import ./layout/sheet as sheets { Sheet }
 import ./layout/titles
 
@@ -41,9 +41,11 @@ pub data Cell {
   // The row on its screen.
   row: Size,
   column: Size,
+  // How many columns the item takes, which is 1 unless it spills.
+  span: Size,
   // The distance from the left edge.
   offset: Size,
-  // The room that the item has, which is the width of its column.
+  // The room that the item has, which is the width of the columns that it takes.
   width: Size,
   // The item is wider than the whole space, so the caller has to cut it or let it overflow.
   is_too_wide: Bool,
@@ -110,11 +112,11 @@ fn add_run(edit sheet: Sheet, run: [Item], options: Options) {
     slots = match options.direction {
       :down => {
         fit = down.search(run, next_wider, start, max_rows, options)
-        down.slots(run[start..fit.end], fit.line_size)
+        down.slots(run[start..], List.filled(fit.end - start, Span(1)), fit.line_size)
       }
       :across => {
         fit = across.search(run[start..], max_rows, options)
-        across.slots(run[start..][..fit.end], fit.line_size)
+        across.slots(List.filled(fit.end, Span(1)), fit.line_size, max_rows)
       }
     }
 

@@ -1,7 +1,7 @@
 // Bands that are read across each row in turn.
 
 import ../columns { Item, Options }
-import ./grid { Fit, Slot }
+import ./grid { Fit, Slot, Span }
 
 // Fits as many of the first items as it can, in the most columns that hold that many. More columns
 // never take more rows.
@@ -44,7 +44,20 @@ fn reach(items: [Item], columns: Size, max_rows: Size, options: Options) -> Size
   items.size
 }
 
-// Fills rows of this many columns.
-pub fn slots(items: [Item], columns: Size) -> List<Slot> {
-  List.filled_by(items.size, index => Slot { row: index / columns, column: index % columns })
+// Fills rows of this many columns, with a slot for each span until the rows run out. A span that's
+// longer than what's left of a row starts the next.
+pub fn slots(spans: [Span], columns: Size, max_rows: Size) -> List<Slot> {
+  var placed = List<Slot>(), row = 0, column = 0
+  for span in spans {
+    if column > 0 and column + span > columns {
+      row += 1
+      column = 0
+    }
+
+    if row == max_rows { break }
+    placed.push(Slot { row, column, span })
+    column += span
+  }
+
+  placed
 }

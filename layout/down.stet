@@ -1,7 +1,7 @@
 // Bands that are read down each column in turn.
 
 import ../columns { Item, Options }
-import ./grid { Fit, Slot }
+import ./grid { Fit, Slot, Span }
 import ./titles
 
 // Fits as many items as it can from `start` on, in the fewest rows that hold that many.
@@ -60,16 +60,25 @@ fn reach(items: [Item], next_wider: [Int], start: Size, rows: Size, options: Opt
   items.size
 }
 
-// Fills columns of this many rows. A title that would be at the foot of one starts the next.
-pub fn slots(items: [Item], rows: Size) -> List<Slot> {
+// Fills columns of this many rows, with a slot for each span. It passes over a cell that an item
+// to the left spills across, and over one where a title's entry couldn't go below it.
+pub fn slots(items: [Item], spans: [Span], rows: Size) -> List<Slot> {
   var placed = List<Slot>(), row = 0, column = 0
-  for index in 0..items.size {
-    if row + titles.rows_needed(items, index) > rows {
-      row = 0
-      column += 1
+  var first_free_column = List.filled(rows, 0)
+  for index, span in spans {
+    needed = titles.rows_needed(items, index)
+    if needed > rows { break }
+
+    while row + needed > rows or first_free_column[row..row + needed].any(free => free > column) {
+      row += 1
+      if row >= rows {
+        row = 0
+        column += 1
+      }
     }
 
-    placed.push(Slot { row, column })
+    placed.push(Slot { row, column, span })
+    first_free_column[row] = column + span
     row += 1
   }
 

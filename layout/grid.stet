@@ -2,7 +2,10 @@
 
 import ../columns { Item, Options }
 
-pub data Slot { row: Size, column: Size }
+pub type Span = Size where it >= 1
+
+// An item's place, which takes `span` columns from `column` on.
+pub data Slot { row: Size, column: Size, span: Span }
 
 // What a search found: the items before `end` fit, with this many in each column (down) or row
 // (across).
@@ -16,22 +19,29 @@ pub data Grid {
 }
 
 // Makes each column as narrow as its items allow. Returns none if they're still too wide together.
-pub fn measure(items: [Item], take slots: List<Slot>, options: Options) -> Grid? {
+// An item that spans several columns widens the last of them, if they aren't enough for it.
+pub fn measure(items: [Item], wanted: [Slot], options: Options) -> Grid? {
   var rows = 0, columns = 0
-  for slot in slots {
+  for slot in wanted {
     rows = max(rows, slot.row + 1)
     columns = max(columns, slot.column + 1)
   }
 
-  var widths = List.filled(columns, 0)
-  for index, slot in slots {
-    widths[slot.column] = max(widths[slot.column], items[index].width)
-  }
+  // Past the last column, there are no neighbors to spill across.
+  slots = wanted.map(slot => Slot { ..slot, span: min(slot.span, columns - slot.column) })
+
+  var ending_in = List.filled(columns, List<Size>())
+  for index, slot in slots { ending_in[slot.column + slot.span - 1].push(index) }
 
   var edges: List<Int> = [0]
-  for column, width in widths {
-    if edges[column] + width > options.width { return none }
-    edges.push(edges[column] + width + options.gap)
+  for column, indexes in ending_in {
+    var edge = edges[column]
+    for index in indexes {
+      edge = max(edge, edges[slots[index].column] + items[index].width + options.gap)
+    }
+
+    if edge > options.width + options.gap { return none }
+    edges.push(edge)
   }
 
   Grid { slots, rows, edges }

@@ -33,6 +33,7 @@ pub fn Sheet.add_lone(edit self, item: Item) {
     band: @band,
     row: @top,
     column: 0,
+    span: 1,
     offset: 0,
     width: min(item.width, @options.width),
     is_too_wide: item.width > @options.width,
@@ -50,8 +51,9 @@ pub fn Sheet.add_grid(edit self, grid: Grid) {
       band: @band,
       row: @top + slot.row,
       column: slot.column,
+      span: slot.span,
       offset,
-      width: grid.edges[slot.column + 1] - @options.gap - offset,
+      width: grid.edges[slot.column + slot.span] - @options.gap - offset,
       is_too_wide: false,
     })
   }

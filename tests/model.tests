@@ -83,7 +83,10 @@ fn model(items: [Item], options: Options) -> List<Cell> {
       width = if is_too_wide { options.width } else { widest(items, indexes) }
       for row, index in indexes {
         placed.push(
-          (index, Cell { screen, band, row: top + row, column, offset, width, is_too_wide })
+          (
+            index,
+            Cell { screen, band, row: top + row, column, span: 1, offset, width, is_too_wide },
+          )
         )
       }
 
