@@ -9,6 +9,7 @@ import ./layout/across
 import ./layout/down
 import ./layout/grid { Span }
 import ./layout/sheet as sheets { Sheet }
+import ./layout/spill { Usual }
 import ./layout/titles
 
 pub data Item { width: Size, is_title: Bool = false }
@@ -30,6 +31,9 @@ pub data Options {
   direction: Direction = :down,
   // The most rows on a screen. With none, everything goes on one screen.
   height: Height? = none,
+  // Lets a rare, very long item take several columns, if that makes the listing shorter. Such an
+  // item is over twice the median width, and among the widest tenth.
+  spill: Bool = false,
 }
 
 // Where one item goes. Everything counts from 0.
@@ -79,6 +83,19 @@ pub fn arrange(items: [Item], options: Options) -> Layout fails ScreenTooShort {
     }
   }
 
+  var sheet = fill_sheet(items, none, options)
+  if options.spill and spill.find_usual(widths_in_columns(items, options)) is some(usual) {
+    // A screen that gains from a spill changes what the next one starts with, which could cost more
+    // than it saved. So the listings are compared as wholes.
+    spilled = fill_sheet(items, usual, options)
+    if spilled.is_shorter_than(sheet) { sheet = spilled }
+  }
+
+  Layout { screens: screens_of(sheet.cells), cells: sheet.cells }
+}
+
+// Nothing spills if `usual` is none.
+fn fill_sheet(items: [Item], usual: Usual?, options: Options) -> Sheet {
   var sheet = Sheet.new(options), start = 0
   while start < items.size {
     if is_lone(items, start, options) {
@@ -90,11 +107,11 @@ pub fn arrange(items: [Item], options: Options) -> Layout fails ScreenTooShort {
 
     var end = start + 1
     while end < items.size and not is_lone(items, end, options) { end += 1 }
-    add_run(edit sheet, items[start..end], options)
+    add_run(edit sheet, items[start..end], usual, options)
     start = end
   }
 
-  Layout { screens: screens_of(sheet.cells), cells: sheet.cells }
+  sheet
 }
 
 // Whether this item gets a row to itself.
@@ -102,8 +119,17 @@ fn is_lone(items: [Item], index: Size, options: Options) -> Bool {
   items[index].width > options.width or titles.needs_own_row(items, index, options)
 }
 
+fn widths_in_columns(items: [Item], options: Options) -> List<Size> {
+  var widths = List<Size>()
+  for index, item in items {
+    if not is_lone(items, index, options) { widths.push(item.width) }
+  }
+
+  widths
+}
+
 // Adds items that may share rows, as one band on each screen that they reach.
-fn add_run(edit sheet: Sheet, run: [Item], options: Options) {
+fn add_run(edit sheet: Sheet, run: [Item], usual: Usual?, options: Options) {
   next_wider = down.find_next_wider(run)
   var start = 0
   while start < run.size {
@@ -120,8 +146,12 @@ fn add_run(edit sheet: Sheet, run: [Item], options: Options) {
       }
     }
 
-    band =
+    var band =
       grid.measure(run[start..], slots, options) else panic("the search found that these items fit")
+    if usual is some(widths) {
+      band = spill.improve(run[start..], band, max_rows, widths, options)
+    }
+
     sheet.add_grid(band)
     start += band.slots.size
     if start < run.size { sheet.next_screen() }

@@ -6,6 +6,8 @@ import ./grid { Grid }
 pub type Sheet {
   options: Options,
   pub readonly cells: List<Cell> = [],
+  // On all the screens together.
+  total_rows: Size = 0,
   // Where the next band goes.
   screen: Size = 0,
   band: Size = 0,
@@ -13,6 +15,10 @@ pub type Sheet {
 }
 
 pub fn Sheet.new(options: Options) -> Sheet { Sheet { options } }
+
+pub fn Sheet.is_shorter_than(self, other: Sheet) -> Bool {
+  @total_rows < other.total_rows and @screen <= other.screen
+}
 
 // Returns none if the height isn't limited.
 pub fn Sheet.rows_left(self) -> Size? { (try @options.height) - @top }
@@ -41,6 +47,7 @@ pub fn Sheet.add_lone(edit self, item: Item) {
 
   @band += 1
   @top += 1
+  @total_rows += 1
 }
 
 pub fn Sheet.add_grid(edit self, grid: Grid) {
@@ -60,4 +67,5 @@ pub fn Sheet.add_grid(edit self, grid: Grid) {
 
   @band += 1
   @top += grid.rows
+  @total_rows += grid.rows
 }

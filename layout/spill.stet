@@ -1,0 +1,136 @@
+// Lets rare, very long items spill across their neighbors. This is a heuristic: it tries a spread
+// of grids, and keeps one only if it beats the grid without spills.
+
+import ../columns { Item, Options }
+import ./across
+import ./down
+import ./grid { Grid, Slot, Span }
+import ./titles
+
+// The usual widths of a listing's items. One that's wider than `widest` may spill.
+pub data Usual { median: Size, widest: Size }
+
+// An item is unusual if it's over twice the median width, and among the widest tenth. Returns none
+// if no item is.
+pub fn find_usual(take widths: List<Size>) -> Usual? {
+  if widths.size < 2 { return none }
+  widths.sort()
+  median = widths[(widths.size - 1) / 2]
+  limit = max(2 * median, widths[widths.size - 1 - widths.size.ceil_div(10)])
+  count = widths.partition_point(width => width <= limit)
+  if count == widths.size { none } else { Usual { median, widest: widths[count - 1] } }
+}
+
+// Returns a grid that holds more of the run than `plain` does, or all of it in fewer rows. If it
+// finds none, it returns `plain`.
+pub fn improve(
+  run: [Item],
+  take plain: Grid,
+  max_rows: Size,
+  usual: Usual,
+  options: Options,
+) -> Grid {
+  rows = if plain.slots.size == run.size { plain.rows - 1 } else { max_rows }
+  items = run[..most_items(run, rows, options)]
+  if items.size < plain.slots.size or items.all(item => item.width <= usual.widest) { return plain }
+
+  // Spans are chosen before the columns are sized, so they rest on a guess at a column's width.
+  var guesses: List<Size> = [usual.widest, (usual.widest + usual.median) / 2, usual.median]
+  guesses.dedup()
+
+  fewest_rows = if items.size == run.size { least_rows(items, options) } else { rows }
+  var best = plain
+  for guess in guesses {
+    spans = spans_for(items, usual, guess, options)
+    match options.direction {
+      :down => for size in spread(fewest_rows, rows) {
+        offer(edit best, run, down.slots(run, spans, size), options)
+        if best.slots.size == run.size and best.rows <= size { break }
+      }
+      :across => {
+        most_columns = min(spans.sum() / max(fewest_rows - 1, 1), items.size)
+        for size in spread(plain.slots.size.ceil_div(rows), most_columns) {
+          offer(edit best, run, across.slots(spans, size, rows), options)
+        }
+      }
+    }
+  }
+
+  best
+}
+
+// The most items that these rows could hold, if no space were wasted.
+fn most_items(run: [Item], rows: Size, options: Options) -> Size {
+  var room: i128 = rows * (options.width + options.gap)
+  for index, item in run {
+    room -= item.width + options.gap
+    if room < 0 { return index }
+  }
+
+  run.size
+}
+
+// The fewest rows that could hold these items, if no space were wasted.
+fn least_rows(items: [Item], options: Options) -> Size {
+  var area: i128 = 0
+  for item in items { area += item.width + options.gap }
+  Size((area - 1) / (options.width + options.gap) + 1)
+}
+
+fn spans_for(items: [Item], usual: Usual, column_width: Size, options: Options) -> List<Span> {
+  // There can't be more columns than items, so a narrower guess would only make empty ones.
+  pitch = max(column_width + options.gap, (options.width + options.gap).ceil_div(items.size))
+  items.map(item => {
+    if item.width > usual.widest { Span((item.width + options.gap).ceil_div(pitch)) } else { 1 }
+  })
+}
+
+// Numbers from `low` to `high`, with both ends. Each try takes a pass over the items, so from 32 on
+// they're about 3% apart.
+fn spread(low: Size, high: Size) -> List<Size> {
+  var sizes = List<Size>(), size = low
+  while size < high {
+    sizes.push(size)
+    size += 1 + size / 32
+  }
+
+  if low <= high { sizes.push(high) }
+  sizes
+}
+
+// Replaces `best` if these slots, or as many of them as fit, do better.
+fn offer(edit best: Grid, run: [Item], slots: [Slot], options: Options) {
+  if best.slots.size == run.size {
+    if slots.size < run.size or slots.any(slot => slot.row + 1 >= best.rows) { return }
+    if legible_grid(run, slots, options) is some(found) { best = found }
+    return
+  }
+
+  // Most tries can't take even one more item, so that's tested before bisecting.
+  var low = best.slots.size + titles.rows_needed(run, best.slots.size), high = slots.size
+  if low > high or grid.measure(run, slots[..low], options) is none { return }
+  while low < high {
+    middle = (low + high + 1) / 2
+    if grid.measure(run, slots[..middle], options) is none {
+      high = middle - 1
+    } else {
+      low = middle
+    }
+  }
+
+  if legible_grid(run, slots[..titles.break_before(run, low)], options) is some(found) {
+    best = found
+  }
+}
+
+// Refuses a grid in which some column has no item of its own. That column would have no width, so a
+// reader couldn't tell it from the next.
+fn legible_grid(run: [Item], slots: [Slot], options: Options) -> Grid? {
+  measured = try grid.measure(run, slots, options)
+  var has_own_item = List.filled(measured.edges.size - 1, false)
+  for slot in measured.slots {
+    if slot.span == 1 { has_own_item[slot.column] = true }
+  }
+
+  if has_own_item.has(false) { none } else { measured }
+}

@@ -1,0 +1,111 @@
+// Tests the rules in NOTES.md on finished layouts, by what a reader would see. Spilling has no
+// model, so these are what cover it.
+
+import columns { Direction, Item, Layout, Options, arrange, entry }
+import random
+
+fn row_count(layout: Layout) -> Int { layout.screens.sum(screen => screen.rows.size) }
+
+fn check_rules(items: [Item], options: Options, layout: Layout) {
+  cells = layout.cells
+  expect cells.size == items.size
+
+  // It's read by offsets, as a person would. Items of no width can share one, so columns break
+  // ties.
+  read = List.filled_by(cells.size, index => index).reversed().sorted_by(index => {
+    cell = cells[index]
+    match options.direction {
+      :down => (cell.screen, cell.band, cell.offset, cell.column, cell.row)
+      :across => (cell.screen, cell.row, cell.offset, cell.column, 0)
+    }
+  })
+
+  expect read.is_sorted()
+
+  var drawn = 0
+  for number, screen in layout.screens {
+    expect 1 <= screen.rows.size <= (options.height else items.size)
+    for row, indexes in screen.rows {
+      expect not indexes.is_empty()
+      var free = 0
+      for index in indexes {
+        cell = cells[index]
+        expect cell.screen == number and cell.row == row
+        expect cell.is_too_wide == (items[index].width > options.width)
+        expect if cell.is_too_wide { indexes.size == 1 } else { items[index].width <= cell.width }
+        expect free <= cell.offset and cell.offset + cell.width <= options.width
+        free = cell.offset + cell.width + options.gap
+        drawn += 1
+      }
+    }
+  }
+
+  expect drawn == items.size
+  for index in 1..items.size {
+    (above, below) = (cells[index - 1], cells[index])
+    if items[index - 1].is_title and not items[index].is_title {
+      expect (below.screen, below.row, below.offset) == (above.screen, above.row + 1, above.offset)
+    }
+  }
+}
+
+// Returns whether anything spilled.
+fn check_with_and_without_spills(items: [Item], options: Options) -> Bool {
+  plain = arrange(items, options)
+  spilled = arrange(items, Options { ..options, spill: true })
+  check_rules(items, options, plain)
+  check_rules(items, options, spilled)
+
+  expect plain.cells.all(cell => cell.span == 1)
+  expect spilled == plain or row_count(spilled) < row_count(plain)
+  expect spilled.screens.size <= plain.screens.size
+  expect spilled.cells.count(cell => cell.span > 1) <= items.size.ceil_div(10)
+  spilled.cells.any(cell => cell.span > 1)
+}
+
+type Tall = Size where it >= 2
+
+test "the rules hold for any numbers" (
+  items: List<Item>,
+  width: Size,
+  gap: Size,
+  direction: Direction,
+  height: Tall?,
+) {
+  _ = check_with_and_without_spills(items, Options { width, gap, direction, height })
+}
+
+// Generated lists are too short and too even to spill often, so these are made to.
+test "the rules hold for listings with a few long items" {
+  direction = each(Direction.all)
+  height: Tall? = each(none, 2, 3, 7)
+  scale = each(1, 1 << 48)
+  var rng = random.new(7), spill_count = 0
+  for _ in 0..200 {
+    has_titles = rng.below(2) == 0
+    items = List.filled_by(rng.below(90), _ => Item {
+      width: scale * if rng.below(12) == 0 { rng.below(45) } else { rng.below(7) },
+      is_title: has_titles and rng.below(9) == 0,
+    })
+
+    options = Options {
+      width: scale * (20 + rng.below(50)),
+      gap: scale * rng.below(3),
+      direction,
+      height,
+    }
+
+    if check_with_and_without_spills(items, options) { spill_count += 1 }
+  }
+
+  expect spill_count >= 40
+}
+
+test "one long item can spill among items of no width" {
+  items = List.filled_by(40, index => entry(if index == 1 { 30 } else { 0 }))
+  _ = check_with_and_without_spills(items, Options {
+    width: 30,
+    gap: each(0, 1),
+    direction: each(Direction.all),
+  })
+}
