@@ -1,0 +1,65 @@
+// A program that uses the package. It prints one menu in several ways.
+
+import columns { Item, Options }
+
+// A line that ends in a colon is a title.
+const menu = """
+  Fruit:
+  apple
+  apricot
+  banana
+  cherry
+  date
+  fig
+  grape
+  Hubbardston Nonesuch apple
+  kiwi
+  lemon
+  lime
+  mango
+  Nuts:
+  almond
+  cashew
+  hazelnut
+  pecan
+  walnut
+  Herbs:
+  basil
+  dill
+  mint
+  sage
+  thyme
+  """
+
+fn print_menu(heading: Str, options: Options) {
+  labels = menu.lines()
+
+  // The labels are ASCII, so each byte takes one cell of a terminal.
+  items = labels.map(label => Item { width: label.size, is_title: label.ends_with(":") })
+  layout = columns.arrange(items, options)
+
+  Console.print(heading)
+  for screen in layout.screens {
+    Console.print("-".repeat(options.width))
+    for row in screen.rows {
+      var line = ""
+      for index in row {
+        cell = layout.cells[index]
+        label = labels[index]
+        line = line.pad_end(cell.offset)
+        line += if cell.is_too_wide { label[..cell.width - 1] + ">" } else { label }
+      }
+
+      Console.print(line)
+    }
+  }
+
+  Console.print("")
+}
+
+fn main() {
+  print_menu("Down", Options { width: 44 })
+  print_menu("Down, with spilling", Options { width: 44, spill: true })
+  print_menu("Across, with spilling", Options { width: 44, direction: :across, spill: true })
+  print_menu("Down, on small screens", Options { width: 24, height: 5 })
+}
