@@ -2,27 +2,97 @@
 
 import ../columns { Item, Options }
 import ./grid { Fit, Slot, Span }
+import ./rules { column_width, fits_across, total_width }
 
 // Fits as many of the first items as it can, in the most columns that hold that many. More columns
 // never take more rows.
 //
 // It tries every count of columns, since items that fit in four columns needn't fit in three.
 pub fn search(items: [Item], max_rows: Size, options: Options) -> Fit {
+  proved require items.size >= 1 and max_rows >= 1
+  claim result.end <= items.size and result.line_size >= 1
+  claim fits_across(items, result.end, result.line_size, max_rows, options)
+  claim every columns in 1..=items.size { beats(result, items, columns, max_rows, options) }
+
   in_first_row = reach(items, items.size, 1, options)
+  prove every columns in in_first_row + 1..=items.size {
+    every count in in_first_row + 1..=items.size {
+      not fits_across(items, count, columns, max_rows, options)
+    }
+  } by {
+    first_row_limits(items, in_first_row, columns, max_rows, options)
+  }
+
+  prove in_first_row == 0 or fits_across(items, in_first_row, in_first_row, max_rows, options) by {
+    if in_first_row > 0 {
+      one_row(items, in_first_row, items.size, in_first_row, in_first_row)
+    }
+  }
+
   var best = Fit { end: 0, line_size: 1 }
-  for columns in reverse 1..=in_first_row {
-    end = reach(items, columns, max_rows, options)
-    if end > best.end { best = Fit { end, line_size: columns } }
-    if end == items.size { break }
+  for columns in reverse 1..in_first_row + 1 {
+    invariant best.end <= items.size and best.line_size >= 1
+    invariant fits_across(items, best.end, best.line_size, max_rows, options)
+    invariant if columns > in_first_row {
+      best.end == 0
+    } else {
+      best.end >= in_first_row and best.line_size >= columns
+    }
+
+    invariant best.end != in_first_row or best.line_size >= in_first_row
+    invariant every more in columns..in_first_row + 1 {
+      beats(best, items, more, max_rows, options)
+    }
+
+    reached = reach(items, columns, max_rows, options)
+    if reached > best.end { best = Fit { end: reached, line_size: columns } }
+    if reached == items.size { break }
   }
 
   best
 }
 
+// Rows of this many columns hold no more items than `fit` does, nor as many in longer rows.
+pub spec fn beats(fit: Fit, items: [Item], columns: Int, max_rows: Int, options: Options) -> Bool {
+  every count in fit.end..=items.size {
+    if fits_across(items, count, columns, max_rows, options) {
+      count == fit.end and min(columns, count) <= fit.line_size
+    }
+  }
+}
+
 // Returns the position of the first item that doesn't fit, in rows of this many columns.
 fn reach(items: [Item], columns: Size, max_rows: Size, options: Options) -> Size {
+  proved require columns >= 1
+  claim result <= items.size and fits_across(items, result, columns, max_rows, options)
+  claim every count in result + 1..=items.size {
+    not fits_across(items, count, columns, max_rows, options)
+  }
+
   var widths = List<Int>(), room = options.width + options.gap, row = 0, column = 0
   for index, item in items {
+    invariant 0 <= column < columns and 0 <= row <= max_rows and index == row * columns + column
+    invariant index <= max_rows * columns and widths.size == min(index, columns)
+    invariant every at in 0..columns {
+      column_width(items, index, columns, at) == if at < widths.size { widths[at] } else { 0 }
+    }
+
+    invariant room >= 0
+    invariant room
+      == options.width
+        - total_width(items, index, columns, widths.size)
+        - (widths.size - 1) * options.gap
+
+    prove index % columns == column
+    proof one_more_item(items, index, columns, min(index + 1, columns))
+    prove every count in index + 1..=items.size {
+      if fits_across(items, count, columns, max_rows, options) {
+        fits_across(items, index + 1, columns, max_rows, options)
+      }
+    } by {
+      fewer_items_fit(items, index + 1, count, columns, max_rows, options)
+    }
+
     if row == max_rows { return index }
     if column == widths.size {
       widths.push(0)
@@ -42,6 +112,84 @@ fn reach(items: [Item], columns: Size, max_rows: Size, options: Options) -> Size
   }
 
   items.size
+}
+
+// An item adds to the total only what it adds to its own column.
+proof fn one_more_item(items: [Item], count: Int, columns: Int, used: Int) {
+  require 0 <= count < items.size and columns >= 1
+
+  spec column = count % columns
+  claim total_width(items, count + 1, columns, used)
+    == total_width(items, count, columns, used)
+      + if column < used {
+        max(items[count].width - column_width(items, count, columns, column), 0)
+      } else {
+        0
+      }
+
+  if used > 0 { one_more_item(items, count, columns, used - 1) }
+}
+
+proof fn fewer_items_fit(
+  items: [Item],
+  fewer: Int,
+  count: Int,
+  columns: Int,
+  rows: Int,
+  options: Options,
+) {
+  require 0 <= fewer <= count <= items.size and columns >= 1
+  claim if fits_across(items, count, columns, rows, options) {
+    fits_across(items, fewer, columns, rows, options)
+  }
+
+  if fewer < count {
+    one_more_item(items, count - 1, columns, min(count, columns))
+    fewer_items_fit(items, fewer, count - 1, columns, rows, options)
+  }
+}
+
+// While the items make one row, it doesn't matter how many more columns there are.
+proof fn one_row(items: [Item], count: Int, columns: Int, other: Int, used: Int) {
+  require 0 <= count <= items.size
+    and count <= columns
+    and count <= other
+    and columns >= 1
+    and other >= 1
+  claim total_width(items, count, columns, used) == total_width(items, count, other, used)
+
+  if used > 0 {
+    one_row(items, count, columns, other, used - 1)
+    one_row_column(items, count, columns, other, used - 1)
+  }
+}
+
+proof fn one_row_column(items: [Item], count: Int, columns: Int, other: Int, column: Int) {
+  require 0 <= count <= items.size
+    and count <= columns
+    and count <= other
+    and columns >= 1
+    and other >= 1
+  claim column_width(items, count, columns, column) == column_width(items, count, other, column)
+
+  if count > 0 { one_row_column(items, count - 1, columns, other, column) }
+}
+
+proof fn first_row_limits(
+  items: [Item],
+  in_first_row: Int,
+  columns: Int,
+  rows: Int,
+  options: Options,
+) {
+  require 0 <= in_first_row < columns <= items.size
+  require not fits_across(items, in_first_row + 1, items.size, 1, options)
+  claim every count in in_first_row + 1..=items.size {
+    not fits_across(items, count, columns, rows, options)
+  } by {
+    one_row(items, in_first_row + 1, items.size, columns, in_first_row + 1)
+    fewer_items_fit(items, in_first_row + 1, count, columns, rows, options)
+  }
 }
 
 // Fills rows of this many columns, with a slot for each span until the rows run out. A span that's

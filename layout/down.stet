@@ -2,6 +2,7 @@
 
 import ../columns { Item, Options }
 import ./grid { Fit, Slot, Span }
+import ./rules { fits_down, heads_entry, widest }
 import ./titles
 
 // Fits as many items as it can from `start` on, in the fewest rows that hold that many.
@@ -16,11 +17,32 @@ pub fn search(
   max_rows: Size,
   options: Options,
 ) -> Fit {
+  proved require start <= items.size and max_rows >= 1 and are_links(items, next_wider)
+  claim start <= result.end <= items.size and 1 <= result.line_size <= max_rows
+  claim fits_down(items, start, result.end, result.line_size, options.width, options.gap)
+  claim every rows in 1..=max_rows {
+    every end in result.end..=items.size {
+      if fits_down(items, start, end, rows, options.width, options.gap) {
+        end == result.end and rows >= result.line_size
+      }
+    }
+  }
+
   var best = Fit { end: start, line_size: 1 }
-  for rows in 1..=max_rows {
-    end = reach(items, next_wider, start, rows, options)
-    if end > best.end { best = Fit { end, line_size: rows } }
-    if end == items.size { break }
+  for rows in 1..max_rows + 1 {
+    invariant start <= best.end <= items.size and 1 <= best.line_size <= min(rows, max_rows)
+    invariant fits_down(items, start, best.end, best.line_size, options.width, options.gap)
+    invariant every fewer in 1..rows {
+      every end in best.end..=items.size {
+        if fits_down(items, start, end, fewer, options.width, options.gap) {
+          end == best.end and fewer >= best.line_size
+        }
+      }
+    }
+
+    reached = reach(items, next_wider, start, rows, options)
+    if reached > best.end { best = Fit { end: reached, line_size: rows } }
+    if reached == items.size { break }
   }
 
   best
@@ -29,32 +51,68 @@ pub fn search(
 // For each item, the position of the next one that's wider, or the count of items if none is. These
 // links lead to a column's widest item in a few steps, however tall the column is.
 pub fn find_next_wider(items: [Item]) -> List<Int> {
+  claim are_links(items, result)
+
   var next_wider = List.filled(items.size, items.size)
   for index in reverse 0..items.size {
+    invariant next_wider.size == items.size
+    invariant every later in index..items.size { is_link(items, later, next_wider[later]) }
+
     var next = index + 1
-    while next < items.size and items[next].width <= items[index].width { next = next_wider[next] }
+    while next < items.size and items[next].width <= items[index].width {
+      invariant is_link(items, index, next)
+
+      next = next_wider[next]
+    }
+
     next_wider[index] = next
   }
 
   next_wider
 }
 
+// A link passes over nothing that's wider than the item that it starts from.
+spec fn is_link(items: [Item], from: Int, to: Int) -> Bool {
+  0 <= from < to <= items.size
+    and every index in from..to { items[index].width <= items[from].width }
+}
+
+pub spec fn are_links(items: [Item], next_wider: [Int]) -> Bool {
+  next_wider.size == items.size and every index, next in next_wider { is_link(items, index, next) }
+}
+
 // Returns the position of the first item that doesn't fit, in columns of this many rows.
 fn reach(items: [Item], next_wider: [Int], start: Size, rows: Size, options: Options) -> Size {
+  proved require start <= items.size and rows >= 1 and are_links(items, next_wider)
+  claim start <= result <= items.size
+  claim fits_down(items, start, result, rows, options.width, options.gap)
+  claim every end in result + 1..=items.size {
+    not fits_down(items, start, end, rows, options.width, options.gap)
+  }
+
   var top = start, room: Int = options.width
   while top < items.size {
-    end = titles.break_before(items, min(top + rows, items.size))
-    if end == top { return top }
+    invariant start <= top <= items.size
+    invariant every end in top..=items.size {
+      fits_down(items, start, end, rows, options.width, options.gap)
+        == fits_down(items, top, end, rows, room, options.gap)
+    }
 
-    var at = top, widest = 0
-    while at < end {
-      if items[at].width > room { return titles.break_before(items, at) }
-      widest = max(widest, items[at].width)
+    foot = titles.break_before(items, min(top + rows, items.size))
+    if foot <= top { return top }
+
+    var at = top, width = 0
+    while at < foot {
+      invariant top <= at <= items.size and (at == top or width <= room)
+      invariant width == widest(items, top, min(at, foot))
+
+      if items[at].width > room { return max(top, titles.break_before(items, at)) }
+      width = max(width, items[at].width)
       at = next_wider[at]
     }
 
-    room -= widest + options.gap
-    top = end
+    room -= width + options.gap
+    top = foot
   }
 
   items.size
