@@ -7,7 +7,10 @@ pub module
 
 import ./layout/across
 import ./layout/down
-import ./layout/grid { Span }
+import ./layout/grid { Grid, Span }
+import ./layout/rules {
+  are_titles_kept, has_room, heads_entry, is_band, is_directly_below, is_run, precedes,
+}
 import ./layout/sheet as sheets { Sheet }
 import ./layout/spill { Usual }
 import ./layout/titles
@@ -77,8 +80,27 @@ ScreenTooShort is Shown {
 
 // Gives each item a cell. It can only fail if the height is 1 and there are titles.
 pub fn arrange(items: [Item], options: Options) -> Layout fails ScreenTooShort {
+  claim fails == (options.height == 1 and any index in 0..items.size { heads_entry(items, index) })
+  claim if succeeds { result.cells.size == items.size }
+  claim if succeeds {
+    every index, cell in result.cells { has_room(cell, items[index], options) }
+  }
+
+  claim if succeeds {
+    every j in 0..items.size {
+      every i in 0..j { precedes(result.cells[i], result.cells[j], options) }
+    }
+  }
+
+  claim if succeeds { are_titles_kept(result.cells, items) }
+  claim if succeeds and options.height is some(height) {
+    every cell in result.cells { cell.row < height }
+  }
+
   if options.height == 1 {
     for index in 0..items.size {
+      invariant every earlier in 0..index { not heads_entry(items, earlier) }
+
       if titles.has_entry(items, index) { fail ScreenTooShort { title: index } }
     }
   }
@@ -96,18 +118,29 @@ pub fn arrange(items: [Item], options: Options) -> Layout fails ScreenTooShort {
 
 // Nothing spills if `usual` is none.
 fn fill_sheet(items: [Item], usual: Usual?, options: Options) -> Sheet {
+  proved require options.height != 1
+    or every index in 0..items.size { not heads_entry(items, index) }
+  claim result.options == options and result.cells.size == items.size and result.holds(items)
+
   var sheet = Sheet.new(options), start = 0
   while start < items.size {
+    invariant sheet.options == options and sheet.cells.size == start and sheet.holds(items)
+
     if is_lone(items, start, options) {
-      sheet.make_room(titles.rows_needed(items, start))
-      sheet.add_lone(items[start])
+      sheet.add_lone(items)
       start += 1
       continue
     }
 
     var end = start + 1
-    while end < items.size and not is_lone(items, end, options) { end += 1 }
-    add_run(edit sheet, items[start..end], usual, options)
+    while end < items.size and not is_lone(items, end, options) {
+      invariant start < end <= items.size
+        and every index in start..end { not is_lone(items, index, options) }
+
+      end += 1
+    }
+
+    add_run(edit sheet, items, end, usual)
     start = end
   }
 
@@ -128,34 +161,64 @@ fn widths_in_columns(items: [Item], options: Options) -> List<Size> {
   widths
 }
 
-// Adds items that may share rows, as one band on each screen that they reach.
-fn add_run(edit sheet: Sheet, run: [Item], usual: Usual?, options: Options) {
-  next_wider = down.find_next_wider(run)
-  var start = 0
-  while start < run.size {
-    sheet.make_room(titles.rows_needed(run, start))
-    max_rows = sheet.rows_left() else (run.size - start)
-    slots = match options.direction {
-      :down => {
-        fit = down.search(run, next_wider, start, max_rows, options)
-        down.slots(run[start..], List.filled(fit.end - start, Span(1)), fit.line_size)
-      }
-      :across => {
-        fit = across.search(run[start..], max_rows, options)
-        across.slots(List.filled(fit.end, Span(1)), fit.line_size, max_rows)
-      }
-    }
+// Adds the next items up to `end`, which may share rows, as one band on each screen that they
+// reach.
+fn add_run(edit sheet: Sheet, items: [Item], end: Size, usual: Usual?) {
+  proved require sheet.cells.size <= end <= items.size and sheet.holds(items)
+  proved require is_run(items[sheet.cells.size..end], sheet.options)
+    and not heads_entry(items, end - 1)
+  proved require sheet.options.height != 1
+    or every index in 0..items.size { not heads_entry(items, index) }
+  claim sheet.options == old sheet.options and sheet.cells.size == end and sheet.holds(items)
 
-    var band =
-      grid.measure(run[start..], slots, options) else panic("the search found that these items fit")
+  options = sheet.options
+  first = sheet.cells.size
+  run = items[first..end]
+  next_wider = down.find_next_wider(run)
+  while sheet.cells.size < end {
+    invariant sheet.options == options and first <= sheet.cells.size <= end and sheet.holds(items)
+
+    start = sheet.cells.size - first
+    sheet.make_room(items)
+    max_rows = sheet.rows_left() else (run.size - start)
+    var band = plain_grid(run, next_wider, start, max_rows, options)
     if usual is some(widths) {
       band = spill.improve(run[start..], band, max_rows, widths, options)
     }
 
-    sheet.add_grid(band)
-    start += band.slots.size
-    if start < run.size { sheet.next_screen() }
+    prove is_band(band, items[sheet.cells.size..], max_rows, options)
+    sheet.add_grid(items, band, max_rows)
+    if sheet.cells.size < end { sheet.next_screen() }
   }
+}
+
+// The grid without spills that holds the most items from `start` on, in the fewest rows.
+fn plain_grid(
+  run: [Item],
+  next_wider: [Int],
+  start: Size,
+  max_rows: Size,
+  options: Options,
+) -> Grid {
+  proved require start < run.size and is_run(run, options) and down.are_links(run, next_wider)
+  proved require max_rows >= if heads_entry(run, start) { 2 } else { 1 }
+  claim is_band(result, run[start..], max_rows, options) and result.slots.size >= 1
+
+  slots = match options.direction {
+    :down => {
+      fit = down.search(run, next_wider, start, max_rows, options)
+      spec needed = if heads_entry(run, start) { 2 } else { 1 }
+      prove rules.fits_down(run, start, start + needed, needed, options.width, options.gap)
+      down.slots(run[start..], List.filled(fit.end - start, Span(1)), fit.line_size)
+    }
+    :across => {
+      fit = across.search(run[start..], max_rows, options)
+      prove rules.fits_across(run[start..], 1, 1, max_rows, options)
+      across.slots(List.filled(fit.end, Span(1)), fit.line_size, max_rows)
+    }
+  }
+
+  grid.measure(run[start..], slots, options) else panic("the search found that these items fit")
 }
 
 // In either direction, the items of a row come in the order of their offsets.

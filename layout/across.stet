@@ -2,7 +2,7 @@
 
 import ../columns { Item, Options }
 import ./grid { Fit, Slot, Span }
-import ./rules { column_width, fits_across, total_width }
+import ./rules { slot_precedes, column_width, fits_across, total_width }
 
 // Fits as many of the first items as it can, in the most columns that hold that many. More columns
 // never take more rows.
@@ -195,8 +195,31 @@ proof fn first_row_limits(
 // Fills rows of this many columns, with a slot for each span until the rows run out. A span that's
 // longer than what's left of a row starts the next.
 pub fn slots(spans: [Span], columns: Size, max_rows: Size) -> List<Slot> {
+  claim result.size <= spans.size and every slot in result { slot.row < max_rows }
+  claim result.size >= 1 or spans.size == 0 or max_rows == 0
+  claim result.size == 0 or (result[0].row == 0 and result[0].column == 0)
+  claim every j in 0..result.size {
+    every i in 0..j { slot_precedes(result[i], result[j], :across) }
+  }
+
   var placed = List<Slot>(), row = 0, column = 0
-  for span in spans {
+  for index, span in spans {
+    invariant placed.size == index and row <= max_rows
+    invariant if index == 0 {
+      row == 0 and column == 0
+    } else {
+      placed[0].row == 0 and placed[0].column == 0
+    }
+
+    invariant every slot in placed {
+      slot.row < max_rows
+        and (slot.row < row or (slot.row == row and slot.column + slot.span <= column))
+    }
+
+    invariant every j in 0..index {
+      every i in 0..j { slot_precedes(placed[i], placed[j], :across) }
+    }
+
     if column > 0 and column + span > columns {
       row += 1
       column = 0

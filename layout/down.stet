@@ -2,7 +2,7 @@
 
 import ../columns { Item, Options }
 import ./grid { Fit, Slot, Span }
-import ./rules { fits_down, heads_entry, widest }
+import ./rules { are_placed, fits_down, heads_entry, widest }
 import ./titles
 
 // Fits as many items as it can from `start` on, in the fewest rows that hold that many.
@@ -19,6 +19,7 @@ pub fn search(
 ) -> Fit {
   proved require start <= items.size and max_rows >= 1 and are_links(items, next_wider)
   claim start <= result.end <= items.size and 1 <= result.line_size <= max_rows
+  claim result.end == start or not heads_entry(items, result.end - 1)
   claim fits_down(items, start, result.end, result.line_size, options.width, options.gap)
   claim every rows in 1..=max_rows {
     every end in result.end..=items.size {
@@ -31,6 +32,7 @@ pub fn search(
   var best = Fit { end: start, line_size: 1 }
   for rows in 1..max_rows + 1 {
     invariant start <= best.end <= items.size and 1 <= best.line_size <= min(rows, max_rows)
+    invariant best.end == start or not heads_entry(items, best.end - 1)
     invariant fits_down(items, start, best.end, best.line_size, options.width, options.gap)
     invariant every fewer in 1..rows {
       every end in best.end..=items.size {
@@ -84,7 +86,7 @@ pub spec fn are_links(items: [Item], next_wider: [Int]) -> Bool {
 // Returns the position of the first item that doesn't fit, in columns of this many rows.
 fn reach(items: [Item], next_wider: [Int], start: Size, rows: Size, options: Options) -> Size {
   proved require start <= items.size and rows >= 1 and are_links(items, next_wider)
-  claim start <= result <= items.size
+  claim start <= result <= items.size and (result == start or not heads_entry(items, result - 1))
   claim fits_down(items, start, result, rows, options.width, options.gap)
   claim every end in result + 1..=items.size {
     not fits_down(items, start, end, rows, options.width, options.gap)
@@ -92,7 +94,7 @@ fn reach(items: [Item], next_wider: [Int], start: Size, rows: Size, options: Opt
 
   var top = start, room: Int = options.width
   while top < items.size {
-    invariant start <= top <= items.size
+    invariant start <= top <= items.size and (top == start or not heads_entry(items, top - 1))
     invariant every end in top..=items.size {
       fits_down(items, start, end, rows, options.width, options.gap)
         == fits_down(items, top, end, rows, room, options.gap)
@@ -121,13 +123,46 @@ fn reach(items: [Item], next_wider: [Int], start: Size, rows: Size, options: Opt
 // Fills columns of this many rows, with a slot for each span. It passes over a cell that an item
 // to the left spills across, and over one where a title's entry couldn't go below it.
 pub fn slots(items: [Item], spans: [Span], rows: Size) -> List<Slot> {
+  proved require spans.size <= items.size
+  claim are_placed(result, items, rows, :down) and result.size <= spans.size
+  claim result.size == spans.size or rows < 1 or (rows == 1 and heads_entry(items, result.size))
+
   var placed = List<Slot>(), row = 0, column = 0
   var first_free_column = List.filled(rows, 0)
   for index, span in spans {
+    invariant placed.size == index
+      and first_free_column.size == rows
+      and are_placed(placed, items, rows, :down)
+    invariant every slot in placed {
+      slot.column + slot.span <= first_free_column[slot.row]
+        and (slot.column < column or (slot.column == column and slot.row < row))
+    }
+
+    invariant if index == 0 {
+      row == 0 and column == 0 and every free in first_free_column { free == 0 }
+    }
+
+    invariant if heads_entry(items, index - 1) {
+      row == placed[index - 1].row + 1
+        and column == placed[index - 1].column
+        and row < rows
+        and first_free_column[row] <= column
+    }
+
     needed = titles.rows_needed(items, index)
     if needed > rows { break }
 
-    while row + needed > rows or first_free_column[row..row + needed].any(free => free > column) {
+    while row + needed > rows
+        or max(first_free_column[row], first_free_column[row + needed - 1]) > column {
+      invariant row >= 0 and column >= 0 and (index > 0 or (row == 0 and column == 0))
+      invariant every slot in placed {
+        slot.column < column or (slot.column == column and slot.row < row)
+      }
+
+      invariant if heads_entry(items, index - 1) {
+        row == placed[index - 1].row + 1 and column == placed[index - 1].column
+      }
+
       row += 1
       if row >= rows {
         row = 0

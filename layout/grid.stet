@@ -1,6 +1,7 @@
 // Sizes the columns of a band, once each of its items has a row and a column.
 
 import ../columns { Item, Options }
+import ./rules { is_measured }
 
 pub type Span = Size where it >= 1
 
@@ -21,8 +22,23 @@ pub data Grid {
 // Makes each column as narrow as its items allow. Returns none if they're still too wide together.
 // An item that spans several columns widens the last of them, if they aren't enough for it.
 pub fn measure(items: [Item], wanted: [Slot], options: Options) -> Grid? {
+  proved require wanted.size <= items.size
+  claim if result is some(grid) {
+    is_measured(grid, items, options)
+      and (grid.rows == 0 or any slot in wanted { slot.row + 1 == grid.rows })
+      and grid.slots.size == wanted.size
+      and every i, slot in grid.slots {
+        slot.row == wanted[i].row
+          and slot.column == wanted[i].column
+          and slot.span <= wanted[i].span
+      }
+  }
+
   var rows = 0, columns = 0
-  for slot in wanted {
+  for done, slot in wanted {
+    invariant every i in 0..done { wanted[i].row < rows and wanted[i].column < columns }
+    invariant rows == 0 or any i in 0..done { wanted[i].row + 1 == rows }
+
     rows = max(rows, slot.row + 1)
     columns = max(columns, slot.column + 1)
   }
@@ -31,12 +47,36 @@ pub fn measure(items: [Item], wanted: [Slot], options: Options) -> Grid? {
   slots = wanted.map(slot => Slot { ..slot, span: min(slot.span, columns - slot.column) })
 
   var ending_in = List.filled(columns, List<Size>())
-  for index, slot in slots { ending_in[slot.column + slot.span - 1].push(index) }
+  for index, slot in slots {
+    invariant ending_in.size == columns
+    invariant every i in 0..index { ending_in[slots[i].column + slots[i].span - 1].has(i) }
+
+    ending_in[slot.column + slot.span - 1].push(index)
+  }
 
   var edges: List<Int> = [0]
   for column, indexes in ending_in {
+    invariant edges.size == column + 1 and edges[0] == 0
+    invariant every each in edges { 0 <= each <= options.width + options.gap }
+    invariant every j in 0..edges.size {
+      every i in 0..j { edges[i] <= edges[j] }
+    }
+
+    invariant every i, slot in slots {
+      if slot.column + slot.span <= column {
+        edges[slot.column] + items[i].width + options.gap <= edges[slot.column + slot.span]
+      }
+    }
+
     var edge = edges[column]
-    for index in indexes {
+    for done, index in indexes {
+      invariant edge >= edges[column]
+      invariant every i in indexes[..done] {
+        i < slots.size
+          and slots[i].column <= column
+          and edges[slots[i].column] + items[i].width + options.gap <= edge
+      }
+
       edge = max(edge, edges[slots[index].column] + items[index].width + options.gap)
     }
 

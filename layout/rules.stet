@@ -1,7 +1,8 @@
 // The terms that the claims are written in. They're never compiled, and share nothing with the
 // code.
 
-import ../columns { Item, Options }
+import ../columns { Cell, Direction, Item, Options }
+import ./grid { Grid, Slot }
 
 pub spec fn heads_entry(items: [Item], index: Int) -> Bool {
   0 <= index and index + 1 < items.size and items[index].is_title and not items[index + 1].is_title
@@ -57,4 +58,99 @@ pub spec fn fits_across(
   used = min(count, columns)
   count <= rows * columns
     and total_width(items, count, columns, used) + (used - 1) * options.gap <= options.width
+}
+
+// Slot `a` is read before slot `b`, and doesn't run into it.
+pub spec fn slot_precedes(a: Slot, b: Slot, direction: Direction) -> Bool {
+  (if a.row == b.row { a.column + a.span <= b.column }) and match direction {
+    :down => a.column < b.column or (a.column == b.column and a.row < b.row)
+    :across => a.row <= b.row
+  }
+}
+
+// The slots are for the first items. They start at the top left, go in order, stay within the rows
+// and put each title directly above its entry, if that has a slot.
+pub spec fn are_placed(slots: [Slot], items: [Item], max_rows: Int, direction: Direction) -> Bool {
+  slots.size <= items.size
+    and (slots.size == 0 or (slots[0].row == 0 and slots[0].column == 0))
+    and (every slot in slots { slot.row < max_rows })
+    and (every j in 0..slots.size {
+      every i in 0..j { slot_precedes(slots[i], slots[j], direction) }
+    })
+    and every i in 1..slots.size {
+      if heads_entry(items, i - 1) {
+        slots[i].row == slots[i - 1].row + 1 and slots[i].column == slots[i - 1].column
+      }
+    }
+}
+
+// Each slot has room for its item and a gap, and the columns go from left to right within the
+// width.
+pub spec fn is_measured(grid: Grid, items: [Item], options: Options) -> Bool {
+  edges = grid.edges
+  grid.slots.size <= items.size
+    and edges.size >= 1
+    and edges[0] == 0
+    and (every edge in edges { 0 <= edge <= options.width + options.gap })
+    and (every j in 0..edges.size {
+      every i in 0..j { edges[i] <= edges[j] }
+    })
+    and every i, slot in grid.slots {
+      slot.row < grid.rows
+        and slot.column + slot.span < edges.size
+        and edges[slot.column] + items[i].width + options.gap <= edges[slot.column + slot.span]
+    }
+}
+
+// The grid can go on a screen as a band: it's placed and measured, and doesn't end between a title
+// and its entry.
+pub spec fn is_band(grid: Grid, items: [Item], max_rows: Int, options: Options) -> Bool {
+  are_placed(grid.slots, items, max_rows, options.direction)
+    and is_measured(grid, items, options)
+    and grid.rows <= max_rows
+    and not heads_entry(items, grid.slots.size - 1)
+}
+
+// These items can all go in grids.
+pub spec fn is_run(items: [Item], options: Options) -> Bool {
+  every item in items {
+    item.width <= options.width and (options.direction is :down or not item.is_title)
+  }
+}
+
+// The cell is within the width, and either has room for its item or is flagged.
+pub spec fn has_room(cell: Cell, item: Item, options: Options) -> Bool {
+  cell.offset + cell.width <= options.width
+    and cell.is_too_wide == (item.width > options.width)
+    and (cell.is_too_wide or item.width <= cell.width)
+}
+
+// Cell `a` is read before cell `b`. If they share a row, there's a gap between them and neither is
+// flagged.
+pub spec fn precedes(a: Cell, b: Cell, options: Options) -> Bool {
+  if a.screen != b.screen { return a.screen < b.screen and a.band < b.band }
+  if a.band != b.band { return a.band < b.band and a.row < b.row }
+  if a.is_too_wide or b.is_too_wide { return false }
+  if a.row == b.row {
+    return a.column + a.span <= b.column and a.offset + a.width + options.gap <= b.offset
+  }
+
+  match options.direction {
+    :across => a.row < b.row
+    :down => if a.column == b.column {
+      a.offset == b.offset and a.row < b.row
+    } else {
+      a.column < b.column and a.offset <= b.offset
+    }
+  }
+}
+
+pub spec fn is_directly_below(below: Cell, above: Cell) -> Bool {
+  below.screen == above.screen and below.row == above.row + 1 and below.offset == above.offset
+}
+
+pub spec fn are_titles_kept(cells: [Cell], items: [Item]) -> Bool {
+  every index in 1..cells.size {
+    if heads_entry(items, index - 1) { is_directly_below(cells[index], cells[index - 1]) }
+  }
 }

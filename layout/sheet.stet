@@ -1,10 +1,14 @@
 // Stacks bands on screens, and turns their slots into cells.
+//
+// The methods take the whole listing's items, of which the sheet holds the first `cells.size`.
 
 import ../columns { Cell, Item, Options }
-import ./grid { Grid }
+import ./grid { Grid, Slot }
+import ./rules { are_titles_kept, has_room, heads_entry, is_band, precedes }
+import ./titles
 
 pub type Sheet {
-  options: Options,
+  pub readonly options: Options,
   pub readonly cells: List<Cell> = [],
   // On all the screens together.
   total_rows: Size = 0,
@@ -12,6 +16,32 @@ pub type Sheet {
   screen: Size = 0,
   band: Size = 0,
   top: Size = 0,
+}
+
+// The cells so far keep every rule, and come before the next band. If the last of them is a title,
+// the next band will start directly below it.
+pub spec fn Sheet.holds(self, items: [Item]) -> Bool {
+  @cells.size <= items.size
+    and @has_rows(0)
+    and (every index, cell in @cells { has_room(cell, items[index], @options) and @is_past(cell) })
+    and (every j in 0..@cells.size {
+      every i in 0..j { precedes(@cells[i], @cells[j], @options) }
+    })
+    and are_titles_kept(@cells, items)
+    and if heads_entry(items, @cells.size - 1) {
+      title = @cells[@cells.size - 1]
+      title.screen == @screen and title.row + 1 == @top and title.offset == 0 and @has_rows(1)
+    }
+}
+
+pub spec fn Sheet.has_rows(self, rows: Int) -> Bool {
+  if @options.height is some(height) { @top + rows <= height }
+}
+
+spec fn Sheet.is_past(self, cell: Cell) -> Bool {
+  cell.band < @band
+    and (cell.screen < @screen or (cell.screen == @screen and cell.row < @top))
+    and if @options.height is some(height) { cell.row < height }
 }
 
 pub fn Sheet.new(options: Options) -> Sheet { Sheet { options } }
@@ -28,12 +58,23 @@ pub fn Sheet.next_screen(edit self) {
   @top = 0
 }
 
-pub fn Sheet.make_room(edit self, rows: Size) {
-  if @rows_left() is some(left) and left < rows { @next_screen() }
+// Goes on to the next screen, unless the next item can start on this one.
+pub fn Sheet.make_room(edit self, items: [Item]) {
+  proved require @holds(items) and (@options.height != 1 or not heads_entry(items, @cells.size))
+  claim @holds(items) and @cells == old @cells and @options == old @options
+  claim @has_rows(if heads_entry(items, @cells.size) { 2 } else { 1 })
+
+  if @rows_left() is some(left) and left < titles.rows_needed(items, @cells.size) { @next_screen() }
 }
 
-// Gives an item a row to itself.
-pub fn Sheet.add_lone(edit self, item: Item) {
+// Gives the next item a row to itself.
+pub fn Sheet.add_lone(edit self, items: [Item]) {
+  proved require @holds(items) and @cells.size < items.size
+  proved require @options.height != 1 or not heads_entry(items, @cells.size)
+  claim @holds(items) and @cells.size == old @cells.size + 1 and @options == old @options
+
+  @make_room(items)
+  item = items[@cells.size]
   @cells.push(Cell {
     screen: @screen,
     band: @band,
@@ -45,27 +86,46 @@ pub fn Sheet.add_lone(edit self, item: Item) {
     is_too_wide: item.width > @options.width,
   })
 
-  @band += 1
-  @top += 1
-  @total_rows += 1
+  @end_band(1)
 }
 
-pub fn Sheet.add_grid(edit self, grid: Grid) {
-  for slot in grid.slots {
-    offset = grid.edges[slot.column]
-    @cells.push(Cell {
-      screen: @screen,
-      band: @band,
-      row: @top + slot.row,
-      column: slot.column,
-      span: slot.span,
-      offset,
-      width: grid.edges[slot.column + slot.span] - @options.gap - offset,
-      is_too_wide: false,
-    })
+// Adds a grid of the next items.
+pub fn Sheet.add_grid(edit self, items: [Item], grid: Grid, max_rows: Size) {
+  proved require @holds(items) and @has_rows(max_rows) and grid.slots.size >= 1
+  proved require is_band(grid, items[@cells.size..], max_rows, @options)
+  claim @holds(items)
+    and @cells.size == old @cells.size + grid.slots.size
+    and @options == old @options
+
+  added = grid.slots.map(slot => @cell_for(slot, grid.edges))
+  prove every i, cell in added { has_room(cell, items[@cells.size + i], @options) }
+  prove every j in 0..added.size {
+    every i in 0..j { precedes(added[i], added[j], @options) }
   }
 
+  prove every earlier in @cells {
+    every cell in added { precedes(earlier, cell, @options) }
+  }
+
+  @cells.append(added)
+  @end_band(grid.rows)
+}
+
+fn Sheet.cell_for(self, slot: Slot, edges: [Int]) -> Cell {
+  Cell {
+    screen: @screen,
+    band: @band,
+    row: @top + slot.row,
+    column: slot.column,
+    span: slot.span,
+    offset: edges[slot.column],
+    width: edges[slot.column + slot.span] - @options.gap - edges[slot.column],
+    is_too_wide: false,
+  }
+}
+
+fn Sheet.end_band(edit self, rows: Size) {
   @band += 1
-  @top += grid.rows
-  @total_rows += grid.rows
+  @top += rows
+  @total_rows += rows
 }

@@ -5,6 +5,7 @@ import ../columns { Item, Options }
 import ./across
 import ./down
 import ./grid { Grid, Slot, Span }
+import ./rules { are_placed, heads_entry, is_band }
 import ./titles
 
 // The usual widths of a listing's items. One that's wider than `widest` may spill.
@@ -30,6 +31,10 @@ pub fn improve(
   usual: Usual,
   options: Options,
 ) -> Grid {
+  proved require is_band(plain, run, max_rows, options)
+  proved require options.direction is :down or every item in run { not item.is_title }
+  claim is_band(result, run, max_rows, options) and result.slots.size >= (old plain).slots.size
+
   rows = if plain.slots.size == run.size { plain.rows - 1 } else { max_rows }
   items = run[..most_items(run, rows, options)]
   if items.size < plain.slots.size or items.all(item => item.width <= usual.widest) { return plain }
@@ -41,15 +46,21 @@ pub fn improve(
   fewest_rows = if items.size == run.size { least_rows(items, options) } else { rows }
   var best = plain
   for guess in guesses {
+    invariant is_band(best, run, max_rows, options) and best.slots.size >= plain.slots.size
+
     spans = spans_for(items, usual, guess, options)
     match options.direction {
       :down => for size in spread(fewest_rows, rows) {
+        invariant is_band(best, run, max_rows, options) and best.slots.size >= plain.slots.size
+
         offer(edit best, run, down.slots(run, spans, size), options)
         if best.slots.size == run.size and best.rows <= size { break }
       }
       :across => {
         most_columns = min(spans.sum() / max(fewest_rows - 1, 1), items.size)
         for size in spread(plain.slots.size.ceil_div(rows), most_columns) {
+          invariant is_band(best, run, max_rows, options) and best.slots.size >= plain.slots.size
+
           offer(edit best, run, across.slots(spans, size, rows), options)
         }
       }
@@ -88,6 +99,8 @@ fn spans_for(items: [Item], usual: Usual, column_width: Size, options: Options) 
 // Numbers from `low` to `high`, with both ends. Each try takes a pass over the items, so from 32 on
 // they're about 3% apart.
 fn spread(low: Size, high: Size) -> List<Size> {
+  claim every size in result { size <= high }
+
   var sizes = List<Size>(), size = low
   while size < high {
     sizes.push(size)
@@ -100,6 +113,15 @@ fn spread(low: Size, high: Size) -> List<Size> {
 
 // Replaces `best` if these slots, or as many of them as fit, do better.
 fn offer(edit best: Grid, run: [Item], slots: [Slot], options: Options) {
+  claim best.slots.size >= old best.slots.size
+  proved require slots.size <= run.size
+  claim every max_rows: Size {
+    if is_band(old best, run, max_rows, options)
+        and are_placed(slots, run, max_rows, options.direction) {
+      is_band(best, run, max_rows, options)
+    }
+  }
+
   if best.slots.size == run.size {
     if slots.size < run.size or slots.any(slot => slot.row + 1 >= best.rows) { return }
     if legible_grid(run, slots, options) is some(found) { best = found }
@@ -126,6 +148,16 @@ fn offer(edit best: Grid, run: [Item], slots: [Slot], options: Options) {
 // Refuses a grid in which some column has no item of its own. That column would have no width, so a
 // reader couldn't tell it from the next.
 fn legible_grid(run: [Item], slots: [Slot], options: Options) -> Grid? {
+  proved require slots.size <= run.size
+  claim if result is some(found) { found.slots.size == slots.size }
+  claim every max_rows: Size {
+    if result is some(found)
+        and are_placed(slots, run, max_rows, options.direction)
+        and not heads_entry(run, slots.size - 1) {
+      is_band(found, run, max_rows, options)
+    }
+  }
+
   measured = try grid.measure(run, slots, options)
   var has_own_item = List.filled(measured.edges.size - 1, false)
   for slot in measured.slots {
