@@ -9,7 +9,8 @@ import ./layout/across
 import ./layout/down
 import ./layout/grid { Grid, Span }
 import ./layout/rules {
-  are_titles_kept, has_room, heads_entry, is_band, is_directly_below, is_run, precedes,
+  is_shortest, are_titles_kept, fits, has_room, heads_entry, is_band, is_directly_below, is_run,
+  precedes,
 }
 import ./layout/sheet as sheets { Sheet }
 import ./layout/spill { Usual }
@@ -97,6 +98,15 @@ pub fn arrange(items: [Item], options: Options) -> Layout fails ScreenTooShort {
     every cell in result.cells { cell.row < height }
   }
 
+  claim if succeeds and options.height is none {
+    every cell in result.cells { cell.screen == 0 }
+  }
+
+  // `plain_grid` claims the same of each band, where there are several.
+  claim if succeeds and not options.spill and options.height is none and is_run(items, options) {
+    is_shortest(result.cells, items, options)
+  }
+
   if options.height == 1 {
     for index in 0..items.size {
       invariant every earlier in 0..index { not heads_entry(items, earlier) }
@@ -121,10 +131,20 @@ fn fill_sheet(items: [Item], usual: Usual?, options: Options) -> Sheet {
   proved require options.height != 1
     or every index in 0..items.size { not heads_entry(items, index) }
   claim result.options == options and result.cells.size == items.size and result.holds(items)
+  claim if usual is none and options.height is none and is_run(items, options) {
+    is_shortest(result.cells, items, options)
+  }
 
   var sheet = Sheet.new(options), start = 0
   while start < items.size {
     invariant sheet.options == options and sheet.cells.size == start and sheet.holds(items)
+    invariant if usual is none and options.height is none and is_run(items, options) {
+      if start == 0 {
+        sheet.top == 0
+      } else {
+        start == items.size and is_shortest(sheet.cells, items, options)
+      }
+    }
 
     if is_lone(items, start, options) {
       sheet.add_lone(items)
@@ -170,6 +190,12 @@ fn add_run(edit sheet: Sheet, items: [Item], end: Size, usual: Usual?) {
   proved require sheet.options.height != 1
     or every index in 0..items.size { not heads_entry(items, index) }
   claim sheet.options == old sheet.options and sheet.cells.size == end and sheet.holds(items)
+  spec is_only_band = usual is none
+    and old sheet.options.height is none
+    and old sheet.cells.size == 0
+    and old sheet.top == 0
+    and end == items.size
+  claim if is_only_band { is_shortest(sheet.cells, items, sheet.options) }
 
   options = sheet.options
   first = sheet.cells.size
@@ -177,6 +203,13 @@ fn add_run(edit sheet: Sheet, items: [Item], end: Size, usual: Usual?) {
   next_wider = down.find_next_wider(run)
   while sheet.cells.size < end {
     invariant sheet.options == options and first <= sheet.cells.size <= end and sheet.holds(items)
+    invariant if is_only_band {
+      if sheet.cells.size == 0 {
+        sheet.top == 0
+      } else {
+        sheet.cells.size == end and is_shortest(sheet.cells, items, options)
+      }
+    }
 
     start = sheet.cells.size - first
     sheet.make_room(items)
@@ -203,17 +236,38 @@ fn plain_grid(
   proved require start < run.size and is_run(run, options) and down.are_links(run, next_wider)
   proved require max_rows >= if heads_entry(run, start) { 2 } else { 1 }
   claim is_band(result, run[start..], max_rows, options) and result.slots.size >= 1
+  claim if max_rows >= run.size - start { result.slots.size == run.size - start }
+  claim every rows in 1..=max_rows {
+    every end in start + result.slots.size..=run.size {
+      if fits(run, start, end, rows, options) {
+        end == start + result.slots.size and rows >= result.rows
+      }
+    }
+  }
 
   slots = match options.direction {
     :down => {
       fit = down.search(run, next_wider, start, max_rows, options)
       spec needed = if heads_entry(run, start) { 2 } else { 1 }
       prove rules.fits_down(run, start, start + needed, needed, options.width, options.gap)
+      prove if max_rows >= run.size - start { fit.end == run.size } by {
+        prove rules.fits_down(run, start, run.size, run.size - start, options.width, options.gap)
+      }
+
+      proof down.one_row_has_no_titles(run, start, fit.end, options.width, options.gap)
       down.slots(run[start..], List.filled(fit.end - start, Span(1)), fit.line_size)
     }
     :across => {
       fit = across.search(run[start..], max_rows, options)
       prove rules.fits_across(run[start..], 1, 1, max_rows, options)
+      prove if max_rows >= run.size - start { fit.end == run.size - start } by {
+        prove rules.column_width(run[start..], run.size - start, 1, 0) <= options.width by {
+          across.no_wider_than_items(run[start..], run.size - start, options.width)
+        }
+
+        prove rules.fits_across(run[start..], run.size - start, 1, max_rows, options)
+      }
+
       across.slots(List.filled(fit.end, Span(1)), fit.line_size, max_rows)
     }
   }

@@ -192,10 +192,22 @@ proof fn first_row_limits(
   }
 }
 
+pub proof fn no_wider_than_items(items: [Item], count: Int, width: Int) {
+  require width >= 0 and every item in items { item.width <= width }
+  claim column_width(items, count, 1, 0) <= width
+
+  if count > 0 { no_wider_than_items(items, count - 1, width) }
+}
+
 // Fills rows of this many columns, with a slot for each span until the rows run out. A span that's
 // longer than what's left of a row starts the next.
 pub fn slots(spans: [Span], columns: Size, max_rows: Size) -> List<Slot> {
   claim result.size <= spans.size and every slot in result { slot.row < max_rows }
+  claim if columns >= 1 and every span in spans { span == 1 } {
+    result.size == min(spans.size, max_rows * columns)
+      and every i, slot in result { slot.row * columns <= i }
+  }
+
   claim result.size >= 1 or spans.size == 0 or max_rows == 0
   claim result.size == 0 or (result[0].row == 0 and result[0].column == 0)
   claim every j in 0..result.size {
@@ -205,6 +217,13 @@ pub fn slots(spans: [Span], columns: Size, max_rows: Size) -> List<Slot> {
   var placed = List<Slot>(), row = 0, column = 0
   for index, span in spans {
     invariant placed.size == index and row <= max_rows
+    invariant if columns >= 1 and every each in spans { each == 1 } {
+      index == row * columns + column
+        and column <= columns
+        and index <= max_rows * columns
+        and every i, slot in placed { slot.row * columns <= i }
+    }
+
     invariant if index == 0 {
       row == 0 and column == 0
     } else {

@@ -120,6 +120,18 @@ fn reach(items: [Item], next_wider: [Int], start: Size, rows: Size, options: Opt
   items.size
 }
 
+pub proof fn one_row_has_no_titles(items: [Item], start: Int, end: Int, room: Int, gap: Int) {
+  claim if fits_down(items, start, end, 1, room, gap) {
+    every index in start..end { not heads_entry(items, index) }
+  }
+
+  decreases end - start
+
+  if start < end {
+    one_row_has_no_titles(items, start + 1, end, room - widest(items, start, start + 1) - gap, gap)
+  }
+}
+
 // Fills columns of this many rows, with a slot for each span. It passes over a cell that an item
 // to the left spills across, and over one where a title's entry couldn't go below it.
 pub fn slots(items: [Item], spans: [Span], rows: Size) -> List<Slot> {

@@ -154,3 +154,23 @@ pub spec fn are_titles_kept(cells: [Cell], items: [Item]) -> Bool {
     if heads_entry(items, index - 1) { is_directly_below(cells[index], cells[index - 1]) }
   }
 }
+
+// Whether the items in `start..end` fit in this many rows, in any grid that's read in the options'
+// direction.
+pub spec fn fits(items: [Item], start: Int, end: Int, rows: Int, options: Options) -> Bool {
+  0 <= start < end <= items.size and match options.direction {
+    :down => fits_down(items, start, end, rows, options.width, options.gap)
+    :across => any columns in 1..=items.size - start {
+      fits_across(items[start..], end - start, columns, rows, options)
+    }
+  }
+}
+
+// No grid of all the items fits in fewer rows than the cells take.
+pub spec fn is_shortest(cells: [Cell], items: [Item], options: Options) -> Bool {
+  every rows in 1..=items.size {
+    if fits(items, 0, items.size, rows, options) {
+      every cell in cells { cell.row < rows }
+    }
+  }
+}

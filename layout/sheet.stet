@@ -15,7 +15,7 @@ pub type Sheet {
   // Where the next band goes.
   screen: Size = 0,
   band: Size = 0,
-  top: Size = 0,
+  pub readonly top: Size = 0,
 }
 
 // The cells so far keep every rule, and come before the next band. If the last of them is a title,
@@ -23,6 +23,7 @@ pub type Sheet {
 pub spec fn Sheet.holds(self, items: [Item]) -> Bool {
   @cells.size <= items.size
     and @has_rows(0)
+    and (@options.height is not none or @screen == 0)
     and (every index, cell in @cells { has_room(cell, items[index], @options) and @is_past(cell) })
     and (every j in 0..@cells.size {
       every i in 0..j { precedes(@cells[i], @cells[j], @options) }
@@ -62,6 +63,7 @@ pub fn Sheet.next_screen(edit self) {
 pub fn Sheet.make_room(edit self, items: [Item]) {
   proved require @holds(items) and (@options.height != 1 or not heads_entry(items, @cells.size))
   claim @holds(items) and @cells == old @cells and @options == old @options
+  claim if @options.height is none { @top == old @top }
   claim @has_rows(if heads_entry(items, @cells.size) { 2 } else { 1 })
 
   if @rows_left() is some(left) and left < titles.rows_needed(items, @cells.size) { @next_screen() }
@@ -96,6 +98,7 @@ pub fn Sheet.add_grid(edit self, items: [Item], grid: Grid, max_rows: Size) {
   claim @holds(items)
     and @cells.size == old @cells.size + grid.slots.size
     and @options == old @options
+  claim every cell in @cells[old @cells.size..] { cell.row < old @top + grid.rows }
 
   added = grid.slots.map(slot => @cell_for(slot, grid.edges))
   prove every i, cell in added { has_room(cell, items[@cells.size + i], @options) }
