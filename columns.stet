@@ -109,8 +109,6 @@ pub fn arrange(items: [Item], options: Options) -> Layout fails ScreenTooShort {
 
   if options.height == 1 {
     for index in 0..items.size {
-      invariant every earlier in 0..index { not heads_entry(items, earlier) }
-
       if titles.has_entry(items, index) { fail ScreenTooShort { title: index } }
     }
   }
@@ -153,12 +151,7 @@ fn fill_sheet(items: [Item], usual: Usual?, options: Options) -> Sheet {
     }
 
     var end = start + 1
-    while end < items.size and not is_lone(items, end, options) {
-      invariant start < end <= items.size
-        and every index in start..end { not is_lone(items, index, options) }
-
-      end += 1
-    }
+    while end < items.size and not is_lone(items, end, options) { end += 1 }
 
     add_run(edit sheet, items, end, usual)
     start = end

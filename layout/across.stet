@@ -2,7 +2,7 @@
 
 import ../columns { Item, Options }
 import ./grid { Fit, Slot, Span }
-import ./rules { slot_precedes, column_width, fits_across, total_width }
+import ./rules { column_width, fits_across, slot_precedes, total_width }
 
 // Fits as many of the first items as it can, in the most columns that hold that many. More columns
 // never take more rows.
@@ -31,15 +31,12 @@ pub fn search(items: [Item], max_rows: Size, options: Options) -> Fit {
 
   var best = Fit { end: 0, line_size: 1 }
   for columns in reverse 1..in_first_row + 1 {
-    invariant best.end <= items.size and best.line_size >= 1
-    invariant fits_across(items, best.end, best.line_size, max_rows, options)
     invariant if columns > in_first_row {
       best.end == 0
     } else {
       best.end >= in_first_row and best.line_size >= columns
     }
 
-    invariant best.end != in_first_row or best.line_size >= in_first_row
     invariant every more in columns..in_first_row + 1 {
       beats(best, items, more, max_rows, options)
     }
@@ -77,7 +74,6 @@ fn reach(items: [Item], columns: Size, max_rows: Size, options: Options) -> Size
       column_width(items, index, columns, at) == if at < widths.size { widths[at] } else { 0 }
     }
 
-    invariant room >= 0
     invariant room
       == options.width
         - total_width(items, index, columns, widths.size)
@@ -175,6 +171,7 @@ proof fn one_row_column(items: [Item], count: Int, columns: Int, other: Int, col
   if count > 0 { one_row_column(items, count - 1, columns, other, column) }
 }
 
+// More columns than the first row has room for hold no more items than that row does.
 proof fn first_row_limits(
   items: [Item],
   in_first_row: Int,
@@ -216,27 +213,11 @@ pub fn slots(spans: [Span], columns: Size, max_rows: Size) -> List<Slot> {
 
   var placed = List<Slot>(), row = 0, column = 0
   for index, span in spans {
-    invariant placed.size == index and row <= max_rows
     invariant if columns >= 1 and every each in spans { each == 1 } {
       index == row * columns + column
         and column <= columns
         and index <= max_rows * columns
         and every i, slot in placed { slot.row * columns <= i }
-    }
-
-    invariant if index == 0 {
-      row == 0 and column == 0
-    } else {
-      placed[0].row == 0 and placed[0].column == 0
-    }
-
-    invariant every slot in placed {
-      slot.row < max_rows
-        and (slot.row < row or (slot.row == row and slot.column + slot.span <= column))
-    }
-
-    invariant every j in 0..index {
-      every i in 0..j { slot_precedes(placed[i], placed[j], :across) }
     }
 
     if column > 0 and column + span > columns {

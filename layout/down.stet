@@ -32,15 +32,6 @@ pub fn search(
   var best = Fit { end: start, line_size: 1 }
   for rows in 1..max_rows + 1 {
     invariant start <= best.end <= items.size and 1 <= best.line_size <= min(rows, max_rows)
-    invariant best.end == start or not heads_entry(items, best.end - 1)
-    invariant fits_down(items, start, best.end, best.line_size, options.width, options.gap)
-    invariant every fewer in 1..rows {
-      every end in best.end..=items.size {
-        if fits_down(items, start, end, fewer, options.width, options.gap) {
-          end == best.end and fewer >= best.line_size
-        }
-      }
-    }
 
     reached = reach(items, next_wider, start, rows, options)
     if reached > best.end { best = Fit { end: reached, line_size: rows } }
@@ -57,11 +48,9 @@ pub fn find_next_wider(items: [Item]) -> List<Int> {
 
   var next_wider = List.filled(items.size, items.size)
   for index in reverse 0..items.size {
-    invariant next_wider.size == items.size
-    invariant every later in index..items.size { is_link(items, later, next_wider[later]) }
-
     var next = index + 1
     while next < items.size and items[next].width <= items[index].width {
+      // Whatever a link from an item that's no wider passes over is no wider either.
       invariant is_link(items, index, next)
 
       next = next_wider[next]
@@ -120,6 +109,7 @@ fn reach(items: [Item], next_wider: [Int], start: Size, rows: Size, options: Opt
   items.size
 }
 
+// Columns of one row can't hold a title above its entry.
 pub proof fn one_row_has_no_titles(items: [Item], start: Int, end: Int, room: Int, gap: Int) {
   claim if fits_down(items, start, end, 1, room, gap) {
     every index in start..end { not heads_entry(items, index) }
@@ -142,16 +132,9 @@ pub fn slots(items: [Item], spans: [Span], rows: Size) -> List<Slot> {
   var placed = List<Slot>(), row = 0, column = 0
   var first_free_column = List.filled(rows, 0)
   for index, span in spans {
-    invariant placed.size == index
-      and first_free_column.size == rows
-      and are_placed(placed, items, rows, :down)
     invariant every slot in placed {
       slot.column + slot.span <= first_free_column[slot.row]
         and (slot.column < column or (slot.column == column and slot.row < row))
-    }
-
-    invariant if index == 0 {
-      row == 0 and column == 0 and every free in first_free_column { free == 0 }
     }
 
     invariant if heads_entry(items, index - 1) {

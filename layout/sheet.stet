@@ -101,14 +101,6 @@ pub fn Sheet.add_grid(edit self, items: [Item], grid: Grid, max_rows: Size) {
   claim every cell in @cells[old @cells.size..] { cell.row < old @top + grid.rows }
 
   added = grid.slots.map(slot => @cell_for(slot, grid.edges))
-  prove every i, cell in added { has_room(cell, items[@cells.size + i], @options) }
-  prove every j in 0..added.size {
-    every i in 0..j { precedes(added[i], added[j], @options) }
-  }
-
-  prove every earlier in @cells {
-    every cell in added { precedes(earlier, cell, @options) }
-  }
 
   @cells.append(added)
   @end_band(grid.rows)

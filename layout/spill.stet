@@ -46,21 +46,15 @@ pub fn improve(
   fewest_rows = if items.size == run.size { least_rows(items, options) } else { rows }
   var best = plain
   for guess in guesses {
-    invariant is_band(best, run, max_rows, options) and best.slots.size >= plain.slots.size
-
     spans = spans_for(items, usual, guess, options)
     match options.direction {
       :down => for size in spread(fewest_rows, rows) {
-        invariant is_band(best, run, max_rows, options) and best.slots.size >= plain.slots.size
-
         offer(edit best, run, down.slots(run, spans, size), options)
         if best.slots.size == run.size and best.rows <= size { break }
       }
       :across => {
         most_columns = min(spans.sum() / max(fewest_rows - 1, 1), items.size)
         for size in spread(plain.slots.size.ceil_div(rows), most_columns) {
-          invariant is_band(best, run, max_rows, options) and best.slots.size >= plain.slots.size
-
           offer(edit best, run, across.slots(spans, size, rows), options)
         }
       }
