@@ -5,15 +5,9 @@
 
 pub module
 
-import ./layout/across
-import ./layout/down
-import ./layout/grid { Grid, Span }
-import ./layout/rules {
-  is_shortest, are_titles_kept, fits, has_room, heads_entry, is_band, is_directly_below, is_run,
-  precedes,
-}
-import ./layout/sheet as sheets { Sheet }
-import ./layout/spill { Usual }
+import ./layout/flow { fill_sheet, widths_in_columns }
+import ./layout/rules { are_titles_kept, has_room, heads_entry, is_run, is_shortest, precedes }
+import ./layout/spill
 import ./layout/titles
 
 pub data Item { width: Size, is_title: Bool = false }
@@ -102,7 +96,7 @@ pub fn arrange(items: [Item], options: Options) -> Layout fails ScreenTooShort {
     every cell in result.cells { cell.screen == 0 }
   }
 
-  // `plain_grid` claims the same of each band, where there are several.
+  // `flow.plain_grid` claims the same of each band, where there are several.
   claim if succeeds and not options.spill and options.height is none and is_run(items, options) {
     is_shortest(result.cells, items, options)
   }
@@ -122,150 +116,6 @@ pub fn arrange(items: [Item], options: Options) -> Layout fails ScreenTooShort {
   }
 
   Layout { screens: screens_of(sheet.cells), cells: sheet.cells }
-}
-
-// Nothing spills if `usual` is none.
-fn fill_sheet(items: [Item], usual: Usual?, options: Options) -> Sheet {
-  proved require options.height != 1
-    or every index in 0..items.size { not heads_entry(items, index) }
-  claim result.options == options and result.cells.size == items.size and result.holds(items)
-  claim if usual is none and options.height is none and is_run(items, options) {
-    is_shortest(result.cells, items, options)
-  }
-
-  var sheet = Sheet.new(options), start = 0
-  while start < items.size {
-    invariant sheet.options == options and sheet.cells.size == start and sheet.holds(items)
-    invariant if usual is none and options.height is none and is_run(items, options) {
-      if start == 0 {
-        sheet.top == 0
-      } else {
-        start == items.size and is_shortest(sheet.cells, items, options)
-      }
-    }
-
-    if is_lone(items, start, options) {
-      sheet.add_lone(items)
-      start += 1
-      continue
-    }
-
-    var end = start + 1
-    while end < items.size and not is_lone(items, end, options) { end += 1 }
-
-    add_run(edit sheet, items, end, usual)
-    start = end
-  }
-
-  sheet
-}
-
-// Whether this item gets a row to itself.
-fn is_lone(items: [Item], index: Size, options: Options) -> Bool {
-  items[index].width > options.width or titles.needs_own_row(items, index, options)
-}
-
-fn widths_in_columns(items: [Item], options: Options) -> List<Size> {
-  var widths = List<Size>()
-  for index, item in items {
-    if not is_lone(items, index, options) { widths.push(item.width) }
-  }
-
-  widths
-}
-
-// Adds the next items up to `end`, which may share rows, as one band on each screen that they
-// reach.
-fn add_run(edit sheet: Sheet, items: [Item], end: Size, usual: Usual?) {
-  proved require sheet.cells.size <= end <= items.size and sheet.holds(items)
-  proved require is_run(items[sheet.cells.size..end], sheet.options)
-    and not heads_entry(items, end - 1)
-  proved require sheet.options.height != 1
-    or every index in 0..items.size { not heads_entry(items, index) }
-  claim sheet.options == old sheet.options and sheet.cells.size == end and sheet.holds(items)
-  spec is_only_band = usual is none
-    and old sheet.options.height is none
-    and old sheet.cells.size == 0
-    and old sheet.top == 0
-    and end == items.size
-  claim if is_only_band { is_shortest(sheet.cells, items, sheet.options) }
-
-  options = sheet.options
-  first = sheet.cells.size
-  run = items[first..end]
-  next_wider = down.find_next_wider(run)
-  while sheet.cells.size < end {
-    invariant sheet.options == options and first <= sheet.cells.size <= end and sheet.holds(items)
-    invariant if is_only_band {
-      if sheet.cells.size == 0 {
-        sheet.top == 0
-      } else {
-        sheet.cells.size == end and is_shortest(sheet.cells, items, options)
-      }
-    }
-
-    start = sheet.cells.size - first
-    sheet.make_room(items)
-    max_rows = sheet.rows_left() else (run.size - start)
-    var band = plain_grid(run, next_wider, start, max_rows, options)
-    if usual is some(widths) {
-      band = spill.improve(run[start..], band, max_rows, widths, options)
-    }
-
-    prove is_band(band, items[sheet.cells.size..], max_rows, options)
-    sheet.add_grid(items, band, max_rows)
-    if sheet.cells.size < end { sheet.next_screen() }
-  }
-}
-
-// The grid without spills that holds the most items from `start` on, in the fewest rows.
-fn plain_grid(
-  run: [Item],
-  next_wider: [Int],
-  start: Size,
-  max_rows: Size,
-  options: Options,
-) -> Grid {
-  proved require start < run.size and is_run(run, options) and down.are_links(run, next_wider)
-  proved require max_rows >= if heads_entry(run, start) { 2 } else { 1 }
-  claim is_band(result, run[start..], max_rows, options) and result.slots.size >= 1
-  claim if max_rows >= run.size - start { result.slots.size == run.size - start }
-  claim every rows in 1..=max_rows {
-    every end in start + result.slots.size..=run.size {
-      if fits(run, start, end, rows, options) {
-        end == start + result.slots.size and rows >= result.rows
-      }
-    }
-  }
-
-  slots = match options.direction {
-    :down => {
-      fit = down.search(run, next_wider, start, max_rows, options)
-      spec needed = if heads_entry(run, start) { 2 } else { 1 }
-      prove rules.fits_down(run, start, start + needed, needed, options.width, options.gap)
-      prove if max_rows >= run.size - start { fit.end == run.size } by {
-        prove rules.fits_down(run, start, run.size, run.size - start, options.width, options.gap)
-      }
-
-      proof down.one_row_has_no_titles(run, start, fit.end, options.width, options.gap)
-      down.slots(run[start..], List.filled(fit.end - start, Span(1)), fit.line_size)
-    }
-    :across => {
-      fit = across.search(run[start..], max_rows, options)
-      prove rules.fits_across(run[start..], 1, 1, max_rows, options)
-      prove if max_rows >= run.size - start { fit.end == run.size - start } by {
-        prove rules.column_width(run[start..], run.size - start, 1, 0) <= options.width by {
-          across.no_wider_than_items(run[start..], run.size - start, options.width)
-        }
-
-        prove rules.fits_across(run[start..], run.size - start, 1, max_rows, options)
-      }
-
-      across.slots(List.filled(fit.end, Span(1)), fit.line_size, max_rows)
-    }
-  }
-
-  grid.measure(run[start..], slots, options) else panic("the search found that these items fit")
 }
 
 // In either direction, the items of a row come in the order of their offsets.
