@@ -15,3 +15,12 @@
 5. A title is never parted from its first entry.
 6. No screen is taller than the height that I gave.
 7. Turning spilling on never makes my listing longer.
+
+## Other rules
+- A title that's followed by another title, or by nothing, heads an empty section, and may end a column or a screen. Sections don't nest.
+- Reading down, a title whose first entry is too wide has a row to itself too.
+- Reading across, of the grids with the fewest rows, the one with the most columns is used.
+- Spare width is left at the right. Columns aren't stretched.
+- No items make no screens.
+- The median and the widest tenth are taken over the whole listing, without the items that have a row to themselves.
+- An item never spills across a column that would have no item of its own.
