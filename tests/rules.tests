@@ -109,3 +109,14 @@ test "one long item can spill among items of no width" {
     direction: each(Direction.all),
   })
 }
+
+test "the rules hold at both ends of each number's range" {
+  most = 1 << 56
+  items = [1, 0, most, 1, 1, most - 1, 1, 0, 1, 1, 1, 1].map(width => entry(width))
+  _ = check_with_and_without_spills(items, Options {
+    width: each(0, 1, most - 1, most),
+    gap: each(0, 1, most),
+    direction: each(Direction.all),
+    height: each(none, 1, most),
+  })
+}
