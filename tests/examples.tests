@@ -162,3 +162,31 @@ test "nothing spills unless it saves a row" {
     "watermelon  c",
   ]
 }
+
+test "an item spills if it's over twice the median width, and not if it's just twice" {
+  options = Options { width: 11, gap: 1, direction: :across, spill: true }
+  expect picture("aa bb cc dd lemon ee ff gg hh ii", options) == [
+    "aa bb cc dd",
+    "lemon ee ff",
+    "gg hh ii",
+  ]
+
+  expect picture("aa bb cc dd lime ee ff gg hh ii", options) == [
+    "aa bb   cc",
+    "dd lime ee",
+    "ff gg   hh",
+    "ii",
+  ]
+}
+
+test "long items don't spill if they're over a tenth of the listing" {
+  options = Options { width: 11, gap: 1, direction: :across, spill: true }
+  words = "aa bb cc dd lemon ee ff mango gg hh"
+  expect picture(words, options) == picture(words, Options { ..options, spill: false })
+  expect picture(words + " ii jj kk ll", options) == [
+    "aa bb cc dd",
+    "lemon ee ff",
+    "mango gg hh",
+    "ii jj kk ll",
+  ]
+}

@@ -9,7 +9,7 @@ fn heads_entry(items: [Item], index: Int) -> Bool {
   items[index].is_title and items.get(index + 1)?.is_title == false
 }
 
-fn is_alone(items: [Item], index: Int, options: Options) -> Bool {
+pub fn is_alone(items: [Item], index: Int, options: Options) -> Bool {
   items[index].width > options.width
     or (items[index].is_title and options.direction is :across)
     or (heads_entry(items, index) and items[index + 1].width > options.width)

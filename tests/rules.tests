@@ -3,6 +3,7 @@
 
 import columns { Direction, Item, Layout, Options, arrange, entry }
 import random
+import ./model { is_alone }
 
 fn row_count(layout: Layout) -> Int { layout.screens.sum(screen => screen.rows.size) }
 
@@ -49,12 +50,35 @@ fn check_rules(items: [Item], options: Options, layout: Layout) {
   }
 }
 
+// Only a rare, very long item spills, and only across columns that have items of their own.
+fn check_spills(items: [Item], options: Options, layout: Layout) {
+  var widths = List<Size>()
+  for index, item in items {
+    if not is_alone(items, index, options) { widths.push(item.width) }
+  }
+
+  widths.sort()
+  for index, cell in layout.cells {
+    if cell.span == 1 { continue }
+    width = items[index].width
+    expect not is_alone(items, index, options)
+    expect width > 2 * widths[(widths.size - 1) / 2]
+    expect widths.count(other => other >= width) <= widths.size.ceil_div(10)
+
+    owners = layout.cells.filter(other => other.band == cell.band and other.span == 1)
+    for column in cell.column..cell.column + cell.span {
+      expect owners.any(other => other.column == column)
+    }
+  }
+}
+
 // Returns whether anything spilled.
 fn check_with_and_without_spills(items: [Item], options: Options) -> Bool {
   plain = arrange(items, options)
   spilled = arrange(items, Options { ..options, spill: true })
   check_rules(items, options, plain)
   check_rules(items, options, spilled)
+  check_spills(items, options, spilled)
 
   expect plain.cells.all(cell => cell.span == 1)
   expect spilled == plain or row_count(spilled) < row_count(plain)
@@ -99,6 +123,30 @@ test "the rules hold for listings with a few long items" {
   }
 
   expect spill_count >= 40
+}
+
+// The seed above never changes, and its long items are seldom near either limit.
+test "the rules hold where the long items are barely long or rare enough" (seed: u64) {
+  var rng = random.new(seed)
+  for _ in 0..10 {
+    usual = 1 + rng.below(4)
+    items = List.filled_by(5 + rng.below(40), _ => Item {
+      width: match rng.below(16) {
+        0 | 1 => 2 * usual + rng.below(3)
+        2 => rng.below(40)
+        3 => usual + 1
+        else => usual
+      },
+      is_title: rng.below(20) == 0,
+    })
+
+    _ = check_with_and_without_spills(items, Options {
+      width: 8 + rng.below(25),
+      gap: rng.below(2),
+      direction: Direction.all[rng.below(2)],
+      height: Tall.of(rng.below(5)),
+    })
+  }
 }
 
 test "one long item can spill among items of no width" {
