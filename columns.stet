@@ -96,6 +96,12 @@ pub fn arrange(items: [Item], options: Options) -> Layout fails ScreenTooShort {
     every cell in result.cells { cell.screen == 0 }
   }
 
+  claim if succeeds { rules.lists_every_cell(result.screens, result.cells) }
+  claim if succeeds { rules.lists_only_cells(result.screens, result.cells) }
+  claim if succeeds {
+    rules.goes_left_to_right(result.screens, result.cells, options.gap)
+  }
+
   // `flow.plain_grid` claims the same of each band, where there are several.
   claim if succeeds and not options.spill and options.height is none and is_run(items, options) {
     is_shortest(result.cells, items, options)
@@ -120,8 +126,13 @@ pub fn arrange(items: [Item], options: Options) -> Layout fails ScreenTooShort {
 
 // In either direction, the items of a row come in the order of their offsets.
 fn screens_of(cells: [Cell]) -> List<Screen> {
+  claim rules.lists_every_cell(result, cells) and rules.lists_only_cells(result, cells)
+
   var screens = List<Screen>()
   for index, cell in cells {
+    invariant rules.lists_every_cell(screens, cells[..index])
+    invariant rules.lists_only_cells(screens, cells[..index])
+
     screens.grow_to(cell.screen + 1, Screen { rows: [] })
     edit rows = screens[cell.screen].rows
     rows.grow_to(cell.row + 1, [])

@@ -1,7 +1,7 @@
 // The terms that the claims are written in. They're never compiled, and share nothing with the
 // code.
 
-import ../columns { Cell, Direction, Item, Options }
+import ../columns { Cell, Direction, Item, Options, Screen }
 import ./grid { Grid, Slot }
 
 pub spec fn heads_entry(items: [Item], index: Int) -> Bool {
@@ -171,6 +171,42 @@ pub spec fn is_shortest(cells: [Cell], items: [Item], options: Options) -> Bool 
   every rows in 1..=items.size {
     if fits(items, 0, items.size, rows, options) {
       every cell in cells { cell.row < rows }
+    }
+  }
+}
+
+// Each item is listed in the row and the screen that its cell names.
+pub spec fn lists_every_cell(screens: [Screen], cells: [Cell]) -> Bool {
+  every index, cell in cells {
+    cell.screen < screens.size
+      and cell.row < screens[cell.screen].rows.size
+      and screens[cell.screen].rows[cell.row].has(index)
+  }
+}
+
+// Each row lists only the items whose cells are in it, once each and in their order.
+pub spec fn lists_only_cells(screens: [Screen], cells: [Cell]) -> Bool {
+  every number, screen in screens {
+    every row, indexes in screen.rows {
+      every at, index in indexes {
+        index < cells.size
+          and cells[index].screen == number
+          and cells[index].row == row
+          and (at == 0 or indexes[at - 1] < index)
+      }
+    }
+  }
+}
+
+// Drawing each row's items in turn never has to go back, and leaves the gap between them.
+pub spec fn goes_left_to_right(screens: [Screen], cells: [Cell], gap: Int) -> Bool {
+  every screen in screens {
+    every row in screen.rows {
+      every at in 1..row.size {
+        cells.get(row[at - 1]) is some(left)
+          and cells.get(row[at]) is some(right)
+          and left.offset + left.width + gap <= right.offset
+      }
     }
   }
 }
