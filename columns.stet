@@ -97,6 +97,7 @@ pub fn arrange(items: [Item], options: Options) -> Layout fails ScreenTooShort {
   }
 
   claim if succeeds { rules.lists_every_cell(result.screens, result.cells) }
+  claim if succeeds { rules.has_no_blanks(result.screens) }
   claim if succeeds { rules.lists_only_cells(result.screens, result.cells) }
   claim if succeeds {
     rules.goes_left_to_right(result.screens, result.cells, options.gap)
@@ -127,11 +128,13 @@ pub fn arrange(items: [Item], options: Options) -> Layout fails ScreenTooShort {
 // In either direction, the items of a row come in the order of their offsets.
 fn screens_of(cells: [Cell]) -> List<Screen> {
   claim rules.lists_every_cell(result, cells) and rules.lists_only_cells(result, cells)
+  claim if rules.skips_nothing(cells) { rules.has_no_blanks(result) }
 
   var screens = List<Screen>()
   for index, cell in cells {
     invariant rules.lists_every_cell(screens, cells[..index])
     invariant rules.lists_only_cells(screens, cells[..index])
+    invariant if rules.skips_nothing(cells) { rules.has_no_blanks(screens) }
 
     screens.grow_to(cell.screen + 1, Screen { rows: [] })
     edit rows = screens[cell.screen].rows

@@ -2,7 +2,7 @@
 
 import ../columns { Item, Options }
 import ./grid { Fit, Slot, Span }
-import ./rules { column_width, fits_across, slot_precedes, total_width }
+import ./rules { column_width, fits_across, slot_precedes, slots_skip_no_row, total_width }
 
 // Fits as many of the first items as it can, in the most columns that hold that many. More columns
 // never take more rows.
@@ -205,6 +205,7 @@ pub fn slots(spans: [Span], columns: Size, max_rows: Size) -> List<Slot> {
       and every i, slot in result { slot.row * columns <= i }
   }
 
+  claim slots_skip_no_row(result)
   claim result.size >= 1 or spans.size == 0 or max_rows == 0
   claim result.size == 0 or (result[0].row == 0 and result[0].column == 0)
   claim every j in 0..result.size {
@@ -213,6 +214,8 @@ pub fn slots(spans: [Span], columns: Size, max_rows: Size) -> List<Slot> {
 
   var placed = List<Slot>(), row = 0, column = 0
   for index, span in spans {
+    invariant slots_skip_no_row(placed) and placed.size == index
+    invariant if index == 0 { row == 0 and column == 0 } else { row == placed[index - 1].row }
     invariant if columns >= 1 and every each in spans { each == 1 } {
       index == row * columns + column
         and column <= columns

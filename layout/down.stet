@@ -2,7 +2,7 @@
 
 import ../columns { Item, Options }
 import ./grid { Fit, Slot, Span }
-import ./rules { are_placed, fits_down, heads_entry, widest }
+import ./rules { are_placed, fits_down, heads_entry, slots_skip_no_row, widest }
 import ./titles
 
 // Fits as many items as it can from `start` on, in the fewest rows that hold that many.
@@ -131,7 +131,14 @@ pub fn slots(items: [Item], spans: [Span], rows: Size) -> List<Slot> {
 
   var placed = List<Slot>(), row = 0, column = 0
   var first_free_column = List.filled(rows, 0)
+  spec var rows_used = 0
   for index, span in spans {
+    invariant slots_skip_no_row(placed) and 0 <= row <= rows_used <= index
+    invariant every at in 0..rows_used {
+      any slot in placed { slot.row == at }
+    }
+
+    invariant every at in rows_used..rows { first_free_column[at] == 0 }
     invariant every slot in placed {
       slot.column + slot.span <= first_free_column[slot.row]
         and (slot.column < column or (slot.column == column and slot.row < row))
@@ -149,6 +156,7 @@ pub fn slots(items: [Item], spans: [Span], rows: Size) -> List<Slot> {
 
     while row + needed > rows
         or max(first_free_column[row], first_free_column[row + needed - 1]) > column {
+      invariant row <= rows_used
       invariant row >= 0 and column >= 0 and (index > 0 or (row == 0 and column == 0))
       invariant every slot in placed {
         slot.column < column or (slot.column == column and slot.row < row)
@@ -168,6 +176,7 @@ pub fn slots(items: [Item], spans: [Span], rows: Size) -> List<Slot> {
     placed.push(Slot { row, column, span })
     first_free_column[row] = column + span
     row += 1
+    spec rows_used = max(rows_used, row)
   }
 
   placed

@@ -25,7 +25,6 @@ pub fn measure(items: [Item], wanted: [Slot], options: Options) -> Grid? {
   proved require wanted.size <= items.size
   claim if result is some(grid) {
     is_measured(grid, items, options)
-      and (grid.rows == 0 or any slot in wanted { slot.row + 1 == grid.rows })
       and grid.slots.size == wanted.size
       and every i, slot in grid.slots {
         slot.row == wanted[i].row

@@ -68,12 +68,20 @@ pub spec fn slot_precedes(a: Slot, b: Slot, direction: Direction) -> Bool {
   }
 }
 
-// The slots are for the first items. They start at the top left, go in order, stay within the rows
-// and put each title directly above its entry, if that has a slot.
+// No slot goes in a row until the row above it has one.
+pub spec fn slots_skip_no_row(slots: [Slot]) -> Bool {
+  every j, slot in slots {
+    slot.row <= j and (slot.row == 0 or any i in 0..j { slots[i].row + 1 == slot.row })
+  }
+}
+
+// The slots are for the first items. They start at the top left, go in order, stay within the rows,
+// skip none and put each title directly above its entry, if that has a slot.
 pub spec fn are_placed(slots: [Slot], items: [Item], max_rows: Int, direction: Direction) -> Bool {
   slots.size <= items.size
     and (slots.size == 0 or (slots[0].row == 0 and slots[0].column == 0))
     and (every slot in slots { slot.row < max_rows })
+    and slots_skip_no_row(slots)
     and (every j in 0..slots.size {
       every i in 0..j { slot_precedes(slots[i], slots[j], direction) }
     })
@@ -91,6 +99,7 @@ pub spec fn is_measured(grid: Grid, items: [Item], options: Options) -> Bool {
   grid.slots.size <= items.size
     and edges.size >= 1
     and edges[0] == 0
+    and (grid.rows == 0 or any slot in grid.slots { slot.row + 1 == grid.rows })
     and (every edge in edges { 0 <= edge <= options.width + options.gap })
     and (every j in 0..edges.size {
       every i in 0..j { edges[i] <= edges[j] }
@@ -142,6 +151,16 @@ pub spec fn precedes(a: Cell, b: Cell, options: Options) -> Bool {
     } else {
       a.column < b.column and a.offset <= b.offset
     }
+  }
+}
+
+// No cell goes on a screen until the one before it has a cell, or in a row until the one above has.
+pub spec fn skips_nothing(cells: [Cell]) -> Bool {
+  every j, cell in cells {
+    (if j == 0 { cell.screen == 0 } else { cell.screen <= cells[j - 1].screen + 1 })
+      and (cell.row == 0 or any i in 0..j {
+        cells[i].screen == cell.screen and cells[i].row + 1 == cell.row
+      })
   }
 }
 
@@ -208,5 +227,11 @@ pub spec fn goes_left_to_right(screens: [Screen], cells: [Cell], gap: Int) -> Bo
           and left.offset + left.width + gap <= right.offset
       }
     }
+  }
+}
+
+pub spec fn has_no_blanks(screens: [Screen]) -> Bool {
+  every screen in screens {
+    screen.rows.size >= 1 and every row in screen.rows { row.size >= 1 }
   }
 }

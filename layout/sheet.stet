@@ -4,7 +4,7 @@
 
 import ../columns { Cell, Item, Options }
 import ./grid { Grid, Slot }
-import ./rules { are_titles_kept, has_room, heads_entry, is_band, precedes }
+import ./rules { are_titles_kept, has_room, heads_entry, is_band, precedes, skips_nothing }
 import ./titles
 
 pub type Sheet {
@@ -29,6 +29,8 @@ pub spec fn Sheet.holds(self, items: [Item]) -> Bool {
       every i in 0..j { precedes(@cells[i], @cells[j], @options) }
     })
     and are_titles_kept(@cells, items)
+    and skips_nothing(@cells)
+    and @follows_on()
     and if heads_entry(items, @cells.size - 1) {
       title = @cells[@cells.size - 1]
       title.screen == @screen and title.row + 1 == @top and title.offset == 0 and @has_rows(1)
@@ -37,6 +39,13 @@ pub spec fn Sheet.holds(self, items: [Item]) -> Bool {
 
 pub spec fn Sheet.has_rows(self, rows: Int) -> Bool {
   if @options.height is some(height) { @top + rows <= height }
+}
+
+// The next band goes directly below the last, or at the top of the screen after it.
+spec fn Sheet.follows_on(self) -> Bool {
+  last = @cells.last() else return @screen == 0 and @top == 0
+  if @top == 0 { return last.screen + 1 == @screen }
+  last.screen == @screen and any cell in @cells { cell.screen == @screen and cell.row + 1 == @top }
 }
 
 spec fn Sheet.is_past(self, cell: Cell) -> Bool {
