@@ -2,7 +2,9 @@
 
 import ../columns { Item, Options }
 import ./grid { Fit, Slot, Span }
-import ./rules { column_width, fits_across, slot_precedes, slots_skip_no_row, total_width }
+import ./rules {
+  are_plain, column_width, fits_across, slot_precedes, slots_skip_no_row, total_width,
+}
 
 // Fits as many of the first items as it can, in the most columns that hold that many. More columns
 // never take more rows.
@@ -202,6 +204,7 @@ pub fn slots(spans: [Span], columns: Size, max_rows: Size) -> List<Slot> {
   claim result.size <= spans.size and every slot in result { slot.row < max_rows }
   claim if columns >= 1 and every span in spans { span == 1 } {
     result.size == min(spans.size, max_rows * columns)
+      and are_plain(result)
       and every i, slot in result { slot.row * columns <= i }
   }
 
@@ -219,6 +222,8 @@ pub fn slots(spans: [Span], columns: Size, max_rows: Size) -> List<Slot> {
     invariant if columns >= 1 and every each in spans { each == 1 } {
       index == row * columns + column
         and column <= columns
+        and are_plain(placed)
+        and (index == 0 or column == placed[index - 1].column + 1)
         and index <= max_rows * columns
         and every i, slot in placed { slot.row * columns <= i }
     }

@@ -2,7 +2,7 @@
 
 import ../columns { Item, Options }
 import ./grid { Fit, Slot, Span }
-import ./rules { are_placed, fits_down, heads_entry, slots_skip_no_row, widest }
+import ./rules { are_placed, are_plain, fits_down, heads_entry, slots_skip_no_row, widest }
 import ./titles
 
 // Fits as many items as it can from `start` on, in the fewest rows that hold that many.
@@ -128,11 +128,22 @@ pub fn slots(items: [Item], spans: [Span], rows: Size) -> List<Slot> {
   proved require spans.size <= items.size
   claim are_placed(result, items, rows, :down) and result.size <= spans.size
   claim result.size == spans.size or rows < 1 or (rows == 1 and heads_entry(items, result.size))
+  spec is_plain = every span in spans { span == 1 }
+  claim if is_plain { are_plain(result) }
 
   var placed = List<Slot>(), row = 0, column = 0
   var first_free_column = List.filled(rows, 0)
   spec var rows_used = 0
   for index, span in spans {
+    invariant if is_plain {
+      are_plain(placed)
+        and (index == 0
+          or (column == placed[index - 1].column and row == placed[index - 1].row + 1))
+        and every at, free in first_free_column {
+          free <= if at < row { column + 1 } else { column }
+        }
+    }
+
     invariant slots_skip_no_row(placed) and 0 <= row <= rows_used <= index
     invariant every at in 0..rows_used {
       any slot in placed { slot.row == at }
@@ -154,9 +165,17 @@ pub fn slots(items: [Item], spans: [Span], rows: Size) -> List<Slot> {
     needed = titles.rows_needed(items, index)
     if needed > rows { break }
 
+    spec last_column = column
     while row + needed > rows
         or max(first_free_column[row], first_free_column[row + needed - 1]) > column {
       invariant row <= rows_used
+      invariant if is_plain {
+        (column == last_column or (column == last_column + 1 and row == 0 and index > 0))
+          and every at, free in first_free_column {
+            free <= if at < row { column + 1 } else { column }
+          }
+      }
+
       invariant row >= 0 and column >= 0 and (index > 0 or (row == 0 and column == 0))
       invariant every slot in placed {
         slot.column < column or (slot.column == column and slot.row < row)

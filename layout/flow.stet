@@ -4,7 +4,7 @@ import ../columns { Item, Options }
 import ./across
 import ./down
 import ./grid { Grid, Span }
-import ./rules { fits, heads_entry, is_band, is_run, is_shortest }
+import ./rules { fits, heads_entry, is_band, is_run, is_shortest, is_tight, wastes_no_width }
 import ./sheet as sheets { Sheet }
 import ./spill { Usual }
 import ./titles
@@ -14,6 +14,7 @@ pub fn fill_sheet(items: [Item], usual: Usual?, options: Options) -> Sheet {
   proved require options.height != 1
     or every index in 0..items.size { not heads_entry(items, index) }
   claim result.options == options and result.cells.size == items.size and result.holds(items)
+  claim if usual is none { wastes_no_width(result.cells, items, options) }
   claim if usual is none and options.height is none and is_run(items, options) {
     is_shortest(result.cells, items, options)
   }
@@ -21,6 +22,7 @@ pub fn fill_sheet(items: [Item], usual: Usual?, options: Options) -> Sheet {
   var sheet = Sheet.new(options), start = 0
   while start < items.size {
     invariant sheet.options == options and sheet.cells.size == start and sheet.holds(items)
+    invariant if usual is none { wastes_no_width(sheet.cells, items, options) }
     invariant if usual is none and options.height is none and is_run(items, options) {
       if start == 0 {
         sheet.top == 0
@@ -68,6 +70,8 @@ fn add_run(edit sheet: Sheet, items: [Item], end: Size, usual: Usual?) {
   proved require sheet.options.height != 1
     or every index in 0..items.size { not heads_entry(items, index) }
   claim sheet.options == old sheet.options and sheet.cells.size == end and sheet.holds(items)
+  spec was_tight = usual is none and wastes_no_width(old sheet.cells, items, old sheet.options)
+  claim if was_tight { wastes_no_width(sheet.cells, items, sheet.options) }
   spec is_only_band = usual is none
     and old sheet.options.height is none
     and old sheet.cells.size == 0
@@ -81,6 +85,7 @@ fn add_run(edit sheet: Sheet, items: [Item], end: Size, usual: Usual?) {
   next_wider = down.find_next_wider(run)
   while sheet.cells.size < end {
     invariant sheet.options == options and first <= sheet.cells.size <= end and sheet.holds(items)
+    invariant if was_tight { wastes_no_width(sheet.cells, items, options) }
     invariant if is_only_band {
       if sheet.cells.size == 0 {
         sheet.top == 0
@@ -114,6 +119,7 @@ fn plain_grid(
   proved require start < run.size and is_run(run, options) and down.are_links(run, next_wider)
   proved require max_rows >= if heads_entry(run, start) { 2 } else { 1 }
   claim is_band(result, run[start..], max_rows, options) and result.slots.size >= 1
+  claim is_tight(result, run[start..], options.gap)
   claim if max_rows >= run.size - start { result.slots.size == run.size - start }
   claim every rows in 1..=max_rows {
     every end in start + result.slots.size..=run.size {

@@ -1,7 +1,7 @@
 // Sizes the columns of a band, once each of its items has a row and a column.
 
 import ../columns { Item, Options }
-import ./rules { is_measured }
+import ./rules { are_plain, is_measured, is_tight }
 
 pub type Span = Size where it >= 1
 
@@ -33,6 +33,8 @@ pub fn measure(items: [Item], wanted: [Slot], options: Options) -> Grid? {
       }
   }
 
+  claim if result is some(grid) and are_plain(wanted) { is_tight(grid, items, options.gap) }
+
   var rows = 0, columns = 0
   for done, slot in wanted {
     invariant every i in 0..done { wanted[i].row < rows and wanted[i].column < columns }
@@ -49,6 +51,11 @@ pub fn measure(items: [Item], wanted: [Slot], options: Options) -> Grid? {
   for index, slot in slots {
     invariant ending_in.size == columns
     invariant every i in 0..index { ending_in[slots[i].column + slots[i].span - 1].has(i) }
+    invariant every column, indexes in ending_in {
+      every i in indexes {
+        i < slots.size and slots[i].column + slots[i].span - 1 == column
+      }
+    }
 
     ending_in[slot.column + slot.span - 1].push(index)
   }
@@ -67,9 +74,21 @@ pub fn measure(items: [Item], wanted: [Slot], options: Options) -> Grid? {
       }
     }
 
+    // A column is only as wide as some item makes it.
+    invariant every at in 0..column {
+      edges[at + 1] == edges[at] or any i, slot in slots {
+        slot.column + slot.span == at + 1
+          and edges[slot.column] + items[i].width + options.gap == edges[at + 1]
+      }
+    }
+
     var edge = edges[column]
     for done, index in indexes {
       invariant edge >= edges[column]
+      invariant edge == edges[column] or any i in indexes[..done] {
+        edges[slots[i].column] + items[i].width + options.gap == edge
+      }
+
       invariant every i in indexes[..done] {
         i < slots.size
           and slots[i].column <= column

@@ -111,6 +111,23 @@ pub spec fn is_measured(grid: Grid, items: [Item], options: Options) -> Bool {
     }
 }
 
+// Nothing spills, and no column is left empty.
+pub spec fn are_plain(slots: [Slot]) -> Bool {
+  every slot in slots {
+    slot.span == 1 and (slot.column == 0 or any left in slots { left.column + 1 == slot.column })
+  }
+}
+
+// Nothing spills, and each column has an item that fills it.
+pub spec fn is_tight(grid: Grid, items: [Item], gap: Int) -> Bool {
+  grid.slots.size <= items.size and are_plain(grid.slots) and every slot in grid.slots {
+    slot.column + 1 < grid.edges.size and any i, other in grid.slots {
+      other.column == slot.column
+        and grid.edges[slot.column] + items[i].width + gap == grid.edges[slot.column + 1]
+    }
+  }
+}
+
 // The grid can go on a screen as a band: it's placed and measured, and doesn't end between a title
 // and its entry.
 pub spec fn is_band(grid: Grid, items: [Item], max_rows: Int, options: Options) -> Bool {
@@ -161,6 +178,41 @@ pub spec fn skips_nothing(cells: [Cell]) -> Bool {
       and (cell.row == 0 or any i in 0..j {
         cells[i].screen == cell.screen and cells[i].row + 1 == cell.row
       })
+  }
+}
+
+// In a band, cells that start in the same column start at the same offset, and those that end in
+// the same column end at the same offset.
+pub spec fn are_aligned(cells: [Cell]) -> Bool {
+  every a in cells {
+    every b in cells {
+      if a.band == b.band {
+        (if a.column == b.column { a.offset == b.offset })
+          and if a.column + a.span == b.column + b.span { a.offset + a.width == b.offset + b.width }
+      }
+    }
+  }
+}
+
+// Each cell takes one column, and some item in that column fills it. The first column is at the
+// left edge, and each of the others is exactly the gap from the one before it.
+pub spec fn wastes_no_width(cells: [Cell], items: [Item], options: Options) -> Bool {
+  cells.size <= items.size and every cell in cells {
+    cell.span == 1
+      and (any i, other in cells {
+        other.band == cell.band
+          and other.column == cell.column
+          and cell.width == min(items[i].width, options.width)
+      })
+      and if cell.column == 0 {
+        cell.offset == 0
+      } else {
+        any left in cells {
+          left.band == cell.band
+            and left.column + 1 == cell.column
+            and left.offset + left.width + options.gap == cell.offset
+        }
+      }
   }
 }
 

@@ -4,7 +4,10 @@
 
 import ../columns { Cell, Item, Options }
 import ./grid { Grid, Slot }
-import ./rules { are_titles_kept, has_room, heads_entry, is_band, precedes, skips_nothing }
+import ./rules {
+  are_aligned, are_titles_kept, has_room, heads_entry, is_band, is_tight, precedes, skips_nothing,
+  wastes_no_width,
+}
 import ./titles
 
 pub type Sheet {
@@ -29,6 +32,7 @@ pub spec fn Sheet.holds(self, items: [Item]) -> Bool {
       every i in 0..j { precedes(@cells[i], @cells[j], @options) }
     })
     and are_titles_kept(@cells, items)
+    and are_aligned(@cells)
     and skips_nothing(@cells)
     and @follows_on()
     and if heads_entry(items, @cells.size - 1) {
@@ -83,6 +87,7 @@ pub fn Sheet.add_lone(edit self, items: [Item]) {
   proved require @holds(items) and @cells.size < items.size
   proved require @options.height != 1 or not heads_entry(items, @cells.size)
   claim @holds(items) and @cells.size == old @cells.size + 1 and @options == old @options
+  claim if wastes_no_width(old @cells, items, @options) { wastes_no_width(@cells, items, @options) }
 
   @make_room(items)
   item = items[@cells.size]
@@ -108,6 +113,10 @@ pub fn Sheet.add_grid(edit self, items: [Item], grid: Grid, max_rows: Size) {
     and @cells.size == old @cells.size + grid.slots.size
     and @options == old @options
   claim every cell in @cells[old @cells.size..] { cell.row < old @top + grid.rows }
+  claim if wastes_no_width(old @cells, items, @options)
+      and is_tight(grid, items[old @cells.size..], @options.gap) {
+    wastes_no_width(@cells, items, @options)
+  }
 
   added = grid.slots.map(slot => @cell_for(slot, grid.edges))
 
