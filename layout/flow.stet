@@ -4,7 +4,10 @@ import ../columns { Item, Options }
 import ./across
 import ./down
 import ./grid { Grid, Span }
-import ./rules { fits, heads_entry, is_band, is_run, is_shortest, is_tight, wastes_no_width }
+import ./rules {
+  can_share_rows, fits, heads_entry, is_band, is_run, is_shortest, is_tight, stands_alone,
+  wastes_no_width,
+}
 import ./sheet as sheets { Sheet }
 import ./spill { Usual }
 import ./titles
@@ -22,6 +25,7 @@ pub fn fill_sheet(items: [Item], usual: Usual?, options: Options) -> Sheet {
   var sheet = Sheet.new(options), start = 0
   while start < items.size {
     invariant sheet.options == options and sheet.cells.size == start and sheet.holds(items)
+    invariant sheet.may_break(items)
     invariant if usual is none { wastes_no_width(sheet.cells, items, options) }
     invariant if usual is none and options.height is none and is_run(items, options) {
       if start == 0 {
@@ -49,6 +53,9 @@ pub fn fill_sheet(items: [Item], usual: Usual?, options: Options) -> Sheet {
 
 // Whether this item gets a row to itself.
 fn is_lone(items: [Item], index: Size, options: Options) -> Bool {
+  proved require index < items.size
+  claim result == stands_alone(items, index, options)
+
   items[index].width > options.width or titles.needs_own_row(items, index, options)
 }
 
@@ -65,11 +72,13 @@ pub fn widths_in_columns(items: [Item], options: Options) -> List<Size> {
 // reach.
 fn add_run(edit sheet: Sheet, items: [Item], end: Size, usual: Usual?) {
   proved require sheet.cells.size <= end <= items.size and sheet.holds(items)
-  proved require is_run(items[sheet.cells.size..end], sheet.options)
-    and not heads_entry(items, end - 1)
+  proved require sheet.may_break(items) and sheet.cells.size < end
+  proved require can_share_rows(items, sheet.cells.size, end, sheet.options)
+  proved require end == items.size or stands_alone(items, end, sheet.options)
   proved require sheet.options.height != 1
     or every index in 0..items.size { not heads_entry(items, index) }
   claim sheet.options == old sheet.options and sheet.cells.size == end and sheet.holds(items)
+  claim sheet.may_break(items)
   spec was_tight = usual is none and wastes_no_width(old sheet.cells, items, old sheet.options)
   claim if was_tight { wastes_no_width(sheet.cells, items, sheet.options) }
   spec is_only_band = usual is none
@@ -85,6 +94,7 @@ fn add_run(edit sheet: Sheet, items: [Item], end: Size, usual: Usual?) {
   next_wider = down.find_next_wider(run)
   while sheet.cells.size < end {
     invariant sheet.options == options and first <= sheet.cells.size <= end and sheet.holds(items)
+    invariant sheet.may_break(items)
     invariant if was_tight { wastes_no_width(sheet.cells, items, options) }
     invariant if is_only_band {
       if sheet.cells.size == 0 {

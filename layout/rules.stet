@@ -8,6 +8,18 @@ pub spec fn heads_entry(items: [Item], index: Int) -> Bool {
   0 <= index and index + 1 < items.size and items[index].is_title and not items[index + 1].is_title
 }
 
+// The item is too wide, or it's a title whose entry has to start the next row.
+pub spec fn stands_alone(items: [Item], index: Int, options: Options) -> Bool {
+  0 <= index < items.size
+    and (items[index].width > options.width
+      or (items[index].is_title and options.direction is :across)
+      or (heads_entry(items, index) and items[index + 1].width > options.width))
+}
+
+pub spec fn can_share_rows(items: [Item], start: Int, end: Int, options: Options) -> Bool {
+  every index in start..end { not stands_alone(items, index, options) }
+}
+
 // The widest of the items in `start..end`.
 pub spec fn widest(items: [Item], start: Int, end: Int) -> Int {
   claim result >= 0
@@ -213,6 +225,27 @@ pub spec fn wastes_no_width(cells: [Cell], items: [Item], options: Options) -> B
             and left.offset + left.width + options.gap == cell.offset
         }
       }
+  }
+}
+
+// The screen of the cell before `index` has too few rows left for that item, and a title's entry.
+pub spec fn is_screen_full(cells: [Cell], items: [Item], index: Int, options: Options) -> Bool {
+  needed = if heads_entry(items, index) { 2 } else { 1 }
+  1 <= index <= cells.size and options.height is some(height) and any i in 0..index {
+    cells[i].screen == cells[index - 1].screen and cells[i].row + needed >= height
+  }
+}
+
+// An item that stands alone is a band of its own, and only a full screen ends beside it. Other
+// items stay in one band until their screen ends.
+pub spec fn breaks_as_needed(cells: [Cell], items: [Item], options: Options) -> Bool {
+  every index in 1..cells.size {
+    (a, b) = (cells[index - 1], cells[index])
+    if stands_alone(items, index - 1, options) or stands_alone(items, index, options) {
+      a.band != b.band and (a.screen == b.screen or is_screen_full(cells, items, index, options))
+    } else {
+      a.band == b.band or a.screen != b.screen
+    }
   }
 }
 

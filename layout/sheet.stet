@@ -6,7 +6,7 @@ import ../columns { Cell, Item, Options }
 import ./grid { Grid, Slot }
 import ./rules {
   are_aligned, are_titles_kept, has_room, heads_entry, is_band, is_tight, precedes, skips_nothing,
-  wastes_no_width,
+  stands_alone, wastes_no_width,
 }
 import ./titles
 
@@ -34,11 +34,23 @@ pub spec fn Sheet.holds(self, items: [Item]) -> Bool {
     and are_titles_kept(@cells, items)
     and are_aligned(@cells)
     and skips_nothing(@cells)
+    and rules.breaks_as_needed(@cells, items, @options)
     and @follows_on()
     and if heads_entry(items, @cells.size - 1) {
       title = @cells[@cells.size - 1]
       title.screen == @screen and title.row + 1 == @top and title.offset == 0 and @has_rows(1)
     }
+}
+
+// A band may start here, by `breaks_as_needed`.
+pub spec fn Sheet.may_break(self, items: [Item]) -> Bool {
+  next = @cells.size
+  if next == 0 or next >= items.size { return true }
+  if stands_alone(items, next - 1, @options) or stands_alone(items, next, @options) {
+    @top > 0 or rules.is_screen_full(@cells, items, next, @options)
+  } else {
+    @top == 0
+  }
 }
 
 pub spec fn Sheet.has_rows(self, rows: Int) -> Bool {
@@ -75,6 +87,8 @@ pub fn Sheet.next_screen(edit self) {
 // Goes on to the next screen, unless the next item can start on this one.
 pub fn Sheet.make_room(edit self, items: [Item]) {
   proved require @holds(items) and (@options.height != 1 or not heads_entry(items, @cells.size))
+  proved require @may_break(items)
+  claim @may_break(items)
   claim @holds(items) and @cells == old @cells and @options == old @options
   claim if @options.height is none { @top == old @top }
   claim @has_rows(if heads_entry(items, @cells.size) { 2 } else { 1 })
@@ -86,6 +100,8 @@ pub fn Sheet.make_room(edit self, items: [Item]) {
 pub fn Sheet.add_lone(edit self, items: [Item]) {
   proved require @holds(items) and @cells.size < items.size
   proved require @options.height != 1 or not heads_entry(items, @cells.size)
+  proved require @may_break(items) and stands_alone(items, @cells.size, @options)
+  claim @may_break(items)
   claim @holds(items) and @cells.size == old @cells.size + 1 and @options == old @options
   claim if wastes_no_width(old @cells, items, @options) { wastes_no_width(@cells, items, @options) }
 
@@ -109,6 +125,9 @@ pub fn Sheet.add_lone(edit self, items: [Item]) {
 pub fn Sheet.add_grid(edit self, items: [Item], grid: Grid, max_rows: Size) {
   proved require @holds(items) and @has_rows(max_rows) and grid.slots.size >= 1
   proved require is_band(grid, items[@cells.size..], max_rows, @options)
+  proved require @may_break(items)
+    and rules.can_share_rows(items, @cells.size, @cells.size + grid.slots.size, @options)
+  claim @top > 0
   claim @holds(items)
     and @cells.size == old @cells.size + grid.slots.size
     and @options == old @options
