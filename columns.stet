@@ -6,6 +6,7 @@
 pub module
 
 import ./layout/flow { fill_sheet, widths_in_columns }
+import ./layout/lemmas
 import ./layout/rules { are_titles_kept, has_room, heads_entry, is_run, is_shortest, precedes }
 import ./layout/spill
 import ./layout/titles
@@ -106,7 +107,7 @@ pub fn arrange(items: [Item], options: Options) -> Layout fails ScreenTooShort {
     rules.goes_left_to_right(result.screens, result.cells, options.gap)
   }
 
-  // `flow.plain_grid` claims the same of each band, where there are several.
+  claim if succeeds and not options.spill { rules.are_bands_best(result.cells, items, options) }
   claim if succeeds and not options.spill and options.height is none and is_run(items, options) {
     is_shortest(result.cells, items, options)
   }
@@ -118,6 +119,12 @@ pub fn arrange(items: [Item], options: Options) -> Layout fails ScreenTooShort {
   }
 
   var sheet = fill_sheet(items, none, options)
+  prove if options.height is none and is_run(items, options) {
+    is_shortest(sheet.cells, items, options)
+  } by {
+    lemmas.one_band_is_shortest(sheet.cells, items, options)
+  }
+
   if options.spill and spill.find_usual(widths_in_columns(items, options)) is some(usual) {
     // A screen that gains from a spill changes what the next one starts with, which could cost more
     // than it saved. So the listings are compared as wholes.

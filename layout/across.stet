@@ -148,7 +148,7 @@ proof fn fewer_items_fit(
 }
 
 // While the items make one row, it doesn't matter how many more columns there are.
-proof fn one_row(items: [Item], count: Int, columns: Int, other: Int, used: Int) {
+pub proof fn one_row(items: [Item], count: Int, columns: Int, other: Int, used: Int) {
   require 0 <= count <= items.size
     and count <= columns
     and count <= other

@@ -4,8 +4,9 @@ import ../columns { Item, Options }
 import ./across
 import ./down
 import ./grid { Grid, Span }
+import ./lemmas
 import ./rules {
-  can_share_rows, fits, heads_entry, is_band, is_run, is_shortest, is_tight, stands_alone,
+  are_bands_best, can_share_rows, fits, heads_entry, is_band, is_run, is_tight, stands_alone,
   wastes_no_width,
 }
 import ./sheet as sheets { Sheet }
@@ -18,22 +19,14 @@ pub fn fill_sheet(items: [Item], usual: Usual?, options: Options) -> Sheet {
     or every index in 0..items.size { not heads_entry(items, index) }
   claim result.options == options and result.cells.size == items.size and result.holds(items)
   claim if usual is none { wastes_no_width(result.cells, items, options) }
-  claim if usual is none and options.height is none and is_run(items, options) {
-    is_shortest(result.cells, items, options)
-  }
+  claim if usual is none { are_bands_best(result.cells, items, options) }
 
   var sheet = Sheet.new(options), start = 0
   while start < items.size {
     invariant sheet.options == options and sheet.cells.size == start and sheet.holds(items)
     invariant sheet.may_break(items)
     invariant if usual is none { wastes_no_width(sheet.cells, items, options) }
-    invariant if usual is none and options.height is none and is_run(items, options) {
-      if start == 0 {
-        sheet.top == 0
-      } else {
-        start == items.size and is_shortest(sheet.cells, items, options)
-      }
-    }
+    invariant if usual is none { are_bands_best(sheet.cells, items, options) }
 
     if is_lone(items, start, options) {
       sheet.add_lone(items)
@@ -81,12 +74,8 @@ fn add_run(edit sheet: Sheet, items: [Item], end: Size, usual: Usual?) {
   claim sheet.may_break(items)
   spec was_tight = usual is none and wastes_no_width(old sheet.cells, items, old sheet.options)
   claim if was_tight { wastes_no_width(sheet.cells, items, sheet.options) }
-  spec is_only_band = usual is none
-    and old sheet.options.height is none
-    and old sheet.cells.size == 0
-    and old sheet.top == 0
-    and end == items.size
-  claim if is_only_band { is_shortest(sheet.cells, items, sheet.options) }
+  spec were_best = usual is none and are_bands_best(old sheet.cells, items, old sheet.options)
+  claim if were_best { are_bands_best(sheet.cells, items, sheet.options) }
 
   options = sheet.options
   first = sheet.cells.size
@@ -96,13 +85,7 @@ fn add_run(edit sheet: Sheet, items: [Item], end: Size, usual: Usual?) {
     invariant sheet.options == options and first <= sheet.cells.size <= end and sheet.holds(items)
     invariant sheet.may_break(items)
     invariant if was_tight { wastes_no_width(sheet.cells, items, options) }
-    invariant if is_only_band {
-      if sheet.cells.size == 0 {
-        sheet.top == 0
-      } else {
-        sheet.cells.size == end and is_shortest(sheet.cells, items, options)
-      }
-    }
+    invariant if were_best { are_bands_best(sheet.cells, items, options) }
 
     start = sheet.cells.size - first
     sheet.make_room(items)
@@ -113,7 +96,22 @@ fn add_run(edit sheet: Sheet, items: [Item], end: Size, usual: Usual?) {
     }
 
     prove is_band(band, items[sheet.cells.size..], max_rows, options)
+    spec top = sheet.top
     sheet.add_grid(items, band, max_rows)
+    prove if usual is none {
+      rules.is_best_band(sheet.cells[first + start..], items, first + start, options)
+    } by {
+      prove every rows in 1..=max_rows {
+        every further in sheet.cells.size..=end {
+          if fits(items, first + start, further, rows, options) {
+            further == sheet.cells.size and rows >= band.rows
+          }
+        }
+      } by {
+        lemmas.fits_in_run(items, first, end, first + start, further, rows, options)
+      }
+    }
+
     if sheet.cells.size < end { sheet.next_screen() }
   }
 }

@@ -279,6 +279,38 @@ pub spec fn is_shortest(cells: [Cell], items: [Item], options: Options) -> Bool 
   }
 }
 
+// The cells in `start..end` are all of one band's.
+pub spec fn is_whole_band(cells: [Cell], start: Int, end: Int) -> Bool {
+  0 <= start < end <= cells.size
+    and cells[start].band == cells[end - 1].band
+    and (start == 0 or cells[start - 1].band != cells[start].band)
+    and (end == cells.size or cells[end].band != cells[start].band)
+}
+
+// `band` has the cells of some items from `start` on. In the rows that were left on its screen, no
+// grid holds more of the items that can share rows, or as many in fewer rows.
+pub spec fn is_best_band(band: [Cell], items: [Item], start: Int, options: Options) -> Bool {
+  top = band.first()?.row else return false
+  every rows: Size {
+    every end in start + band.size..=items.size {
+      if rows >= 1
+          and (if options.height is some(height) { top + rows <= height })
+          and can_share_rows(items, start, end, options)
+          and fits(items, start, end, rows, options) {
+        end == start + band.size and every cell in band { cell.row < top + rows }
+      }
+    }
+  }
+}
+
+pub spec fn are_bands_best(cells: [Cell], items: [Item], options: Options) -> Bool {
+  every end in 1..=cells.size {
+    every start in 0..end {
+      if is_whole_band(cells, start, end) { is_best_band(cells[start..end], items, start, options) }
+    }
+  }
+}
+
 // Each item is listed in the row and the screen that its cell names.
 pub spec fn lists_every_cell(screens: [Screen], cells: [Cell]) -> Bool {
   every index, cell in cells {

@@ -4,9 +4,10 @@
 
 import ../columns { Cell, Item, Options }
 import ./grid { Grid, Slot }
+import ./lemmas
 import ./rules {
-  are_aligned, are_titles_kept, has_room, heads_entry, is_band, is_tight, precedes, skips_nothing,
-  stands_alone, wastes_no_width,
+  are_bands_best, is_best_band, are_aligned, are_titles_kept, has_room, heads_entry, is_band,
+  is_tight, precedes, skips_nothing, stands_alone, wastes_no_width,
 }
 import ./titles
 
@@ -104,6 +105,7 @@ pub fn Sheet.add_lone(edit self, items: [Item]) {
   claim @may_break(items)
   claim @holds(items) and @cells.size == old @cells.size + 1 and @options == old @options
   claim if wastes_no_width(old @cells, items, @options) { wastes_no_width(@cells, items, @options) }
+  claim if are_bands_best(old @cells, items, @options) { are_bands_best(@cells, items, @options) }
 
   @make_room(items)
   item = items[@cells.size]
@@ -119,6 +121,7 @@ pub fn Sheet.add_lone(edit self, items: [Item]) {
   })
 
   @end_band(1)
+  proof lemmas.one_more_band(old @cells, @cells, items, @options)
 }
 
 // Adds a grid of the next items.
@@ -131,6 +134,12 @@ pub fn Sheet.add_grid(edit self, items: [Item], grid: Grid, max_rows: Size) {
   claim @holds(items)
     and @cells.size == old @cells.size + grid.slots.size
     and @options == old @options
+  claim if are_bands_best(old @cells, items, @options)
+      and is_best_band(@cells[old @cells.size..], items, old @cells.size, @options) {
+    are_bands_best(@cells, items, @options)
+  }
+
+  claim @cells[old @cells.size].row == old @top
   claim every cell in @cells[old @cells.size..] { cell.row < old @top + grid.rows }
   claim if wastes_no_width(old @cells, items, @options)
       and is_tight(grid, items[old @cells.size..], @options.gap) {
@@ -141,6 +150,7 @@ pub fn Sheet.add_grid(edit self, items: [Item], grid: Grid, max_rows: Size) {
 
   @cells.append(added)
   @end_band(grid.rows)
+  proof lemmas.one_more_band(old @cells, @cells, items, @options)
 }
 
 fn Sheet.cell_for(self, slot: Slot, edges: [Int]) -> Cell {

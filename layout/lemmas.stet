@@ -1,0 +1,116 @@
+// Facts about the terms in rules.stet, which the proofs use. They're never compiled.
+
+import ../columns { Cell, Item, Options }
+import ./across
+import ./rules {
+  are_bands_best, column_width, fits, fits_across, fits_down, heads_entry, is_best_band,
+  total_width, widest,
+}
+
+// What fits in a run doesn't depend on the items around it.
+pub proof fn fits_in_run(
+  items: [Item],
+  first: Int,
+  last: Int,
+  start: Int,
+  end: Int,
+  rows: Int,
+  options: Options,
+) {
+  require 0 <= first <= start < end <= last <= items.size and rows >= 1
+  claim if fits(items, start, end, rows, options) {
+    fits(items[first..last], start - first, end - first, rows, options)
+  }
+
+  fits_down_in_run(items, first, last, start, end, rows, options.width, options.gap)
+  count = end - start
+  prove every columns in 1..=items.size - start {
+    if fits_across(items[start..], count, columns, rows, options) {
+      fits_across(items[first..last][start - first..], count, min(columns, count), rows, options)
+    }
+  } by {
+    if columns > count { across.one_row(items[start..], count, columns, count, count) }
+    same_total_width(
+      items[start..],
+      items[first..last][start - first..],
+      count,
+      min(columns, count),
+      min(columns, count),
+    )
+  }
+}
+
+proof fn fits_down_in_run(
+  items: [Item],
+  first: Int,
+  last: Int,
+  start: Int,
+  end: Int,
+  rows: Int,
+  room: Int,
+  gap: Int,
+) {
+  require 0 <= first <= start <= end <= last <= items.size
+  claim if fits_down(items, start, end, rows, room, gap) {
+    fits_down(items[first..last], start - first, end - first, rows, room, gap)
+  }
+
+  decreases end - start
+
+  foot = min(start + rows, end)
+  next = if heads_entry(items, foot - 1) { foot - 1 } else { foot }
+  if next > start {
+    width = widest(items, start, next)
+    prove widest(items[first..last], start - first, next - first) == width
+    fits_down_in_run(items, first, last, next, end, rows, room - width - gap, gap)
+  }
+}
+
+proof fn same_total_width(items: [Item], other: [Item], count: Int, columns: Int, used: Int) {
+  require 0 <= count <= items.size and count <= other.size
+  require every index in 0..count { items[index] == other[index] }
+  claim total_width(items, count, columns, used) == total_width(other, count, columns, used)
+
+  if used > 0 {
+    same_total_width(items, other, count, columns, used - 1)
+    same_column_width(items, other, count, columns, used - 1)
+  }
+}
+
+proof fn same_column_width(items: [Item], other: [Item], count: Int, columns: Int, column: Int) {
+  require 0 <= count <= items.size and count <= other.size
+  require every index in 0..count { items[index] == other[index] }
+  claim column_width(items, count, columns, column) == column_width(other, count, columns, column)
+
+  if count > 0 { same_column_width(items, other, count - 1, columns, column) }
+}
+
+// A new band leaves the bands before it as they were.
+pub proof fn one_more_band(before: [Cell], after: [Cell], items: [Item], options: Options) {
+  require before.size < after.size and after[..before.size] == before
+  require every cell in before { cell.band != after[before.size].band }
+  require every cell in after[before.size..] { cell.band == after[before.size].band }
+  claim if are_bands_best(before, items, options)
+      and is_best_band(after[before.size..], items, before.size, options) {
+    are_bands_best(after, items, options)
+  }
+
+  prove every end in 1..=before.size {
+    every start in 0..end { after[start..end] == before[start..end] }
+  }
+}
+
+// With no height and nothing that stands alone, there's just one band.
+pub proof fn one_band_is_shortest(cells: [Cell], items: [Item], options: Options) {
+  require cells.size == items.size and options.height is none and rules.is_run(items, options)
+  require rules.skips_nothing(cells) and every cell in cells { cell.screen == 0 }
+  require rules.breaks_as_needed(cells, items, options) and are_bands_best(cells, items, options)
+  claim rules.is_shortest(cells, items, options)
+
+  if cells.size > 0 {
+    prove rules.can_share_rows(items, 0, items.size, options)
+    prove every index in 0..cells.size { cells[index].band == cells[0].band }
+    prove rules.is_whole_band(cells, 0, cells.size)
+    prove is_best_band(cells[0..cells.size], items, 0, options)
+  }
+}
