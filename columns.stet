@@ -91,6 +91,7 @@ pub fn arrange(items: [Item], options: Options) -> Layout fails ScreenTooShort {
   claim if succeeds { rules.are_aligned(result.cells) }
   claim if succeeds and not options.spill { rules.wastes_no_width(result.cells, items, options) }
   claim if succeeds { rules.breaks_as_needed(result.cells, items, options) }
+  claim if succeeds { rules.only_rare_and_long_spill(result.cells, items, options) }
   claim if succeeds { are_titles_kept(result.cells, items) }
   claim if succeeds and options.height is some(height) {
     every cell in result.cells { cell.row < height }

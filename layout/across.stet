@@ -208,7 +208,7 @@ pub fn slots(spans: [Span], columns: Size, max_rows: Size) -> List<Slot> {
       and every i, slot in result { slot.row * columns <= i }
   }
 
-  claim slots_skip_no_row(result)
+  claim slots_skip_no_row(result) and every i, slot in result { slot.span == spans[i] }
   claim result.size >= 1 or spans.size == 0 or max_rows == 0
   claim result.size == 0 or (result[0].row == 0 and result[0].column == 0)
   claim every j in 0..result.size {

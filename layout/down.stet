@@ -128,6 +128,7 @@ pub fn slots(items: [Item], spans: [Span], rows: Size) -> List<Slot> {
   proved require spans.size <= items.size
   claim are_placed(result, items, rows, :down) and result.size <= spans.size
   claim result.size == spans.size or rows < 1 or (rows == 1 and heads_entry(items, result.size))
+  claim every i, slot in result { slot.span == spans[i] }
   spec is_plain = every span in spans { span == 1 }
   claim if is_plain { are_plain(result) }
 

@@ -6,8 +6,8 @@ import ./down
 import ./grid { Grid, Span }
 import ./lemmas
 import ./rules {
-  are_bands_best, can_share_rows, fits, heads_entry, is_band, is_run, is_tight, stands_alone,
-  wastes_no_width,
+  cells_spill_over, are_bands_best, can_share_rows, fits, heads_entry, is_band, is_run, is_tight,
+  stands_alone, wastes_no_width,
 }
 import ./sheet as sheets { Sheet }
 import ./spill { Usual }
@@ -20,6 +20,9 @@ pub fn fill_sheet(items: [Item], usual: Usual?, options: Options) -> Sheet {
   claim result.options == options and result.cells.size == items.size and result.holds(items)
   claim if usual is none { wastes_no_width(result.cells, items, options) }
   claim if usual is none { are_bands_best(result.cells, items, options) }
+  claim if usual is some(widths) {
+    cells_spill_over(widths.widest, result.cells, items, options)
+  }
 
   var sheet = Sheet.new(options), start = 0
   while start < items.size {
@@ -27,6 +30,9 @@ pub fn fill_sheet(items: [Item], usual: Usual?, options: Options) -> Sheet {
     invariant sheet.may_break(items)
     invariant if usual is none { wastes_no_width(sheet.cells, items, options) }
     invariant if usual is none { are_bands_best(sheet.cells, items, options) }
+    invariant if usual is some(widths) {
+      cells_spill_over(widths.widest, sheet.cells, items, options)
+    }
 
     if is_lone(items, start, options) {
       sheet.add_lone(items)
@@ -53,8 +59,12 @@ fn is_lone(items: [Item], index: Size, options: Options) -> Bool {
 }
 
 pub fn widths_in_columns(items: [Item], options: Options) -> List<Size> {
+  claim result == rules.shared_widths(items, items.size, options)
+
   var widths = List<Size>()
   for index, item in items {
+    invariant widths == rules.shared_widths(items, index, options)
+
     if not is_lone(items, index, options) { widths.push(item.width) }
   }
 
@@ -71,6 +81,14 @@ fn add_run(edit sheet: Sheet, items: [Item], end: Size, usual: Usual?) {
   proved require sheet.options.height != 1
     or every index in 0..items.size { not heads_entry(items, index) }
   claim sheet.options == old sheet.options and sheet.cells.size == end and sheet.holds(items)
+  proved require if usual is some(widths) {
+    cells_spill_over(widths.widest, sheet.cells, items, sheet.options)
+  }
+
+  claim if usual is some(widths) {
+    cells_spill_over(widths.widest, sheet.cells, items, sheet.options)
+  }
+
   claim sheet.may_break(items)
   spec was_tight = usual is none and wastes_no_width(old sheet.cells, items, old sheet.options)
   claim if was_tight { wastes_no_width(sheet.cells, items, sheet.options) }
@@ -85,6 +103,10 @@ fn add_run(edit sheet: Sheet, items: [Item], end: Size, usual: Usual?) {
     invariant sheet.options == options and first <= sheet.cells.size <= end and sheet.holds(items)
     invariant sheet.may_break(items)
     invariant if was_tight { wastes_no_width(sheet.cells, items, options) }
+    invariant if usual is some(widths) {
+      cells_spill_over(widths.widest, sheet.cells, items, options)
+    }
+
     invariant if were_best { are_bands_best(sheet.cells, items, options) }
 
     start = sheet.cells.size - first

@@ -114,3 +114,27 @@ pub proof fn one_band_is_shortest(cells: [Cell], items: [Item], options: Options
     prove is_best_band(cells[0..cells.size], items, 0, options)
   }
 }
+
+// In a sorted list, the item at `at` says whether more than `at` of them are under a limit.
+pub proof fn ranks(sorted: [Size], at: Int, width: Int) {
+  require 0 <= at < sorted.size and every j in 0..sorted.size {
+    every i in 0..j { sorted[i] <= sorted[j] }
+  }
+
+  claim (2 * sorted[at] < width) == (sorted.count(other => 2 * other < width) > at)
+  claim (sorted[at] < width) == (sorted.count(other => other >= width) < sorted.size - at)
+
+  prove sorted == sorted[..at] + [sorted[at]] + sorted[at + 1..]
+
+  if 2 * sorted[at] < width {
+    prove sorted[..at].count(other => 2 * other < width) == at
+  } else {
+    prove sorted[at + 1..].count(other => 2 * other < width) == 0
+  }
+
+  if sorted[at] < width {
+    prove sorted[..at].count(other => other >= width) == 0
+  } else {
+    prove sorted[at + 1..].count(other => other >= width) == sorted.size - at - 1
+  }
+}

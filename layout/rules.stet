@@ -352,3 +352,42 @@ pub spec fn has_no_blanks(screens: [Screen]) -> Bool {
     screen.rows.size >= 1 and every row in screen.rows { row.size >= 1 }
   }
 }
+
+// The widths of those of the first `count` items that can share rows.
+pub spec fn shared_widths(items: [Item], count: Int, options: Options) -> [Size] {
+  claim every index in 0..min(count, items.size) {
+    stands_alone(items, index, options) or result.has(items[index].width)
+  }
+
+  if count <= 0 { return [] }
+  before = shared_widths(items, count - 1, options)
+  if count > items.size or stands_alone(items, count - 1, options) { return before }
+  before + [items[count - 1].width]
+}
+
+// This width is over twice the median, and at most a tenth of the widths (rounded up) reach it.
+pub spec fn is_rare_and_long(width: Int, widths: [Size]) -> Bool {
+  2 * widths.count(other => 2 * other < width) >= widths.size
+    and widths.count(other => other >= width) <= widths.size.ceil_div(10)
+}
+
+pub spec fn only_rare_and_long_spill(cells: [Cell], items: [Item], options: Options) -> Bool {
+  cells.size == items.size and every index, cell in cells {
+    cell.span == 1
+      or (cell.span > 1
+        and not stands_alone(items, index, options)
+        and is_rare_and_long(items[index].width, shared_widths(items, items.size, options)))
+  }
+}
+
+// An item that's no wider than `limit` takes one column.
+pub spec fn slots_spill_over(limit: Int, slots: [Slot], items: [Item]) -> Bool {
+  slots.size <= items.size and every i, slot in slots { slot.span == 1 or items[i].width > limit }
+}
+
+pub spec fn cells_spill_over(limit: Int, cells: [Cell], items: [Item], options: Options) -> Bool {
+  cells.size <= items.size and every i, cell in cells {
+    cell.span == 1
+      or (cell.span > 1 and items[i].width > limit and not stands_alone(items, i, options))
+  }
+}

@@ -6,8 +6,8 @@ import ../columns { Cell, Item, Options }
 import ./grid { Grid, Slot }
 import ./lemmas
 import ./rules {
-  are_bands_best, is_best_band, are_aligned, are_titles_kept, has_room, heads_entry, is_band,
-  is_tight, precedes, skips_nothing, stands_alone, wastes_no_width,
+  cells_spill_over, are_bands_best, is_best_band, are_aligned, are_titles_kept, has_room,
+  heads_entry, is_band, is_tight, precedes, skips_nothing, stands_alone, wastes_no_width,
 }
 import ./titles
 
@@ -106,6 +106,11 @@ pub fn Sheet.add_lone(edit self, items: [Item]) {
   claim @holds(items) and @cells.size == old @cells.size + 1 and @options == old @options
   claim if wastes_no_width(old @cells, items, @options) { wastes_no_width(@cells, items, @options) }
   claim if are_bands_best(old @cells, items, @options) { are_bands_best(@cells, items, @options) }
+  claim every limit: Size {
+    if cells_spill_over(limit, old @cells, items, @options) {
+      cells_spill_over(limit, @cells, items, @options)
+    }
+  }
 
   @make_room(items)
   item = items[@cells.size]
@@ -137,6 +142,13 @@ pub fn Sheet.add_grid(edit self, items: [Item], grid: Grid, max_rows: Size) {
   claim if are_bands_best(old @cells, items, @options)
       and is_best_band(@cells[old @cells.size..], items, old @cells.size, @options) {
     are_bands_best(@cells, items, @options)
+  }
+
+  claim every limit: Size {
+    if cells_spill_over(limit, old @cells, items, @options)
+        and rules.slots_spill_over(limit, grid.slots, items[old @cells.size..]) {
+      cells_spill_over(limit, @cells, items, @options)
+    }
   }
 
   claim @cells[old @cells.size].row == old @top

@@ -5,7 +5,8 @@ import ../columns { Item, Options }
 import ./across
 import ./down
 import ./grid { Grid, Slot, Span }
-import ./rules { are_placed, heads_entry, is_band }
+import ./lemmas
+import ./rules { are_placed, heads_entry, is_band, is_rare_and_long, slots_spill_over }
 import ./titles
 
 // The usual widths of a listing's items. One that's wider than `widest` may spill.
@@ -14,10 +15,27 @@ pub data Usual { median: Size, widest: Size }
 // An item is unusual if it's over twice the median width, and among the widest tenth. Returns none
 // if no item is.
 pub fn find_usual(take widths: List<Size>) -> Usual? {
+  claim if (old widths).size >= 2 {
+    every width in old widths {
+      is_rare_and_long(width, old widths) == (result is some(usual) and width > usual.widest)
+    }
+  }
+
+  claim result is none or (old widths).size >= 2
+
   if widths.size < 2 { return none }
   widths.sort()
   median = widths[(widths.size - 1) / 2]
   limit = max(2 * median, widths[widths.size - 1 - widths.size.ceil_div(10)])
+  prove every width in widths { is_rare_and_long(width, widths) == (width > limit) } by {
+    lemmas.ranks(widths, (widths.size - 1) / 2, width)
+    lemmas.ranks(widths, widths.size - 1 - widths.size.ceil_div(10), width)
+  }
+
+  prove every width in old widths {
+    is_rare_and_long(width, old widths) == is_rare_and_long(width, widths)
+  }
+
   count = widths.partition_point(width => width <= limit)
   if count == widths.size { none } else { Usual { median, widest: widths[count - 1] } }
 }
@@ -34,6 +52,8 @@ pub fn improve(
   proved require is_band(plain, run, max_rows, options)
   proved require options.direction is :down or every item in run { not item.is_title }
   claim is_band(result, run, max_rows, options) and result.slots.size >= (old plain).slots.size
+  proved require slots_spill_over(usual.widest, plain.slots, run)
+  claim slots_spill_over(usual.widest, result.slots, run)
 
   rows = if plain.slots.size == run.size { plain.rows - 1 } else { max_rows }
   items = run[..most_items(run, rows, options)]
@@ -46,15 +66,21 @@ pub fn improve(
   fewest_rows = if items.size == run.size { least_rows(items, options) } else { rows }
   var best = plain
   for guess in guesses {
+    invariant slots_spill_over(usual.widest, best.slots, run)
+
     spans = spans_for(items, usual, guess, options)
     match options.direction {
       :down => for size in spread(fewest_rows, rows) {
+        invariant slots_spill_over(usual.widest, best.slots, run)
+
         offer(edit best, run, down.slots(run, spans, size), options)
         if best.slots.size == run.size and best.rows <= size { break }
       }
       :across => {
         most_columns = min(spans.sum() / max(fewest_rows - 1, 1), items.size)
         for size in spread(plain.slots.size.ceil_div(rows), most_columns) {
+          invariant slots_spill_over(usual.widest, best.slots, run)
+
           offer(edit best, run, across.slots(spans, size, rows), options)
         }
       }
@@ -83,6 +109,9 @@ fn least_rows(items: [Item], options: Options) -> Size {
 }
 
 fn spans_for(items: [Item], usual: Usual, column_width: Size, options: Options) -> List<Span> {
+  claim result.size == items.size
+  claim every i, span in result { span == 1 or items[i].width > usual.widest }
+
   // There can't be more columns than items, so a narrower guess would only make empty ones.
   pitch = max(column_width + options.gap, (options.width + options.gap).ceil_div(items.size))
   items.map(item => {
@@ -109,6 +138,10 @@ fn spread(low: Size, high: Size) -> List<Size> {
 fn offer(edit best: Grid, run: [Item], slots: [Slot], options: Options) {
   claim best.slots.size >= old best.slots.size
   proved require slots.size <= run.size
+  claim best == old best
+    or (best.slots.size <= slots.size
+      and every i, slot in best.slots { slot.span <= slots[i].span })
+
   claim every max_rows: Size {
     if is_band(old best, run, max_rows, options)
         and are_placed(slots, run, max_rows, options.direction) {
@@ -143,7 +176,10 @@ fn offer(edit best: Grid, run: [Item], slots: [Slot], options: Options) {
 // reader couldn't tell it from the next.
 fn legible_grid(run: [Item], slots: [Slot], options: Options) -> Grid? {
   proved require slots.size <= run.size
-  claim if result is some(found) { found.slots.size == slots.size }
+  claim if result is some(found) {
+    found.slots.size == slots.size and every i, slot in found.slots { slot.span <= slots[i].span }
+  }
+
   claim every max_rows: Size {
     if result is some(found)
         and are_placed(slots, run, max_rows, options.direction)
