@@ -8,6 +8,7 @@ pub module
 import ./layout/flow { fill_sheet, widths_in_columns }
 import ./layout/lemmas
 import ./layout/rules { are_titles_kept, has_room, heads_entry, is_run, is_shortest, precedes }
+import ./layout/sheet { Sheet }
 import ./layout/spill
 import ./layout/titles
 
@@ -113,14 +114,26 @@ pub fn arrange(items: [Item], options: Options) -> Layout fails ScreenTooShort {
     is_shortest(result.cells, items, options)
   }
 
+  // `spilling_never_lengthens` follows from these.
+  claim if succeeds { result.screens == screens_of(result.cells) }
+  claim if succeeds {
+    rules.row_count(result.screens) == rules.rows_taken(result.cells)
+  }
+
+  claim if succeeds { result.screens.size == rules.screens_taken(result.cells) }
+  claim if succeeds {
+    plain = plain_sheet(items, options).cells
+    result.cells == plain or (options.spill and rules.is_shorter(result.cells, plain))
+  }
+
   if options.height == 1 {
     for index in 0..items.size {
       if titles.has_entry(items, index) { fail ScreenTooShort { title: index } }
     }
   }
 
-  var sheet = fill_sheet(items, none, options)
-  prove if options.height is none and is_run(items, options) {
+  var sheet = plain_sheet(items, options)
+  prove if not options.spill and options.height is none and is_run(items, options) {
     is_shortest(sheet.cells, items, options)
   } by {
     lemmas.one_band_is_shortest(sheet.cells, items, options)
@@ -136,18 +149,54 @@ pub fn arrange(items: [Item], options: Options) -> Layout fails ScreenTooShort {
   Layout { screens: screens_of(sheet.cells), cells: sheet.cells }
 }
 
+// Turning spilling on either changes nothing, or saves a row without adding a screen.
+pub proof fn spilling_never_lengthens(items: [Item], options: Options) {
+  claim if arrange(items, Options { ..options, spill: false }) returns plain
+      and arrange(items, Options { ..options, spill: true }) returns spilled {
+    spilled == plain
+      or (rules.row_count(spilled.screens) < rules.row_count(plain.screens)
+        and spilled.screens.size <= plain.screens.size)
+  }
+}
+
+// The listing that the caller would get with spilling off.
+fn plain_sheet(items: [Item], options: Options) -> Sheet {
+  proved require options.height != 1
+    or every index in 0..items.size { not heads_entry(items, index) }
+
+  fill_sheet(items, none, Options { ..options, spill: false })
+}
+
 // In either direction, the items of a row come in the order of their offsets.
 fn screens_of(cells: [Cell]) -> List<Screen> {
+  proved require rules.skips_nothing(cells)
+  proved require every j in 0..cells.size {
+    every i in 0..j { cells[i].screen <= cells[j].screen }
+  }
+
   claim rules.lists_every_cell(result, cells) and rules.lists_only_cells(result, cells)
-  claim if rules.skips_nothing(cells) { rules.has_no_blanks(result) }
+  claim rules.has_no_blanks(result) and result.size == rules.screens_taken(cells)
+  claim rules.row_count(result) == rules.rows_taken(cells)
 
   var screens = List<Screen>()
   for index, cell in cells {
     invariant rules.lists_every_cell(screens, cells[..index])
     invariant rules.lists_only_cells(screens, cells[..index])
-    invariant if rules.skips_nothing(cells) { rules.has_no_blanks(screens) }
+    invariant rules.has_no_blanks(screens) and screens.size == rules.screens_taken(cells[..index])
+    invariant rules.row_count(screens) == rules.rows_taken(cells[..index])
+
+    proof lemmas.one_more_cell(cells[..index], cell)
+    prove cells[..index + 1] == cells[..index] + [cell]
+    spec is_listed = cell.screen < screens.size and cell.row < screens[cell.screen].rows.size
+    prove rules.is_row_taken(cells[..index], cell.screen, cell.row) == is_listed by {
+      prove if is_listed {
+        cells[screens[cell.screen].rows[cell.row][0]].row == cell.row
+      }
+    }
 
     screens.grow_to(cell.screen + 1, Screen { rows: [] })
+    prove rules.row_count(screens) == rules.rows_taken(cells[..index])
+    prove cell.row <= screens[cell.screen].rows.size
     edit rows = screens[cell.screen].rows
     rows.grow_to(cell.row + 1, [])
     rows[cell.row].push(index)

@@ -18,6 +18,7 @@ pub fn fill_sheet(items: [Item], usual: Usual?, options: Options) -> Sheet {
   proved require options.height != 1
     or every index in 0..items.size { not heads_entry(items, index) }
   claim result.options == options and result.cells.size == items.size and result.holds(items)
+  claim items.size == 0 or result.top > 0
   claim if usual is none { wastes_no_width(result.cells, items, options) }
   claim if usual is none { are_bands_best(result.cells, items, options) }
   claim if usual is some(widths) {
@@ -27,7 +28,7 @@ pub fn fill_sheet(items: [Item], usual: Usual?, options: Options) -> Sheet {
   var sheet = Sheet.new(options), start = 0
   while start < items.size {
     invariant sheet.options == options and sheet.cells.size == start and sheet.holds(items)
-    invariant sheet.may_break(items)
+    invariant sheet.may_break(items) and (start == 0 or sheet.top > 0)
     invariant if usual is none { wastes_no_width(sheet.cells, items, options) }
     invariant if usual is none { are_bands_best(sheet.cells, items, options) }
     invariant if usual is some(widths) {
@@ -89,7 +90,7 @@ fn add_run(edit sheet: Sheet, items: [Item], end: Size, usual: Usual?) {
     cells_spill_over(widths.widest, sheet.cells, items, sheet.options)
   }
 
-  claim sheet.may_break(items)
+  claim sheet.may_break(items) and sheet.top > 0
   spec was_tight = usual is none and wastes_no_width(old sheet.cells, items, old sheet.options)
   claim if was_tight { wastes_no_width(sheet.cells, items, sheet.options) }
   spec were_best = usual is none and are_bands_best(old sheet.cells, items, old sheet.options)
@@ -101,7 +102,7 @@ fn add_run(edit sheet: Sheet, items: [Item], end: Size, usual: Usual?) {
   next_wider = down.find_next_wider(run)
   while sheet.cells.size < end {
     invariant sheet.options == options and first <= sheet.cells.size <= end and sheet.holds(items)
-    invariant sheet.may_break(items)
+    invariant sheet.may_break(items) and (sheet.cells.size < end or sheet.top > 0)
     invariant if was_tight { wastes_no_width(sheet.cells, items, options) }
     invariant if usual is some(widths) {
       cells_spill_over(widths.widest, sheet.cells, items, options)

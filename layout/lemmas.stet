@@ -4,7 +4,7 @@ import ../columns { Cell, Item, Options }
 import ./across
 import ./rules {
   are_bands_best, column_width, fits, fits_across, fits_down, heads_entry, is_best_band,
-  total_width, widest,
+  is_row_taken, rows_taken, total_width, widest,
 }
 
 // What fits in a run doesn't depend on the items around it.
@@ -137,4 +137,46 @@ pub proof fn ranks(sorted: [Size], at: Int, width: Int) {
   } else {
     prove sorted[at + 1..].count(other => other >= width) == sorted.size - at - 1
   }
+}
+
+pub proof fn one_more_cell(cells: [Cell], cell: Cell) {
+  claim rows_taken(cells + [cell])
+    == rows_taken(cells) + if is_row_taken(cells, cell.screen, cell.row) { 0 } else { 1 }
+
+  prove (cells + [cell])[..cells.size] == cells
+}
+
+// A band adds the rows from its top down to its lowest cell.
+pub proof fn rows_of_band(before: [Cell], band: [Cell], screen: Int, top: Int) {
+  require every cell in before { cell.screen != screen or cell.row < top }
+  require every cell in band { cell.screen == screen and cell.row >= top }
+  require every j, cell in band {
+    cell.row == top or any i in 0..j { band[i].row + 1 == cell.row }
+  }
+
+  claim rows_taken(before + band) == rows_taken(before) + bottom(band, top) - top
+  claim every row in top..bottom(band, top) {
+    any cell in band { cell.row == row }
+  }
+
+  if band.size > 0 {
+    rest = band[..band.size - 1]
+    rows_of_band(before, rest, screen, top)
+    last = band[band.size - 1]
+    prove before + band == (before + rest) + [last]
+    one_more_cell(before + rest, last)
+    prove last.row <= bottom(rest, top)
+    prove is_row_taken(before + rest, screen, last.row) == (last.row < bottom(rest, top)) by {
+      prove every i in 0..rest.size { (before + rest)[before.size + i] == rest[i] }
+    }
+  }
+}
+
+// The row below the lowest cell, or `top` if that's lower.
+pub spec fn bottom(band: [Cell], top: Int) -> Int {
+  claim result >= top and every cell in band { cell.row < result }
+  claim result == top or any cell in band { cell.row + 1 == result }
+
+  last = band.last() else return top
+  max(bottom(band[..band.size - 1], top), last.row + 1)
 }

@@ -347,6 +347,30 @@ pub spec fn goes_left_to_right(screens: [Screen], cells: [Cell], gap: Int) -> Bo
   }
 }
 
+pub spec fn row_count(screens: [Screen]) -> Int { screens.sum(screen => screen.rows.size) }
+
+pub spec fn is_row_taken(cells: [Cell], screen: Int, row: Int) -> Bool {
+  any cell in cells { cell.screen == screen and cell.row == row }
+}
+
+// The rows that have a cell, on all the screens together.
+pub spec fn rows_taken(cells: [Cell]) -> Int {
+  claim 0 <= result <= cells.size
+
+  last = cells.last() else return 0
+  before = cells[..cells.size - 1]
+  rows_taken(before) + if is_row_taken(before, last.screen, last.row) { 0 } else { 1 }
+}
+
+pub spec fn screens_taken(cells: [Cell]) -> Int {
+  last = cells.last() else return 0
+  last.screen + 1
+}
+
+pub spec fn is_shorter(cells: [Cell], other: [Cell]) -> Bool {
+  rows_taken(cells) < rows_taken(other) and screens_taken(cells) <= screens_taken(other)
+}
+
 pub spec fn has_no_blanks(screens: [Screen]) -> Bool {
   every screen in screens {
     screen.rows.size >= 1 and every row in screen.rows { row.size >= 1 }

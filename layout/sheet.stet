@@ -36,6 +36,7 @@ pub spec fn Sheet.holds(self, items: [Item]) -> Bool {
     and are_aligned(@cells)
     and skips_nothing(@cells)
     and rules.breaks_as_needed(@cells, items, @options)
+    and @total_rows == rules.rows_taken(@cells)
     and @follows_on()
     and if heads_entry(items, @cells.size - 1) {
       title = @cells[@cells.size - 1]
@@ -102,7 +103,7 @@ pub fn Sheet.add_lone(edit self, items: [Item]) {
   proved require @holds(items) and @cells.size < items.size
   proved require @options.height != 1 or not heads_entry(items, @cells.size)
   proved require @may_break(items) and stands_alone(items, @cells.size, @options)
-  claim @may_break(items)
+  claim @may_break(items) and @top > 0
   claim @holds(items) and @cells.size == old @cells.size + 1 and @options == old @options
   claim if wastes_no_width(old @cells, items, @options) { wastes_no_width(@cells, items, @options) }
   claim if are_bands_best(old @cells, items, @options) { are_bands_best(@cells, items, @options) }
@@ -126,6 +127,7 @@ pub fn Sheet.add_lone(edit self, items: [Item]) {
   })
 
   @end_band(1)
+  prove @cells[..@cells.size - 1] == old @cells
   proof lemmas.one_more_band(old @cells, @cells, items, @options)
 }
 
@@ -159,6 +161,8 @@ pub fn Sheet.add_grid(edit self, items: [Item], grid: Grid, max_rows: Size) {
   }
 
   added = grid.slots.map(slot => @cell_for(slot, grid.edges))
+  proof lemmas.rows_of_band(@cells, added, @screen, @top)
+  prove lemmas.bottom(added, @top) == @top + grid.rows
 
   @cells.append(added)
   @end_band(grid.rows)
