@@ -205,7 +205,7 @@ pub fn slots(spans: [Span], columns: Size, max_rows: Size) -> List<Slot> {
   claim if columns >= 1 and every span in spans { span == 1 } {
     result.size == min(spans.size, max_rows * columns)
       and are_plain(result)
-      and every i, slot in result { slot.row * columns <= i }
+      and every i, slot in result { slot.row * columns <= i and slot.column == i % columns }
   }
 
   claim slots_skip_no_row(result) and every i, slot in result { slot.span == spans[i] }
@@ -225,7 +225,7 @@ pub fn slots(spans: [Span], columns: Size, max_rows: Size) -> List<Slot> {
         and are_plain(placed)
         and (index == 0 or column == placed[index - 1].column + 1)
         and index <= max_rows * columns
-        and every i, slot in placed { slot.row * columns <= i }
+        and every i, slot in placed { slot.row * columns <= i and slot.column == i % columns }
     }
 
     if column > 0 and column + span > columns {

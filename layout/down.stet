@@ -130,7 +130,9 @@ pub fn slots(items: [Item], spans: [Span], rows: Size) -> List<Slot> {
   claim result.size == spans.size or rows < 1 or (rows == 1 and heads_entry(items, result.size))
   claim every i, slot in result { slot.span == spans[i] }
   spec is_plain = every span in spans { span == 1 }
-  claim if is_plain { are_plain(result) }
+  claim if is_plain {
+    are_plain(result) and rules.are_dealt_down(result, items, rows)
+  }
 
   var placed = List<Slot>(), row = 0, column = 0
   var first_free_column = List.filled(rows, 0)
@@ -138,6 +140,7 @@ pub fn slots(items: [Item], spans: [Span], rows: Size) -> List<Slot> {
   for index, span in spans {
     invariant if is_plain {
       are_plain(placed)
+        and rules.are_dealt_down(placed, items, rows)
         and (index == 0
           or (column == placed[index - 1].column and row == placed[index - 1].row + 1))
         and every at, free in first_free_column {
@@ -167,11 +170,17 @@ pub fn slots(items: [Item], spans: [Span], rows: Size) -> List<Slot> {
     if needed > rows { break }
 
     spec last_column = column
+    spec next_row = row
     while row + needed > rows
         or max(first_free_column[row], first_free_column[row + needed - 1]) > column {
       invariant row <= rows_used
       invariant if is_plain {
         (column == last_column or (column == last_column + 1 and row == 0 and index > 0))
+          and if next_row + needed <= rows {
+            column == last_column and row == next_row
+          } else {
+            column > last_column or row >= next_row
+          }
           and every at, free in first_free_column {
             free <= if at < row { column + 1 } else { column }
           }

@@ -3,7 +3,7 @@
 import ../columns { Item, Options }
 import ./across
 import ./down
-import ./grid { Grid, Span }
+import ./grid { Grid, Slot, Span }
 import ./lemmas
 import ./rules {
   cells_spill_over, are_bands_best, can_share_rows, fits, heads_entry, is_band, is_run, is_tight,
@@ -161,31 +161,94 @@ fn plain_grid(
   }
 
   slots = match options.direction {
-    :down => {
-      fit = down.search(run, next_wider, start, max_rows, options)
-      spec needed = if heads_entry(run, start) { 2 } else { 1 }
-      prove rules.fits_down(run, start, start + needed, needed, options.width, options.gap)
-      prove if max_rows >= run.size - start { fit.end == run.size } by {
-        prove rules.fits_down(run, start, run.size, run.size - start, options.width, options.gap)
-      }
+    :down => slots_down(run, next_wider, start, max_rows, options)
+    :across => slots_across(run, start, max_rows, options)
+  }
 
-      proof down.one_row_has_no_titles(run, start, fit.end, options.width, options.gap)
-      down.slots(run[start..], List.filled(fit.end - start, Span(1)), fit.line_size)
-    }
-    :across => {
-      fit = across.search(run[start..], max_rows, options)
-      prove rules.fits_across(run[start..], 1, 1, max_rows, options)
-      prove if max_rows >= run.size - start { fit.end == run.size - start } by {
-        prove rules.column_width(run[start..], run.size - start, 1, 0) <= options.width by {
-          across.no_wider_than_items(run[start..], run.size - start, options.width)
+  grid.measure(run[start..], slots, options) else never
+}
+
+// The slots are for items from `start` on, and fit. No grid holds more, or as many in fewer rows.
+spec fn are_best(
+  slots: [Slot],
+  run: [Item],
+  start: Size,
+  max_rows: Size,
+  options: Options,
+) -> Bool {
+  1 <= slots.size <= run.size - start
+    and (max_rows < run.size - start or slots.size == run.size - start)
+    and not heads_entry(run, start + slots.size - 1)
+    and rules.are_placed(slots, run[start..], max_rows, options.direction)
+    and rules.are_plain(slots)
+    and rules.slots_fit(slots, run[start..], 0, options)
+    and every rows in 1..=max_rows {
+      every end in start + slots.size..=run.size {
+        if fits(run, start, end, rows, options) {
+          end == start + slots.size and every slot in slots { slot.row < rows }
         }
-
-        prove rules.fits_across(run[start..], run.size - start, 1, max_rows, options)
       }
+    }
+}
 
-      across.slots(List.filled(fit.end, Span(1)), fit.line_size, max_rows)
+fn slots_down(
+  run: [Item],
+  next_wider: [Int],
+  start: Size,
+  max_rows: Size,
+  options: Options,
+) -> List<Slot> {
+  spec needed = if heads_entry(run, start) { 2 } else { 1 }
+  proved require start < run.size and is_run(run, options) and down.are_links(run, next_wider)
+  proved require options.direction is :down and max_rows >= needed
+  claim are_best(result, run, start, max_rows, options)
+
+  fit = down.search(run, next_wider, start, max_rows, options)
+  slots = down.slots(run[start..], List.filled(fit.end - start, Span(1)), fit.line_size)
+
+  prove rules.fits_down(run, start, start + needed, needed, options.width, options.gap)
+  prove if max_rows >= run.size - start { fit.end == run.size } by {
+    prove rules.fits_down(run, start, run.size, run.size - start, options.width, options.gap)
+  }
+
+  proof down.one_row_has_no_titles(run, start, fit.end, options.width, options.gap)
+  proof lemmas.fits_down_in_run(
+    run, start, run.size, start, fit.end, fit.line_size, options.width, options.gap,
+  )
+  proof lemmas.dealt_down_fit(slots, run[start..], 0, fit.line_size, options.width, options)
+  slots
+}
+
+fn slots_across(run: [Item], start: Size, max_rows: Size, options: Options) -> List<Slot> {
+  proved require start < run.size and is_run(run, options)
+  proved require options.direction is :across and max_rows >= 1
+  claim are_best(result, run, start, max_rows, options)
+
+  items = run[start..]
+  fit = across.search(items, max_rows, options)
+  slots = across.slots(List.filled(fit.end, Span(1)), fit.line_size, max_rows)
+
+  prove rules.fits_across(items, 1, 1, max_rows, options)
+  prove if max_rows >= items.size { fit.end == items.size } by {
+    across.no_wider_than_items(items, items.size, options.width)
+    prove rules.fits_across(items, items.size, 1, max_rows, options)
+  }
+
+  // Rows that are at least as long as another grid's need no more of them.
+  prove every rows in 1..=max_rows {
+    every count in fit.end..=items.size {
+      every columns in 1..=items.size {
+        if rules.fits_across(items, count, columns, rows, options) {
+          count == fit.end and count <= rows * fit.line_size
+        }
+      }
+    }
+  } by {
+    prove if rules.fits_across(items, count, columns, rows, options) {
+      rules.fits_across(items, count, columns, max_rows, options)
     }
   }
 
-  grid.measure(run[start..], slots, options) else panic("the search found that these items fit")
+  proof lemmas.dealt_across_fit(slots, items, fit.line_size, max_rows, options)
+  slots
 }

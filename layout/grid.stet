@@ -1,7 +1,8 @@
 // Sizes the columns of a band, once each of its items has a row and a column.
 
 import ../columns { Item, Options }
-import ./rules { are_plain, is_measured, is_tight }
+import ./lemmas
+import ./rules { are_plain, is_measured, is_tight, plain_edge, slots_fit }
 
 pub type Span = Size where it >= 1
 
@@ -34,11 +35,14 @@ pub fn measure(items: [Item], wanted: [Slot], options: Options) -> Grid? {
   }
 
   claim if result is some(grid) and are_plain(wanted) { is_tight(grid, items, options.gap) }
+  spec should_fit = are_plain(wanted) and slots_fit(wanted, items, 0, options)
+  claim if should_fit { result is not none }
 
   var rows = 0, columns = 0
   for done, slot in wanted {
     invariant every i in 0..done { wanted[i].row < rows and wanted[i].column < columns }
     invariant rows == 0 or any i in 0..done { wanted[i].row + 1 == rows }
+    invariant columns == 0 or any i in 0..done { wanted[i].column + 1 == columns }
 
     rows = max(rows, slot.row + 1)
     columns = max(columns, slot.column + 1)
@@ -82,9 +86,14 @@ pub fn measure(items: [Item], wanted: [Slot], options: Options) -> Grid? {
       }
     }
 
+    invariant if should_fit {
+      edges[column] <= plain_edge(wanted, items, column, options.gap)
+    }
+
     var edge = edges[column]
     for done, index in indexes {
       invariant edge >= edges[column]
+      invariant if should_fit { edge <= plain_edge(wanted, items, column + 1, options.gap) }
       invariant edge == edges[column] or any i in indexes[..done] {
         edges[slots[i].column] + items[i].width + options.gap == edge
       }
@@ -98,6 +107,7 @@ pub fn measure(items: [Item], wanted: [Slot], options: Options) -> Grid? {
       edge = max(edge, edges[slots[index].column] + items[index].width + options.gap)
     }
 
+    proof lemmas.edges_rise(wanted, items, column + 1, columns, options.gap)
     if edge > options.width + options.gap { return none }
     edges.push(edge)
   }

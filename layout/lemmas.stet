@@ -2,9 +2,10 @@
 
 import ../columns { Cell, Item, Options }
 import ./across
+import ./grid { Slot }
 import ./rules {
-  are_bands_best, column_width, fits, fits_across, fits_down, heads_entry, is_best_band,
-  is_row_taken, rows_taken, total_width, widest,
+  plain_edge, slots_fit, widest_in, are_bands_best, column_width, fits, fits_across, fits_down,
+  heads_entry, is_best_band, is_row_taken, rows_taken, total_width, widest,
 }
 
 // What fits in a run doesn't depend on the items around it.
@@ -40,7 +41,7 @@ pub proof fn fits_in_run(
   }
 }
 
-proof fn fits_down_in_run(
+pub proof fn fits_down_in_run(
   items: [Item],
   first: Int,
   last: Int,
@@ -179,4 +180,86 @@ pub spec fn bottom(band: [Cell], top: Int) -> Int {
 
   last = band.last() else return top
   max(bottom(band[..band.size - 1], top), last.row + 1)
+}
+
+pub proof fn edges_rise(slots: [Slot], items: [Item], column: Int, later: Int, gap: Int) {
+  require column <= later and gap >= 0
+  claim plain_edge(slots, items, column, gap) <= plain_edge(slots, items, later, gap)
+}
+
+// The slots are the grid that `fits_down` speaks of, so they fit too. `start` tops a column.
+pub proof fn dealt_down_fit(
+  slots: [Slot],
+  items: [Item],
+  start: Int,
+  rows: Int,
+  room: Int,
+  options: Options,
+) {
+  require 0 <= start < slots.size and slots[start].row == 0
+  require rules.are_placed(slots, items, rows, :down) and rules.are_dealt_down(slots, items, rows)
+  require not heads_entry(items, slots.size - 1)
+  require fits_down(items, start, slots.size, rows, room, options.gap)
+  require room + plain_edge(slots, items, slots[start].column, options.gap) <= options.width
+  claim slots_fit(slots, items, start, options)
+
+  decreases slots.size - start
+
+  column = slots[start].column
+  foot = min(start + rows, slots.size)
+  next = if heads_entry(items, foot - 1) { foot - 1 } else { foot }
+  width = widest(items, start, next)
+  prove next > start and width <= room
+  prove every i in start..next { slots[i].row == i - start and slots[i].column == column }
+  prove next == slots.size or (slots[next].row == 0 and slots[next].column == column + 1)
+  prove every i, slot in slots { slot.column != column or start <= i < next }
+  prove widest_in(slots, items, column) <= width
+  if next < slots.size {
+    dealt_down_fit(slots, items, next, rows, room - width - options.gap, options)
+  }
+}
+
+// The slots are the grid that `fits_across` speaks of, so they fit too.
+pub proof fn dealt_across_fit(
+  slots: [Slot],
+  items: [Item],
+  columns: Int,
+  rows: Int,
+  options: Options,
+) {
+  require slots.size <= items.size and columns >= 1
+  require every i, slot in slots { slot.column == i % columns }
+  require fits_across(items, slots.size, columns, rows, options)
+  claim slots_fit(slots, items, 0, options)
+
+  used = min(slots.size, columns)
+  edge_across(slots, items, columns, used, options.gap)
+  prove every slot in slots {
+    plain_edge(slots, items, slot.column + 1, options.gap)
+      <= plain_edge(slots, items, used, options.gap)
+  } by {
+    edges_rise(slots, items, slot.column + 1, used, options.gap)
+  }
+}
+
+proof fn edge_across(slots: [Slot], items: [Item], columns: Int, used: Int, gap: Int) {
+  require slots.size <= items.size and columns >= 1 and used >= 0
+  require every i, slot in slots { slot.column == i % columns }
+  claim plain_edge(slots, items, used, gap)
+    == total_width(items, slots.size, columns, used) + used * gap
+
+  if used > 0 {
+    edge_across(slots, items, columns, used - 1, gap)
+    widest_across(slots, items, columns, used - 1)
+  }
+}
+
+proof fn widest_across(slots: [Slot], items: [Item], columns: Int, column: Int) {
+  require slots.size <= items.size and columns >= 1
+  require every i, slot in slots { slot.column == i % columns }
+  claim widest_in(slots, items, column) == column_width(items, slots.size, columns, column)
+
+  if slots.size > 0 {
+    widest_across(slots[..slots.size - 1], items, columns, column)
+  }
 }

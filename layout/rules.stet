@@ -130,6 +130,47 @@ pub spec fn are_plain(slots: [Slot]) -> Bool {
   }
 }
 
+// The widest of the items whose slots start in this column.
+pub spec fn widest_in(slots: [Slot], items: [Item], column: Int) -> Int {
+  claim result >= 0
+  claim if slots.size <= items.size {
+    (every i, slot in slots { slot.column != column or items[i].width <= result })
+      and (result == 0
+        or any i, slot in slots { slot.column == column and items[i].width == result })
+  }
+
+  if slots.size == 0 or slots.size > items.size { return 0 }
+  last = slots.size - 1
+  above = widest_in(slots[..last], items, column)
+  if slots[last].column == column { max(above, items[last].width) } else { above }
+}
+
+// Where a column starts, if those before it are each as wide as their widest item.
+pub spec fn plain_edge(slots: [Slot], items: [Item], column: Int, gap: Int) -> Int {
+  if column <= 0 { return 0 }
+  plain_edge(slots, items, column - 1, gap) + widest_in(slots, items, column - 1) + gap
+}
+
+// The slots from `start` on end within the width, if nothing spills.
+pub spec fn slots_fit(slots: [Slot], items: [Item], start: Int, options: Options) -> Bool {
+  every i, slot in slots {
+    i < start
+      or plain_edge(slots, items, slot.column + 1, options.gap) <= options.width + options.gap
+  }
+}
+
+// Each slot is below the one before, unless the column is too full for it and a title's entry.
+pub spec fn are_dealt_down(slots: [Slot], items: [Item], rows: Int) -> Bool {
+  every i in 1..slots.size {
+    (above, slot) = (slots[i - 1], slots[i])
+    if above.row + (if heads_entry(items, i) { 2 } else { 1 }) < rows {
+      slot.row == above.row + 1 and slot.column == above.column
+    } else {
+      slot.row == 0 and slot.column == above.column + 1
+    }
+  }
+}
+
 // Nothing spills, and each column has an item that fills it.
 pub spec fn is_tight(grid: Grid, items: [Item], gap: Int) -> Bool {
   grid.slots.size <= items.size and are_plain(grid.slots) and every slot in grid.slots {
