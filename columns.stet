@@ -5,6 +5,9 @@
 
 pub module
 
+must terminate
+must be proved
+
 import ./layout/flow { fill_sheet, widths_in_columns }
 import ./layout/lemmas
 import ./layout/rules { are_titles_kept, has_room, heads_entry, is_run, is_shortest, precedes }

@@ -5,6 +5,8 @@ import ./grid { Fit, Slot, Span }
 import ./rules { are_placed, are_plain, fits_down, heads_entry, slots_skip_no_row, widest }
 import ./titles
 
+const max_columns = 1 << 56  // The most that a Size can count.
+
 // Fits as many items as it can from `start` on, in the fewest rows that hold that many.
 //
 // It tries every count of rows. Bisecting would miss some, since items that fit in four rows
@@ -52,6 +54,7 @@ pub fn find_next_wider(items: [Item]) -> List<Int> {
     while next < items.size and items[next].width <= items[index].width {
       // Whatever a link from an item that's no wider passes over is no wider either.
       invariant is_link(items, index, next)
+      decreases items.size - next
 
       next = next_wider[next]
     }
@@ -96,6 +99,7 @@ fn reach(items: [Item], next_wider: [Int], start: Size, rows: Size, options: Opt
     while at < foot {
       invariant top <= at <= items.size and (at == top or width <= room)
       invariant width == widest(items, top, min(at, foot))
+      decreases items.size - at
 
       if items[at].width > room { return max(top, titles.break_before(items, at)) }
       width = max(width, items[at].width)
@@ -124,12 +128,19 @@ pub proof fn one_row_has_no_titles(items: [Item], start: Int, end: Int, room: In
 
 // Fills columns of this many rows, with a slot for each span. It passes over a cell that an item
 // to the left spills across, and over one where a title's entry couldn't go below it.
+//
+// It stops if the columns run out. Such a grid would be refused anyway, since it has more columns
+// than there are items.
 pub fn slots(items: [Item], spans: [Span], rows: Size) -> List<Slot> {
   proved require spans.size <= items.size
   claim are_placed(result, items, rows, :down) and result.size <= spans.size
-  claim result.size == spans.size or rows < 1 or (rows == 1 and heads_entry(items, result.size))
+  claim every slot in result { slot.column < max_columns }
   claim every i, slot in result { slot.span == spans[i] }
   spec is_plain = every span in spans { span == 1 }
+  claim if is_plain {
+    result.size == spans.size or rows < 1 or (rows == 1 and heads_entry(items, result.size))
+  }
+
   claim if is_plain {
     are_plain(result) and rules.are_dealt_down(result, items, rows)
   }
@@ -140,6 +151,7 @@ pub fn slots(items: [Item], spans: [Span], rows: Size) -> List<Slot> {
   for index, span in spans {
     invariant if is_plain {
       are_plain(placed)
+        and column <= max(index - 1, 0)
         and rules.are_dealt_down(placed, items, rows)
         and (index == 0
           or (column == placed[index - 1].column and row == placed[index - 1].row + 1))
@@ -173,7 +185,7 @@ pub fn slots(items: [Item], spans: [Span], rows: Size) -> List<Slot> {
     spec next_row = row
     while row + needed > rows
         or max(first_free_column[row], first_free_column[row + needed - 1]) > column {
-      invariant row <= rows_used
+      invariant row <= rows_used and column < max_columns
       invariant if is_plain {
         (column == last_column or (column == last_column + 1 and row == 0 and index > 0))
           and if next_row + needed <= rows {
@@ -195,10 +207,13 @@ pub fn slots(items: [Item], spans: [Span], rows: Size) -> List<Slot> {
         row == placed[index - 1].row + 1 and column == placed[index - 1].column
       }
 
+      decreases (max_columns - column, rows - row)
+
       row += 1
       if row >= rows {
         row = 0
         column += 1
+        if column == max_columns { return placed }
       }
     }
 

@@ -109,6 +109,7 @@ fn add_run(edit sheet: Sheet, items: [Item], end: Size, usual: Usual?) {
     }
 
     invariant if were_best { are_bands_best(sheet.cells, items, options) }
+    decreases end - sheet.cells.size
 
     start = sheet.cells.size - first
     sheet.make_room(items)

@@ -77,7 +77,8 @@ pub fn improve(
         if best.slots.size == run.size and best.rows <= size { break }
       }
       :across => {
-        most_columns = min(spans.sum() / max(fewest_rows - 1, 1), items.size)
+        all_spans = spans.sum(span => i128(span))
+        most_columns = Size(min(all_spans / max(fewest_rows - 1, 1), items.size))
         for size in spread(plain.slots.size.ceil_div(rows), most_columns) {
           invariant slots_spill_over(usual.widest, best.slots, run)
 
@@ -92,6 +93,8 @@ pub fn improve(
 
 // The most items that these rows could hold, if no space were wasted.
 fn most_items(run: [Item], rows: Size, options: Options) -> Size {
+  claim result <= run.size
+
   var room: i128 = rows * (options.width + options.gap)
   for index, item in run {
     room -= item.width + options.gap
@@ -124,7 +127,7 @@ fn spans_for(items: [Item], usual: Usual, column_width: Size, options: Options) 
 fn spread(low: Size, high: Size) -> List<Size> {
   claim every size in result { size <= high }
 
-  var sizes = List<Size>(), size = low
+  var sizes = List<Size>(), size: Int = low
   while size < high {
     sizes.push(size)
     size += 1 + size / 32
