@@ -5,6 +5,7 @@
 
 pub module
 
+must not panic
 must terminate
 must be proved
 
@@ -80,6 +81,8 @@ ScreenTooShort is Shown {
 
 // Gives each item a cell. It can only fail if the height is 1 and there are titles.
 pub fn arrange(items: [Item], options: Options) -> Layout fails ScreenTooShort {
+  claim never panics
+  claim terminates
   claim fails == (options.height == 1 and any index in 0..items.size { heads_entry(items, index) })
   claim if succeeds { result.cells.size == items.size }
   claim if succeeds {

@@ -23,7 +23,7 @@ pub data Grid {
 // Makes each column as narrow as its items allow. Returns none if they're still too wide together.
 // An item that spans several columns widens the last of them, if they aren't enough for it.
 pub fn measure(items: [Item], wanted: [Slot], options: Options) -> Grid? {
-  proved require wanted.size <= items.size
+  proved require wanted.size <= items.size and every i, slot in wanted { slot.row <= i }
   claim if result is some(grid) {
     is_measured(grid, items, options)
       and grid.slots.size == wanted.size

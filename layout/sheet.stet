@@ -37,6 +37,8 @@ pub spec fn Sheet.holds(self, items: [Item]) -> Bool {
     and skips_nothing(@cells)
     and rules.breaks_as_needed(@cells, items, @options)
     and @total_rows == rules.rows_taken(@cells)
+    and @screen + min(@top, 1) <= @band <= @cells.size
+    and @top <= @total_rows
     and @follows_on()
     and if heads_entry(items, @cells.size - 1) {
       title = @cells[@cells.size - 1]
@@ -79,9 +81,15 @@ pub fn Sheet.is_shorter_than(self, other: Sheet) -> Bool {
 }
 
 // Returns none if the height isn't limited.
-pub fn Sheet.rows_left(self) -> Size? { (try @options.height) - @top }
+pub fn Sheet.rows_left(self) -> Size? {
+  proved require @has_rows(0)
+
+  (try @options.height) - @top
+}
 
 pub fn Sheet.next_screen(edit self) {
+  proved require @screen < @band
+
   @screen += 1
   @top = 0
 }
@@ -170,6 +178,12 @@ pub fn Sheet.add_grid(edit self, items: [Item], grid: Grid, max_rows: Size) {
 }
 
 fn Sheet.cell_for(self, slot: Slot, edges: [Int]) -> Cell {
+  proved require slot.column + slot.span < edges.size and @top + slot.row <= 1 << 56
+  proved require 0
+    <= edges[slot.column]
+    <= edges[slot.column + slot.span] - @options.gap
+    <= @options.width
+
   Cell {
     screen: @screen,
     band: @band,
@@ -183,6 +197,8 @@ fn Sheet.cell_for(self, slot: Slot, edges: [Int]) -> Cell {
 }
 
 fn Sheet.end_band(edit self, rows: Size) {
+  proved require @band < @cells.size and @top <= @total_rows <= @cells.size - rows
+
   @band += 1
   @top += rows
   @total_rows += rows

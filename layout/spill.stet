@@ -49,10 +49,9 @@ pub fn improve(
   usual: Usual,
   options: Options,
 ) -> Grid {
-  proved require is_band(plain, run, max_rows, options)
-  proved require options.direction is :down or every item in run { not item.is_title }
+  proved require is_band(plain, run, max_rows, options) and plain.slots.size >= 1
+  proved require rules.is_run(run, options) and slots_spill_over(usual.widest, plain.slots, run)
   claim is_band(result, run, max_rows, options) and result.slots.size >= (old plain).slots.size
-  proved require slots_spill_over(usual.widest, plain.slots, run)
   claim slots_spill_over(usual.widest, result.slots, run)
 
   rows = if plain.slots.size == run.size { plain.rows - 1 } else { max_rows }
@@ -94,9 +93,17 @@ pub fn improve(
 // The most items that these rows could hold, if no space were wasted.
 fn most_items(run: [Item], rows: Size, options: Options) -> Size {
   claim result <= run.size
+  claim if rows == 0 {
+    every item in run[..result] { item.width == 0 }
+  }
 
   var room: i128 = rows * (options.width + options.gap)
   for index, item in run {
+    invariant room >= 0
+      and if rows == 0 {
+        room == 0 and every i in 0..index { run[i].width == 0 }
+      }
+
     room -= item.width + options.gap
     if room < 0 { return index }
   }
@@ -106,17 +113,27 @@ fn most_items(run: [Item], rows: Size, options: Options) -> Size {
 
 // The fewest rows that could hold these items, if no space were wasted.
 fn least_rows(items: [Item], options: Options) -> Size {
+  proved require options.width >= 1 and every item in items { item.width <= options.width }
+
   var area: i128 = 0
-  for item in items { area += item.width + options.gap }
+  for index, item in items {
+    invariant 0 <= area <= index * (options.width + options.gap)
+
+    area += item.width + options.gap
+  }
+
   Size((area - 1) / (options.width + options.gap) + 1)
 }
 
 fn spans_for(items: [Item], usual: Usual, column_width: Size, options: Options) -> List<Span> {
+  proved require items.size >= 1 and options.width >= 1
+  proved require every item in items { item.width <= options.width }
   claim result.size == items.size
   claim every i, span in result { span == 1 or items[i].width > usual.widest }
 
   // There can't be more columns than items, so a narrower guess would only make empty ones.
   pitch = max(column_width + options.gap, (options.width + options.gap).ceil_div(items.size))
+  prove pitch >= 1 and pitch * items.size >= options.width + options.gap
   items.map(item => {
     if item.width > usual.widest { Span((item.width + options.gap).ceil_div(pitch)) } else { 1 }
   })
@@ -140,7 +157,7 @@ fn spread(low: Size, high: Size) -> List<Size> {
 // Replaces `best` if these slots, or as many of them as fit, do better.
 fn offer(edit best: Grid, run: [Item], slots: [Slot], options: Options) {
   claim best.slots.size >= old best.slots.size
-  proved require slots.size <= run.size
+  proved require slots.size <= run.size and every i, slot in slots { slot.row <= i }
   claim best == old best
     or (best.slots.size <= slots.size
       and every i, slot in best.slots { slot.span <= slots[i].span })
@@ -178,7 +195,7 @@ fn offer(edit best: Grid, run: [Item], slots: [Slot], options: Options) {
 // Refuses a grid in which some column has no item of its own. That column would have no width, so a
 // reader couldn't tell it from the next.
 fn legible_grid(run: [Item], slots: [Slot], options: Options) -> Grid? {
-  proved require slots.size <= run.size
+  proved require slots.size <= run.size and every i, slot in slots { slot.row <= i }
   claim if result is some(found) {
     found.slots.size == slots.size and every i, slot in found.slots { slot.span <= slots[i].span }
   }
