@@ -84,6 +84,7 @@ pub fn arrange(items: [Item], options: Options) -> Layout fails ScreenTooShort {
   claim never panics
   claim terminates
   claim fails == (options.height == 1 and any index in 0..items.size { heads_entry(items, index) })
+  claim if fails ScreenTooShort { title: at } { heads_entry(items, at) }
   claim if succeeds { result.cells.size == items.size }
   claim if succeeds {
     every index, cell in result.cells { has_room(cell, items[index], options) }
@@ -127,9 +128,9 @@ pub fn arrange(items: [Item], options: Options) -> Layout fails ScreenTooShort {
   }
 
   claim if succeeds { result.screens.size == rules.screens_taken(result.cells) }
-  claim if succeeds {
-    plain = plain_sheet(items, options).cells
-    result.cells == plain or (options.spill and rules.is_shorter(result.cells, plain))
+  claim if succeeds { plain_sheet(items, options) returns _ }
+  claim if succeeds and plain_sheet(items, options) returns plain {
+    result.cells == plain.cells or (options.spill and rules.is_shorter(result.cells, plain.cells))
   }
 
   if options.height == 1 {
@@ -163,6 +164,18 @@ pub proof fn spilling_never_lengthens(items: [Item], options: Options) {
       or (rules.row_count(spilled.screens) < rules.row_count(plain.screens)
         and spilled.screens.size <= plain.screens.size)
   }
+}
+
+// Entries that fit side by side are never spread over more rows, whatever the other options are.
+// Unlike the claims on the fewest rows, this doesn't rest on what counts as a grid.
+pub proof fn one_row_if_all_fit(items: [Item], options: Options) {
+  require items.size >= 1 and every item in items { not item.is_title }
+  require items.sum(item => item.width + options.gap) <= options.width + options.gap
+  claim if arrange(items, options) returns layout { rules.row_count(layout.screens) == 1 }
+
+  plain = Options { ..options, spill: false }
+  lemmas.side_by_side_fit(items, plain)
+  if plain_sheet(items, options) returns sheet { lemmas.one_row_is_best(sheet.cells, items, plain) }
 }
 
 // The listing that the caller would get with spilling off.

@@ -113,7 +113,7 @@ fn reach(items: [Item], columns: Size, max_rows: Size, options: Options) -> Size
 }
 
 // An item adds to the total only what it adds to its own column.
-proof fn one_more_item(items: [Item], count: Int, columns: Int, used: Int) {
+pub proof fn one_more_item(items: [Item], count: Int, columns: Int, used: Int) {
   require 0 <= count < items.size and columns >= 1
 
   spec column = count % columns

@@ -263,3 +263,63 @@ proof fn widest_across(slots: [Slot], items: [Item], columns: Int, column: Int) 
     widest_across(slots[..slots.size - 1], items, columns, column)
   }
 }
+
+// Entries that fit side by side make a grid of one row, in either direction.
+pub proof fn side_by_side_fit(items: [Item], options: Options) {
+  require items.size >= 1 and every item in items { not item.is_title }
+  require items.sum(item => item.width + options.gap) <= options.width + options.gap
+  claim fits(items, 0, items.size, 1, options)
+    and rules.can_share_rows(items, 0, items.size, options)
+
+  side_by_side_down(items, 0, options.width, options.gap)
+  side_by_side_across(items, items.size, options.gap)
+  prove fits_across(items[0..], items.size, items.size, 1, options)
+}
+
+proof fn side_by_side_down(items: [Item], start: Int, room: Int, gap: Int) {
+  require 0 <= start <= items.size and gap >= 0 and every item in items { not item.is_title }
+  require items[start..].sum(item => item.width + gap) <= room + gap
+  claim fits_down(items, start, items.size, 1, room, gap)
+  claim every index in start..items.size { items[index].width <= room }
+
+  decreases items.size - start
+
+  if start < items.size {
+    prove items[start..] == [items[start]] + items[start + 1..]
+    prove widest(items, start, start + 1) == items[start].width
+    side_by_side_down(items, start + 1, room - items[start].width - gap, gap)
+  }
+}
+
+proof fn side_by_side_across(items: [Item], count: Int, gap: Int) {
+  require 0 <= count <= items.size and items.size >= 1
+  claim total_width(items, count, items.size, items.size) + count * gap
+    <= items[..count].sum(item => item.width + gap)
+
+  if count > 0 {
+    side_by_side_across(items, count - 1, gap)
+    across.one_more_item(items, count - 1, items.size, items.size)
+  } else {
+    prove every used in 0..=items.size { total_width(items, 0, items.size, used) == 0 }
+  }
+}
+
+// If one row could hold all the items, the first band is that row.
+pub proof fn one_row_is_best(cells: [Cell], items: [Item], options: Options) {
+  require cells.size == items.size >= 1
+    and rules.skips_nothing(cells)
+    and are_bands_best(cells, items, options)
+  require every j in 0..cells.size {
+    every i in 0..j { rules.precedes(cells[i], cells[j], options) }
+  }
+
+  require fits(items, 0, items.size, 1, options)
+    and rules.can_share_rows(items, 0, items.size, options)
+  claim rows_taken(cells) == 1
+
+  end = cells.find_where(cell => cell.band != cells[0].band) else cells.size
+  prove rules.is_whole_band(cells, 0, end)
+  prove is_best_band(cells[0..end], items, 0, options)
+  prove end == cells.size and every cell in cells { cell.row == 0 and cell.screen == 0 }
+  rows_of_band([], cells, 0, 0)
+}

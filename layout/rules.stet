@@ -197,11 +197,11 @@ pub spec fn is_run(items: [Item], options: Options) -> Bool {
   }
 }
 
-// The cell is within the width, and either has room for its item or is flagged.
+// The cell is within the width. It has room for its item, or else is flagged and has all there is.
 pub spec fn has_room(cell: Cell, item: Item, options: Options) -> Bool {
   cell.offset + cell.width <= options.width
     and cell.is_too_wide == (item.width > options.width)
-    and (cell.is_too_wide or item.width <= cell.width)
+    and min(item.width, options.width) <= cell.width
 }
 
 // Cell `a` is read before cell `b`. If they share a row, there's a gap between them and neither is
