@@ -7,6 +7,9 @@ import ./titles
 
 const max_columns = 1 << 56  // The most that a Size can count.
 
+// Each link leads forward, so following them comes to an end.
+pub type Links = List<Int> where every index, next in it { next > index }
+
 // Fits as many items as it can from `start` on, in the fewest rows that hold that many.
 //
 // It tries every count of rows. Bisecting would miss some, since items that fit in four rows
@@ -14,7 +17,7 @@ const max_columns = 1 << 56  // The most that a Size can count.
 // 5 + 5 don't.
 pub fn search(
   items: [Item],
-  next_wider: [Int],
+  next_wider: Links,
   start: Size,
   max_rows: Size,
   options: Options,
@@ -45,15 +48,18 @@ pub fn search(
 
 // For each item, the position of the next one that's wider, or the count of items if none is. These
 // links lead to a column's widest item in a few steps, however tall the column is.
-pub fn find_next_wider(items: [Item]) -> List<Int> {
+pub fn find_next_wider(items: [Item]) -> Links {
   claim are_links(items, result)
 
   var next_wider = List.filled(items.size, items.size)
   for index in reverse 0..items.size {
+    invariant next_wider.size == items.size and every at, link in next_wider { link > at }
+
     var next = index + 1
     while next < items.size and items[next].width <= items[index].width {
       // Whatever a link from an item that's no wider passes over is no wider either.
       invariant is_link(items, index, next)
+      invariant index < next and every at, link in next_wider { link > at }
       decreases items.size - next
 
       next = next_wider[next]
@@ -76,7 +82,7 @@ pub spec fn are_links(items: [Item], next_wider: [Int]) -> Bool {
 }
 
 // Returns the position of the first item that doesn't fit, in columns of this many rows.
-fn reach(items: [Item], next_wider: [Int], start: Size, rows: Size, options: Options) -> Size {
+fn reach(items: [Item], next_wider: Links, start: Size, rows: Size, options: Options) -> Size {
   proved require start <= items.size and rows >= 1 and are_links(items, next_wider)
   claim start <= result <= items.size and (result == start or not heads_entry(items, result - 1))
   claim fits_down(items, start, result, rows, options.width, options.gap)

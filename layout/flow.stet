@@ -100,7 +100,9 @@ fn add_run(edit sheet: Sheet, items: [Item], end: Size, usual: Usual?) {
   first = sheet.cells.size
   run = items[first..end]
   next_wider = down.find_next_wider(run)
-  while sheet.cells.size < end {
+  var start = 0
+  while start < run.size {
+    invariant sheet.cells.size == first + start
     invariant sheet.options == options and first <= sheet.cells.size <= end and sheet.holds(items)
     invariant sheet.may_break(items) and (sheet.cells.size < end or sheet.top > 0)
     invariant if was_tight { wastes_no_width(sheet.cells, items, options) }
@@ -109,9 +111,8 @@ fn add_run(edit sheet: Sheet, items: [Item], end: Size, usual: Usual?) {
     }
 
     invariant if were_best { are_bands_best(sheet.cells, items, options) }
-    decreases end - sheet.cells.size
+    decreases run.size - start
 
-    start = sheet.cells.size - first
     sheet.make_room(items)
     max_rows = sheet.rows_left() else (run.size - start)
     var band = plain_grid(run, next_wider, start, max_rows, options)
@@ -136,14 +137,15 @@ fn add_run(edit sheet: Sheet, items: [Item], end: Size, usual: Usual?) {
       }
     }
 
-    if sheet.cells.size < end { sheet.next_screen() }
+    start += band.slots.size
+    if start < run.size { sheet.next_screen() }
   }
 }
 
 // The grid without spills that holds the most items from `start` on, in the fewest rows.
 fn plain_grid(
   run: [Item],
-  next_wider: [Int],
+  next_wider: down.Links,
   start: Size,
   max_rows: Size,
   options: Options,
@@ -194,7 +196,7 @@ spec fn are_best(
 
 fn slots_down(
   run: [Item],
-  next_wider: [Int],
+  next_wider: down.Links,
   start: Size,
   max_rows: Size,
   options: Options,

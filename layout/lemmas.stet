@@ -2,10 +2,10 @@
 
 import ../columns { Cell, Item, Options }
 import ./across
-import ./grid { Slot }
+import ./grid { Grid, Slot }
 import ./rules {
-  plain_edge, slots_fit, widest_in, are_bands_best, column_width, fits, fits_across, fits_down,
-  heads_entry, is_best_band, is_row_taken, rows_taken, total_width, widest,
+  wastes_no_width, plain_edge, slots_fit, widest_in, are_bands_best, column_width, fits,
+  fits_across, fits_down, heads_entry, is_best_band, is_row_taken, rows_taken, total_width, widest,
 }
 
 // What fits in a run doesn't depend on the items around it.
@@ -86,16 +86,83 @@ proof fn same_column_width(items: [Item], other: [Item], count: Int, columns: In
   if count > 0 { same_column_width(items, other, count - 1, columns, column) }
 }
 
+// A band that starts where the listing may break, and whose items share rows, breaks nowhere else.
+pub proof fn join_breaks(before: [Cell], band: [Cell], items: [Item], options: Options) {
+  spec next = before.size
+
+  require band.size >= 1 and every cell in band { cell.band == band[0].band }
+  require rules.breaks_as_needed(before, items, options)
+  require band.size == 1 or rules.can_share_rows(items, next, next + band.size, options)
+  require next == 0 or before[next - 1].band != band[0].band
+  require next == 0
+    or if rules.can_share_rows(items, next - 1, next + 1, options) {
+      before[next - 1].screen != band[0].screen
+    } else {
+      before[next - 1].screen == band[0].screen
+        or rules.is_screen_full(before, items, next, options)
+    }
+
+  claim rules.breaks_as_needed(before + band, items, options)
+
+  prove every index in 1..=next {
+    if rules.is_screen_full(before, items, index, options) {
+      rules.is_screen_full(before + band, items, index, options)
+    }
+  }
+}
+
+pub proof fn join_rows(before: [Cell], band: [Cell], screen: Int, top: Int) {
+  require rules.skips_nothing(before) and screen <= rules.screens_taken(before) and screen >= 0
+  require top == 0 or is_row_taken(before, screen, top - 1)
+  require every cell in band { cell.screen == screen }
+  require every j, cell in band {
+    cell.row == top or any i in 0..j { band[i].row + 1 == cell.row }
+  }
+
+  claim rules.skips_nothing(before + band)
+
+  prove every i, cell in before { (before + band)[i] == cell }
+  prove every i, cell in band { (before + band)[before.size + i] == cell }
+}
+
+// The cells of a tight grid waste no width.
+pub proof fn tight_cells(band: [Cell], grid: Grid, items: [Item], options: Options) {
+  require band.size == grid.slots.size and rules.is_measured(grid, items, options)
+  require every i, cell in band {
+    slot = grid.slots[i]
+    cell.band == band[0].band
+      and cell.column == slot.column
+      and cell.span == slot.span
+      and cell.offset == grid.edges[slot.column]
+      and cell.offset + cell.width + options.gap == grid.edges[slot.column + slot.span]
+  }
+
+  claim if rules.is_tight(grid, items, options.gap) { wastes_no_width(band, items, options) }
+}
+
+pub proof fn join_tight_cells(before: [Cell], band: [Cell], items: [Item], options: Options) {
+  require before.size <= items.size
+  claim if wastes_no_width(before, items, options)
+      and wastes_no_width(band, items[before.size..], options) {
+    wastes_no_width(before + band, items, options)
+  }
+
+  prove every i, cell in before { (before + band)[i] == cell }
+  prove every i, cell in band { (before + band)[before.size + i] == cell }
+}
+
 // A new band leaves the bands before it as they were.
-pub proof fn one_more_band(before: [Cell], after: [Cell], items: [Item], options: Options) {
-  require before.size < after.size and after[..before.size] == before
-  require every cell in before { cell.band != after[before.size].band }
-  require every cell in after[before.size..] { cell.band == after[before.size].band }
+pub proof fn one_more_band(before: [Cell], band: [Cell], items: [Item], options: Options) {
+  require band.size >= 1 and every cell in band { cell.band == band[0].band }
+  require every cell in before { cell.band != band[0].band }
+
+  spec after = before + band
   claim if are_bands_best(before, items, options)
-      and is_best_band(after[before.size..], items, before.size, options) {
+      and is_best_band(band, items, before.size, options) {
     are_bands_best(after, items, options)
   }
 
+  prove after[before.size..after.size] == band
   prove every end in 1..=before.size {
     every start in 0..end { after[start..end] == before[start..end] }
   }

@@ -173,6 +173,8 @@ pub spec fn are_dealt_down(slots: [Slot], items: [Item], rows: Int) -> Bool {
 
 // Nothing spills, and each column has an item that fills it.
 pub spec fn is_tight(grid: Grid, items: [Item], gap: Int) -> Bool {
+  opaque
+
   grid.slots.size <= items.size and are_plain(grid.slots) and every slot in grid.slots {
     slot.column + 1 < grid.edges.size and any i, other in grid.slots {
       other.column == slot.column
@@ -226,6 +228,8 @@ pub spec fn precedes(a: Cell, b: Cell, options: Options) -> Bool {
 
 // No cell goes on a screen until the one before it has a cell, or in a row until the one above has.
 pub spec fn skips_nothing(cells: [Cell]) -> Bool {
+  opaque
+
   every j, cell in cells {
     (if j == 0 { cell.screen == 0 } else { cell.screen <= cells[j - 1].screen + 1 })
       and (cell.row == 0 or any i in 0..j {
@@ -250,6 +254,8 @@ pub spec fn are_aligned(cells: [Cell]) -> Bool {
 // Each cell takes one column, and some item in that column fills it. The first column is at the
 // left edge, and each of the others is exactly the gap from the one before it.
 pub spec fn wastes_no_width(cells: [Cell], items: [Item], options: Options) -> Bool {
+  opaque
+
   cells.size <= items.size and every cell in cells {
     cell.span == 1
       and (any i, other in cells {
@@ -280,6 +286,8 @@ pub spec fn is_screen_full(cells: [Cell], items: [Item], index: Int, options: Op
 // An item that stands alone is a band of its own, and only a full screen ends beside it. Other
 // items stay in one band until their screen ends.
 pub spec fn breaks_as_needed(cells: [Cell], items: [Item], options: Options) -> Bool {
+  opaque
+
   every index in 1..cells.size {
     (a, b) = (cells[index - 1], cells[index])
     if stands_alone(items, index - 1, options) or stands_alone(items, index, options) {
@@ -331,6 +339,8 @@ pub spec fn is_whole_band(cells: [Cell], start: Int, end: Int) -> Bool {
 // `band` has the cells of some items from `start` on. In the rows that were left on its screen, no
 // grid holds more of the items that can share rows, or as many in fewer rows.
 pub spec fn is_best_band(band: [Cell], items: [Item], start: Int, options: Options) -> Bool {
+  opaque
+
   top = band.first()?.row else return false
   every rows: Size {
     every end in start + band.size..=items.size {
@@ -345,6 +355,8 @@ pub spec fn is_best_band(band: [Cell], items: [Item], start: Int, options: Optio
 }
 
 pub spec fn are_bands_best(cells: [Cell], items: [Item], options: Options) -> Bool {
+  opaque
+
   every end in 1..=cells.size {
     every start in 0..end {
       if is_whole_band(cells, start, end) { is_best_band(cells[start..end], items, start, options) }

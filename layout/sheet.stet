@@ -122,6 +122,7 @@ pub fn Sheet.add_lone(edit self, items: [Item]) {
   }
 
   @make_room(items)
+  spec top = @top
   item = items[@cells.size]
   @cells.push(Cell {
     screen: @screen,
@@ -135,13 +136,21 @@ pub fn Sheet.add_lone(edit self, items: [Item]) {
   })
 
   @end_band(1)
-  prove @cells[..@cells.size - 1] == old @cells
-  proof lemmas.one_more_band(old @cells, @cells, items, @options)
+
+  // The search for these facts is slow and unsteady without the lemmas.
+  spec band = [@cells[@cells.size - 1]]
+  prove @cells == old @cells + band
+  proof lemmas.join_rows(old @cells, band, @screen, top)
+  proof lemmas.join_breaks(old @cells, band, items, @options)
+  proof lemmas.join_tight_cells(old @cells, band, items, @options)
+  proof lemmas.one_more_cell(old @cells, band[0])
+  proof lemmas.one_more_band(old @cells, band, items, @options)
 }
 
 // Adds a grid of the next items.
 pub fn Sheet.add_grid(edit self, items: [Item], grid: Grid, max_rows: Size) {
-  proved require @holds(items) and @has_rows(max_rows) and grid.slots.size >= 1
+  require grid.slots.size >= 1
+  proved require @holds(items) and @has_rows(max_rows)
   proved require is_band(grid, items[@cells.size..], max_rows, @options)
   proved require @may_break(items)
     and rules.can_share_rows(items, @cells.size, @cells.size + grid.slots.size, @options)
@@ -169,12 +178,33 @@ pub fn Sheet.add_grid(edit self, items: [Item], grid: Grid, max_rows: Size) {
   }
 
   added = grid.slots.map(slot => @cell_for(slot, grid.edges))
-  proof lemmas.rows_of_band(@cells, added, @screen, @top)
-  prove lemmas.bottom(added, @top) == @top + grid.rows
+  spec before = @cells
+  spec band = added
+  prove every j, cell in band {
+    cell.row == @top or any i in 0..j { band[i].row + 1 == cell.row }
+  }
+
+  proof lemmas.join_rows(before, band, @screen, @top)
+  proof lemmas.join_breaks(before, band, items, @options)
+  proof lemmas.rows_of_band(before, band, @screen, @top)
+  prove lemmas.bottom(band, @top) == @top + grid.rows
+  proof lemmas.tight_cells(band, grid, items[before.size..], @options)
+  proof lemmas.join_tight_cells(before, band, items, @options)
+  proof lemmas.one_more_band(before, band, items, @options)
 
   @cells.append(added)
   @end_band(grid.rows)
-  proof lemmas.one_more_band(old @cells, @cells, items, @options)
+
+  // One part of `holds` at a time, since the search for all of them at once is slow and unsteady.
+  prove @cells == before + band and @cells[before.size..] == band
+  prove every index, cell in @cells { has_room(cell, items[index], @options) and @is_past(cell) }
+  prove every j in 0..@cells.size {
+    every i in 0..j { precedes(@cells[i], @cells[j], @options) }
+  }
+
+  prove are_titles_kept(@cells, items)
+  prove are_aligned(@cells)
+  prove @follows_on()
 }
 
 fn Sheet.cell_for(self, slot: Slot, edges: [Int]) -> Cell {

@@ -58,19 +58,25 @@ pub fn improve(
   items = run[..most_items(run, rows, options)]
   if items.size < plain.slots.size or items.all(item => item.width <= usual.widest) { return plain }
 
+  prove rows >= 1 and options.width >= 1 and items.size >= 1
+  prove every item in items { item.width <= options.width }
+
   // Spans are chosen before the columns are sized, so they rest on a guess at a column's width.
   var guesses: List<Size> = [usual.widest, (usual.widest + usual.median) / 2, usual.median]
   guesses.dedup()
 
   fewest_rows = if items.size == run.size { least_rows(items, options) } else { rows }
+  spec plain_size = plain.slots.size
   var best = plain
   for guess in guesses {
     invariant slots_spill_over(usual.widest, best.slots, run)
+    invariant is_band(best, run, max_rows, options) and best.slots.size >= plain_size
 
     spans = spans_for(items, usual, guess, options)
     match options.direction {
       :down => for size in spread(fewest_rows, rows) {
         invariant slots_spill_over(usual.widest, best.slots, run)
+        invariant is_band(best, run, max_rows, options) and best.slots.size >= plain_size
 
         offer(edit best, run, down.slots(run, spans, size), options)
         if best.slots.size == run.size and best.rows <= size { break }
@@ -80,6 +86,7 @@ pub fn improve(
         most_columns = Size(min(all_spans / max(fewest_rows - 1, 1), items.size))
         for size in spread(plain.slots.size.ceil_div(rows), most_columns) {
           invariant slots_spill_over(usual.widest, best.slots, run)
+          invariant is_band(best, run, max_rows, options) and best.slots.size >= plain_size
 
           offer(edit best, run, across.slots(spans, size, rows), options)
         }
