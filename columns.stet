@@ -85,6 +85,8 @@ pub fn arrange(items: [Item], options: Options) -> Layout fails ScreenTooShort {
   claim terminates
   claim fails == (options.height == 1 and any index in 0..items.size { heads_entry(items, index) })
   claim if fails ScreenTooShort { title: at } { heads_entry(items, at) }
+
+  // Each item has room, in its order.
   claim if succeeds { result.cells.size == items.size }
   claim if succeeds {
     every index, cell in result.cells { has_room(cell, items[index], options) }
@@ -97,10 +99,11 @@ pub fn arrange(items: [Item], options: Options) -> Layout fails ScreenTooShort {
   }
 
   claim if succeeds { rules.are_aligned(result.cells) }
-  claim if succeeds and not options.spill { rules.wastes_no_width(result.cells, items, options) }
-  claim if succeeds { rules.breaks_as_needed(result.cells, items, options) }
-  claim if succeeds { rules.only_rare_and_long_spill(result.cells, items, options) }
   claim if succeeds { are_titles_kept(result.cells, items) }
+  claim if succeeds { rules.only_rare_and_long_spill(result.cells, items, options) }
+
+  // Bands and screens end only where they have to.
+  claim if succeeds { rules.breaks_as_needed(result.cells, items, options) }
   claim if succeeds and options.height is some(height) {
     every cell in result.cells { cell.row < height }
   }
@@ -109,13 +112,17 @@ pub fn arrange(items: [Item], options: Options) -> Layout fails ScreenTooShort {
     every cell in result.cells { cell.screen == 0 }
   }
 
+  // The screens show the same listing as the cells.
   claim if succeeds { rules.lists_every_cell(result.screens, result.cells) }
-  claim if succeeds { rules.has_no_blanks(result.screens) }
   claim if succeeds { rules.lists_only_cells(result.screens, result.cells) }
   claim if succeeds {
     rules.goes_left_to_right(result.screens, result.cells, options.gap)
   }
 
+  claim if succeeds { rules.has_no_blanks(result.screens) }
+
+  // With spilling off, no width and no row is wasted.
+  claim if succeeds and not options.spill { rules.wastes_no_width(result.cells, items, options) }
   claim if succeeds and not options.spill { rules.are_bands_best(result.cells, items, options) }
   claim if succeeds and not options.spill and options.height is none and is_run(items, options) {
     is_shortest(result.cells, items, options)

@@ -53,12 +53,15 @@ pub fn find_next_wider(items: [Item]) -> Links {
 
   var next_wider = List.filled(items.size, items.size)
   for index in reverse 0..items.size {
+    // The quick check that `stet add` makes needs this to see that the inner loop ends.
     invariant next_wider.size == items.size and every at, link in next_wider { link > at }
 
     var next = index + 1
     while next < items.size and items[next].width <= items[index].width {
       // Whatever a link from an item that's no wider passes over is no wider either.
       invariant is_link(items, index, next)
+
+      // The quick check needs this too.
       invariant index < next and every at, link in next_wider { link > at }
       decreases items.size - next
 

@@ -6,7 +6,7 @@ import ./down
 import ./grid { Grid, Slot, Span }
 import ./lemmas
 import ./rules {
-  cells_spill_over, are_bands_best, can_share_rows, fits, heads_entry, is_band, is_run, is_tight,
+  are_bands_best, can_share_rows, cells_spill_over, fits, heads_entry, is_band, is_run, is_tight,
   stands_alone, wastes_no_width,
 }
 import ./sheet as sheets { Sheet }
@@ -75,17 +75,17 @@ pub fn widths_in_columns(items: [Item], options: Options) -> List<Size> {
 // Adds the next items up to `end`, which may share rows, as one band on each screen that they
 // reach.
 fn add_run(edit sheet: Sheet, items: [Item], end: Size, usual: Usual?) {
-  proved require sheet.cells.size <= end <= items.size and sheet.holds(items)
-  proved require sheet.may_break(items) and sheet.cells.size < end
+  proved require sheet.cells.size < end <= items.size
+  proved require sheet.holds(items) and sheet.may_break(items)
   proved require can_share_rows(items, sheet.cells.size, end, sheet.options)
   proved require end == items.size or stands_alone(items, end, sheet.options)
   proved require sheet.options.height != 1
     or every index in 0..items.size { not heads_entry(items, index) }
-  claim sheet.options == old sheet.options and sheet.cells.size == end and sheet.holds(items)
   proved require if usual is some(widths) {
     cells_spill_over(widths.widest, sheet.cells, items, sheet.options)
   }
 
+  claim sheet.options == old sheet.options and sheet.cells.size == end and sheet.holds(items)
   claim if usual is some(widths) {
     cells_spill_over(widths.widest, sheet.cells, items, sheet.options)
   }
@@ -102,8 +102,8 @@ fn add_run(edit sheet: Sheet, items: [Item], end: Size, usual: Usual?) {
   next_wider = down.find_next_wider(run)
   var start = 0
   while start < run.size {
-    invariant sheet.cells.size == first + start
-    invariant sheet.options == options and first <= sheet.cells.size <= end and sheet.holds(items)
+    invariant sheet.cells.size == first + start and 0 <= start <= run.size
+    invariant sheet.options == options and sheet.holds(items)
     invariant sheet.may_break(items) and (sheet.cells.size < end or sheet.top > 0)
     invariant if was_tight { wastes_no_width(sheet.cells, items, options) }
     invariant if usual is some(widths) {
@@ -121,7 +121,6 @@ fn add_run(edit sheet: Sheet, items: [Item], end: Size, usual: Usual?) {
     }
 
     prove is_band(band, items[sheet.cells.size..], max_rows, options)
-    spec top = sheet.top
     sheet.add_grid(items, band, max_rows)
     prove if usual is none {
       rules.is_best_band(sheet.cells[first + start..], items, first + start, options)

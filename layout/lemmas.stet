@@ -4,8 +4,8 @@ import ../columns { Cell, Item, Options }
 import ./across
 import ./grid { Grid, Slot }
 import ./rules {
-  wastes_no_width, plain_edge, slots_fit, widest_in, are_bands_best, column_width, fits,
-  fits_across, fits_down, heads_entry, is_best_band, is_row_taken, rows_taken, total_width, widest,
+  are_bands_best, column_width, fits, fits_across, fits_down, heads_entry, is_best_band,
+  is_row_taken, plain_edge, rows_taken, slots_fit, total_width, wastes_no_width, widest, widest_in,
 }
 
 // What fits in a run doesn't depend on the items around it.

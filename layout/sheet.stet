@@ -6,8 +6,8 @@ import ../columns { Cell, Item, Options }
 import ./grid { Grid, Slot }
 import ./lemmas
 import ./rules {
-  cells_spill_over, are_bands_best, is_best_band, are_aligned, are_titles_kept, has_room,
-  heads_entry, is_band, is_tight, precedes, skips_nothing, stands_alone, wastes_no_width,
+  are_aligned, are_bands_best, are_titles_kept, cells_spill_over, has_room, heads_entry, is_band,
+  is_best_band, is_tight, precedes, skips_nothing, stands_alone, wastes_no_width,
 }
 import ./titles
 

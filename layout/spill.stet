@@ -58,6 +58,7 @@ pub fn improve(
   items = run[..most_items(run, rows, options)]
   if items.size < plain.slots.size or items.all(item => item.width <= usual.widest) { return plain }
 
+  // Some item here has a width, so the rows that hold it aren't empty.
   prove rows >= 1 and options.width >= 1 and items.size >= 1
   prove every item in items { item.width <= options.width }
 
