@@ -211,8 +211,6 @@ fn screens_of(cells: [Cell]) -> List<Screen> {
     invariant rules.has_no_blanks(screens) and screens.size == rules.screens_taken(cells[..index])
     invariant rules.row_count(screens) == rules.rows_taken(cells[..index])
 
-    proof lemmas.one_more_cell(cells[..index], cell)
-    prove cells[..index + 1] == cells[..index] + [cell]
     spec is_listed = cell.screen < screens.size and cell.row < screens[cell.screen].rows.size
     prove rules.is_row_taken(cells[..index], cell.screen, cell.row) == is_listed by {
       prove if is_listed {
@@ -222,7 +220,6 @@ fn screens_of(cells: [Cell]) -> List<Screen> {
 
     screens.grow_to(cell.screen + 1, Screen { rows: [] })
     prove rules.row_count(screens) == rules.rows_taken(cells[..index])
-    prove cell.row <= screens[cell.screen].rows.size
     edit rows = screens[cell.screen].rows
     rows.grow_to(cell.row + 1, [])
     rows[cell.row].push(index)

@@ -217,7 +217,6 @@ pub fn slots(spans: [Span], columns: Size, max_rows: Size) -> List<Slot> {
 
   var placed = List<Slot>(), row = 0, column = 0
   for index, span in spans {
-    invariant slots_skip_no_row(placed) and placed.size == index
     invariant if index == 0 { row == 0 and column == 0 } else { row == placed[index - 1].row }
     invariant if columns >= 1 and every each in spans { each == 1 } {
       index == row * columns + column

@@ -169,7 +169,6 @@ pub fn slots(items: [Item], spans: [Span], rows: Size) -> List<Slot> {
         }
     }
 
-    invariant slots_skip_no_row(placed) and 0 <= row <= rows_used <= index
     invariant every at in 0..rows_used {
       any slot in placed { slot.row == at }
     }

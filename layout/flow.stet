@@ -28,12 +28,6 @@ pub fn fill_sheet(items: [Item], usual: Usual?, options: Options) -> Sheet {
   var sheet = Sheet.new(options), start = 0
   while start < items.size {
     invariant sheet.options == options and sheet.cells.size == start and sheet.holds(items)
-    invariant sheet.may_break(items) and (start == 0 or sheet.top > 0)
-    invariant if usual is none { wastes_no_width(sheet.cells, items, options) }
-    invariant if usual is none { are_bands_best(sheet.cells, items, options) }
-    invariant if usual is some(widths) {
-      cells_spill_over(widths.widest, sheet.cells, items, options)
-    }
 
     if is_lone(items, start, options) {
       sheet.add_lone(items)
@@ -64,8 +58,6 @@ pub fn widths_in_columns(items: [Item], options: Options) -> List<Size> {
 
   var widths = List<Size>()
   for index, item in items {
-    invariant widths == rules.shared_widths(items, index, options)
-
     if not is_lone(items, index, options) { widths.push(item.width) }
   }
 
@@ -103,14 +95,6 @@ fn add_run(edit sheet: Sheet, items: [Item], end: Size, usual: Usual?) {
   var start = 0
   while start < run.size {
     invariant sheet.cells.size == first + start and 0 <= start <= run.size
-    invariant sheet.options == options and sheet.holds(items)
-    invariant sheet.may_break(items) and (sheet.cells.size < end or sheet.top > 0)
-    invariant if was_tight { wastes_no_width(sheet.cells, items, options) }
-    invariant if usual is some(widths) {
-      cells_spill_over(widths.widest, sheet.cells, items, options)
-    }
-
-    invariant if were_best { are_bands_best(sheet.cells, items, options) }
     decreases run.size - start
 
     sheet.make_room(items)
@@ -244,10 +228,6 @@ fn slots_across(run: [Item], start: Size, max_rows: Size, options: Options) -> L
           count == fit.end and count <= rows * fit.line_size
         }
       }
-    }
-  } by {
-    prove if rules.fits_across(items, count, columns, rows, options) {
-      rules.fits_across(items, count, columns, max_rows, options)
     }
   }
 

@@ -42,7 +42,6 @@ pub fn measure(items: [Item], wanted: [Slot], options: Options) -> Grid? {
   for done, slot in wanted {
     invariant every i in 0..done { wanted[i].row < rows and wanted[i].column < columns }
     invariant rows == 0 or any i in 0..done { wanted[i].row + 1 == rows }
-    invariant columns == 0 or any i in 0..done { wanted[i].column + 1 == columns }
 
     rows = max(rows, slot.row + 1)
     columns = max(columns, slot.column + 1)
@@ -53,7 +52,6 @@ pub fn measure(items: [Item], wanted: [Slot], options: Options) -> Grid? {
 
   var ending_in = List.filled(columns, List<Size>())
   for index, slot in slots {
-    invariant ending_in.size == columns
     invariant every i in 0..index { ending_in[slots[i].column + slots[i].span - 1].has(i) }
     invariant every column, indexes in ending_in {
       every i in indexes {
@@ -107,7 +105,6 @@ pub fn measure(items: [Item], wanted: [Slot], options: Options) -> Grid? {
       edge = max(edge, edges[slots[index].column] + items[index].width + options.gap)
     }
 
-    proof lemmas.edges_rise(wanted, items, column + 1, columns, options.gap)
     if edge > options.width + options.gap { return none }
     edges.push(edge)
   }

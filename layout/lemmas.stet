@@ -62,7 +62,6 @@ pub proof fn fits_down_in_run(
   next = if heads_entry(items, foot - 1) { foot - 1 } else { foot }
   if next > start {
     width = widest(items, start, next)
-    prove widest(items[first..last], start - first, next - first) == width
     fits_down_in_run(items, first, last, next, end, rows, room - width - gap, gap)
   }
 }
@@ -72,18 +71,7 @@ proof fn same_total_width(items: [Item], other: [Item], count: Int, columns: Int
   require every index in 0..count { items[index] == other[index] }
   claim total_width(items, count, columns, used) == total_width(other, count, columns, used)
 
-  if used > 0 {
-    same_total_width(items, other, count, columns, used - 1)
-    same_column_width(items, other, count, columns, used - 1)
-  }
-}
-
-proof fn same_column_width(items: [Item], other: [Item], count: Int, columns: Int, column: Int) {
-  require 0 <= count <= items.size and count <= other.size
-  require every index in 0..count { items[index] == other[index] }
-  claim column_width(items, count, columns, column) == column_width(other, count, columns, column)
-
-  if count > 0 { same_column_width(items, other, count - 1, columns, column) }
+  if used > 0 { same_total_width(items, other, count, columns, used - 1) }
 }
 
 // A band that starts where the listing may break, and whose items share rows, breaks nowhere else.
@@ -103,12 +91,6 @@ pub proof fn join_breaks(before: [Cell], band: [Cell], items: [Item], options: O
     }
 
   claim rules.breaks_as_needed(before + band, items, options)
-
-  prove every index in 1..=next {
-    if rules.is_screen_full(before, items, index, options) {
-      rules.is_screen_full(before + band, items, index, options)
-    }
-  }
 }
 
 pub proof fn join_rows(before: [Cell], band: [Cell], screen: Int, top: Int) {
@@ -120,9 +102,6 @@ pub proof fn join_rows(before: [Cell], band: [Cell], screen: Int, top: Int) {
   }
 
   claim rules.skips_nothing(before + band)
-
-  prove every i, cell in before { (before + band)[i] == cell }
-  prove every i, cell in band { (before + band)[before.size + i] == cell }
 }
 
 // The cells of a tight grid waste no width.
@@ -146,9 +125,6 @@ pub proof fn join_tight_cells(before: [Cell], band: [Cell], items: [Item], optio
       and wastes_no_width(band, items[before.size..], options) {
     wastes_no_width(before + band, items, options)
   }
-
-  prove every i, cell in before { (before + band)[i] == cell }
-  prove every i, cell in band { (before + band)[before.size + i] == cell }
 }
 
 // A new band leaves the bands before it as they were.
@@ -161,11 +137,6 @@ pub proof fn one_more_band(before: [Cell], band: [Cell], items: [Item], options:
       and is_best_band(band, items, before.size, options) {
     are_bands_best(after, items, options)
   }
-
-  prove after[before.size..after.size] == band
-  prove every end in 1..=before.size {
-    every start in 0..end { after[start..end] == before[start..end] }
-  }
 }
 
 // With no height and nothing that stands alone, there's just one band.
@@ -177,7 +148,6 @@ pub proof fn one_band_is_shortest(cells: [Cell], items: [Item], options: Options
 
   if cells.size > 0 {
     prove rules.can_share_rows(items, 0, items.size, options)
-    prove every index in 0..cells.size { cells[index].band == cells[0].band }
     prove rules.is_whole_band(cells, 0, cells.size)
     prove is_best_band(cells[0..cells.size], items, 0, options)
   }
@@ -192,26 +162,18 @@ pub proof fn ranks(sorted: [Size], at: Int, width: Int) {
   claim (2 * sorted[at] < width) == (sorted.count(other => 2 * other < width) > at)
   claim (sorted[at] < width) == (sorted.count(other => other >= width) < sorted.size - at)
 
-  prove sorted == sorted[..at] + [sorted[at]] + sorted[at + 1..]
-
   if 2 * sorted[at] < width {
     prove sorted[..at].count(other => 2 * other < width) == at
   } else {
     prove sorted[at + 1..].count(other => 2 * other < width) == 0
   }
 
-  if sorted[at] < width {
-    prove sorted[..at].count(other => other >= width) == 0
-  } else {
-    prove sorted[at + 1..].count(other => other >= width) == sorted.size - at - 1
-  }
+  if sorted[at] < width { prove sorted[..at].count(other => other >= width) == 0 }
 }
 
 pub proof fn one_more_cell(cells: [Cell], cell: Cell) {
   claim rows_taken(cells + [cell])
     == rows_taken(cells) + if is_row_taken(cells, cell.screen, cell.row) { 0 } else { 1 }
-
-  prove (cells + [cell])[..cells.size] == cells
 }
 
 // A band adds the rows from its top down to its lowest cell.
@@ -231,12 +193,7 @@ pub proof fn rows_of_band(before: [Cell], band: [Cell], screen: Int, top: Int) {
     rest = band[..band.size - 1]
     rows_of_band(before, rest, screen, top)
     last = band[band.size - 1]
-    prove before + band == (before + rest) + [last]
-    one_more_cell(before + rest, last)
-    prove last.row <= bottom(rest, top)
-    prove is_row_taken(before + rest, screen, last.row) == (last.row < bottom(rest, top)) by {
-      prove every i in 0..rest.size { (before + rest)[before.size + i] == rest[i] }
-    }
+    prove is_row_taken(before + rest, screen, last.row) == (last.row < bottom(rest, top))
   }
 }
 
@@ -247,11 +204,6 @@ pub spec fn bottom(band: [Cell], top: Int) -> Int {
 
   last = band.last() else return top
   max(bottom(band[..band.size - 1], top), last.row + 1)
-}
-
-pub proof fn edges_rise(slots: [Slot], items: [Item], column: Int, later: Int, gap: Int) {
-  require column <= later and gap >= 0
-  claim plain_edge(slots, items, column, gap) <= plain_edge(slots, items, later, gap)
 }
 
 // The slots are the grid that `fits_down` speaks of, so they fit too. `start` tops a column.
@@ -276,11 +228,9 @@ pub proof fn dealt_down_fit(
   foot = min(start + rows, slots.size)
   next = if heads_entry(items, foot - 1) { foot - 1 } else { foot }
   width = widest(items, start, next)
-  prove next > start and width <= room
   prove every i in start..next { slots[i].row == i - start and slots[i].column == column }
   prove next == slots.size or (slots[next].row == 0 and slots[next].column == column + 1)
   prove every i, slot in slots { slot.column != column or start <= i < next }
-  prove widest_in(slots, items, column) <= width
   if next < slots.size {
     dealt_down_fit(slots, items, next, rows, room - width - options.gap, options)
   }
@@ -301,12 +251,6 @@ pub proof fn dealt_across_fit(
 
   used = min(slots.size, columns)
   edge_across(slots, items, columns, used, options.gap)
-  prove every slot in slots {
-    plain_edge(slots, items, slot.column + 1, options.gap)
-      <= plain_edge(slots, items, used, options.gap)
-  } by {
-    edges_rise(slots, items, slot.column + 1, used, options.gap)
-  }
 }
 
 proof fn edge_across(slots: [Slot], items: [Item], columns: Int, used: Int, gap: Int) {
@@ -340,7 +284,6 @@ pub proof fn side_by_side_fit(items: [Item], options: Options) {
 
   side_by_side_down(items, 0, options.width, options.gap)
   side_by_side_across(items, items.size, options.gap)
-  prove fits_across(items[0..], items.size, items.size, 1, options)
 }
 
 proof fn side_by_side_down(items: [Item], start: Int, room: Int, gap: Int) {
@@ -352,8 +295,6 @@ proof fn side_by_side_down(items: [Item], start: Int, room: Int, gap: Int) {
   decreases items.size - start
 
   if start < items.size {
-    prove items[start..] == [items[start]] + items[start + 1..]
-    prove widest(items, start, start + 1) == items[start].width
     side_by_side_down(items, start + 1, room - items[start].width - gap, gap)
   }
 }
@@ -366,8 +307,6 @@ proof fn side_by_side_across(items: [Item], count: Int, gap: Int) {
   if count > 0 {
     side_by_side_across(items, count - 1, gap)
     across.one_more_item(items, count - 1, items.size, items.size)
-  } else {
-    prove every used in 0..=items.size { total_width(items, 0, items.size, used) == 0 }
   }
 }
 
@@ -385,7 +324,6 @@ pub proof fn one_row_is_best(cells: [Cell], items: [Item], options: Options) {
   claim rows_taken(cells) == 1
 
   end = cells.find_where(cell => cell.band != cells[0].band) else cells.size
-  prove rules.is_whole_band(cells, 0, end)
   prove is_best_band(cells[0..end], items, 0, options)
   prove end == cells.size and every cell in cells { cell.row == 0 and cell.screen == 0 }
   rows_of_band([], cells, 0, 0)

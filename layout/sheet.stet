@@ -195,16 +195,19 @@ pub fn Sheet.add_grid(edit self, items: [Item], grid: Grid, max_rows: Size) {
   @cells.append(added)
   @end_band(grid.rows)
 
-  // One part of `holds` at a time, since the search for all of them at once is slow and unsteady.
   prove @cells == before + band and @cells[before.size..] == band
-  prove every index, cell in @cells { has_room(cell, items[index], @options) and @is_past(cell) }
-  prove every j in 0..@cells.size {
-    every i in 0..j { precedes(@cells[i], @cells[j], @options) }
-  }
 
-  prove are_titles_kept(@cells, items)
-  prove are_aligned(@cells)
-  prove @follows_on()
+  // One part at a time, since the search for all of them at once is slow and unsteady.
+  prove @holds(items) by {
+    prove every index, cell in @cells { has_room(cell, items[index], @options) and @is_past(cell) }
+    prove every j in 0..@cells.size {
+      every i in 0..j { precedes(@cells[i], @cells[j], @options) }
+    }
+
+    prove are_titles_kept(@cells, items)
+    prove are_aligned(@cells)
+    prove @follows_on()
+  }
 }
 
 fn Sheet.cell_for(self, slot: Slot, edges: [Int]) -> Cell {

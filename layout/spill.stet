@@ -32,10 +32,6 @@ pub fn find_usual(take widths: List<Size>) -> Usual? {
     lemmas.ranks(widths, widths.size - 1 - widths.size.ceil_div(10), width)
   }
 
-  prove every width in old widths {
-    is_rare_and_long(width, old widths) == is_rare_and_long(width, widths)
-  }
-
   count = widths.partition_point(width => width <= limit)
   if count == widths.size { none } else { Usual { median, widest: widths[count - 1] } }
 }
@@ -76,6 +72,7 @@ pub fn improve(
     spans = spans_for(items, usual, guess, options)
     match options.direction {
       :down => for size in spread(fewest_rows, rows) {
+        // Without these, the proof needs a long search.
         invariant slots_spill_over(usual.widest, best.slots, run)
         invariant is_band(best, run, max_rows, options) and best.slots.size >= plain_size
 
