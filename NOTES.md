@@ -15,6 +15,8 @@
 5. A title is never parted from its first entry.
 6. No screen is taller than the height that I gave.
 7. Turning spilling on never makes my listing longer.
+8. The screens show just what the cells say, with no empty row or screen.
+9. `arrange` always ends, and never panics.
 
 ## Other rules
 - A title that's followed by another title, or by nothing, heads an empty section, and may end a column or a screen. Sections don't nest.

@@ -54,20 +54,33 @@ Each item is `entry(width)` or `title(width)`. A title goes directly above its f
 A million file names take about 0.1 s at a width of 200, and up to about 4 s with spilling.
 
 ## What's proved
+The claims are on `arrange` and the two lemmas below it, in columns.stet. Their terms are defined in layout/rules.stet.
+
 For any items and options, with spilling on or off:
+- `arrange` ends, and doesn't panic, unless memory runs out. It fails in just the case above, and then names a title that has an entry.
 - Each item has one cell, and reading the cells in the chosen direction gives the items in their order.
-- Every cell is within the width and the height, and neighbors are at least the gap apart.
-- An item is flagged exactly when it's wider than the whole space, and then nothing shares its row. Any other item fits in its cell.
+- Every cell is within the width and the height, neighbors are at least the gap apart, and a band's columns line up.
+- An item is flagged exactly when it's wider than the whole space. Its cell then has the whole width, and nothing shares its row. Any other item fits in its cell.
 - A title's first entry is directly below it, on the same screen.
-- `arrange` fails in just the case above.
+- `layout.screens` lists each item once, in the screen and row that its cell names, from left to right. No row or screen is empty.
+- A band ends only at an item that needs a row to itself, or at the end of a screen. Just before or after such an item, a screen ends only if it has no room for what comes next.
+- Entries that fit side by side, with no titles among them, take one row.
 
 With spilling off:
-- If there's no height and no item needs a row to itself, no grid in that direction with fewer rows would fit. A grid fills each column (down) or row (across) before it begins the next, as `ls` does, except that a title moves on with its entry.
-- In any listing, the grid that's found for a band holds as many items as could fit in the rows that it's given, and no grid with fewer rows holds that many. Cutting the listing into bands is only tested.
+- Each band holds as many items as any grid could, in the rows that were left on its screen and up to the next item with a row to itself, and no grid with fewer rows holds that many. So if there's no height and no item needs a row to itself, no grid in that direction with fewer rows would fit. A grid fills each column (down) or row (across) before it begins the next, as `ls` does, except that a title moves on with its entry.
+- Every span is 1, and each column is exactly as wide as its widest item. The first is at the left edge, and the rest are exactly the gap apart.
 
-The proofs cover calls that return. That `arrange` always ends, and doesn't panic, is only tested.
+With spilling on:
+- The layout is either the same as with spilling off, or has fewer rows and no more screens.
+- An item that spills is over twice the median width, and among the widest tenth. Items that have a row to themselves aren't counted.
+
+The fewest rows are proved band by band. Ending a screen early could sometimes save a row on a later one, and isn't tried.
+
+The package says `must not panic`, so a program that uses it proves much of this again, which adds about a minute to its first release. slow/importer.sh tries that with the example above. Run it after you change a proof.
 
 ## What's only tested
-- With spilling off, every cell matches a slow model that tries all the grids. That covers the cutting into bands and screens, and that no column is wider than its widest item.
-- Which items spill, and that spilling never adds a row or a screen. Spilling is a heuristic, so it may miss a shorter layout.
-- `layout.screens` agrees with the cells.
+- With spilling off, which of the grids with the fewest rows is used, and that its columns or rows are filled in turn. Every cell is compared with a slow model that tries all the grids.
+- That spilling finds a shorter layout at all. It's a heuristic, so it may miss one.
+- That an item never spills across a column that has no item of its own.
+- That `ScreenTooShort` names the first such title.
+- Speed. test/large.stet arranges 300,000 items in each way, but sets no time limit of its own.
