@@ -7,22 +7,19 @@ import ./titles
 
 const max_columns = 1 << 56  // The most that a Size can count.
 
-// Each link leads forward, so following them comes to an end.
-pub type Links = List<Int> where every index, next in it { next > index }
+// The items from some position up to `end`, and the width of the widest.
+pub data Block { end: Int, width: Size }
+
+// The block that starts at each position. None is empty, so following them comes to an end.
+pub type Blocks = List<Block> where every index, block in it { block.end > index }
 
 // Fits as many items as it can from `start` on, in the fewest rows that hold that many.
 //
 // It tries every count of rows. Bisecting would miss some, since items that fit in four rows
 // needn't fit in five. So would going by the count of columns, since 6 + 4 items may fit where
 // 5 + 5 don't.
-pub fn search(
-  items: [Item],
-  next_wider: Links,
-  start: Size,
-  max_rows: Size,
-  options: Options,
-) -> Fit {
-  proved require start <= items.size and max_rows >= 1 and are_links(items, next_wider)
+pub fn search(items: [Item], blocks: Blocks, start: Size, max_rows: Size, options: Options) -> Fit {
+  proved require start <= items.size and max_rows >= 1 and are_blocks(items, blocks)
   claim start <= result.end <= items.size and 1 <= result.line_size <= max_rows
   claim result.end == start or not heads_entry(items, result.end - 1)
   claim fits_down(items, start, result.end, result.line_size, options.width, options.gap)
@@ -38,7 +35,7 @@ pub fn search(
   for rows in 1..max_rows + 1 {
     invariant start <= best.end <= items.size and 1 <= best.line_size <= min(rows, max_rows)
 
-    reached = reach(items, next_wider, start, rows, options)
+    reached = reach(items, blocks, start, rows, options)
     if reached > best.end { best = Fit { end: reached, line_size: rows } }
     if reached == items.size { break }
   }
@@ -46,47 +43,41 @@ pub fn search(
   best
 }
 
-// For each item, the position of the next one that's wider, or the count of items if none is. These
-// links lead to a column's widest item in a few steps, however tall the column is.
-pub fn find_next_wider(items: [Item]) -> Links {
-  claim are_links(items, result)
+// A block is one item, and the two blocks after it if those are the same size. So the sizes are 1,
+// 3, 7 and so on, and a column of n items can be crossed in about log n steps, whatever its widths.
+pub fn find_blocks(items: [Item]) -> Blocks {
+  claim are_blocks(items, result)
 
-  var next_wider = List.filled(items.size, items.size)
+  var blocks = List.filled(items.size, Block { end: items.size, width: 0 })
   for index in reverse 0..items.size {
-    // The quick check that `stet add` makes needs this to see that the inner loop ends.
-    invariant next_wider.size == items.size and every at, link in next_wider { link > at }
+    invariant blocks.size == items.size
+      and every at, block in blocks { at < block.end <= items.size }
+    invariant every at in index..items.size { is_block(items, at, blocks[at]) }
 
-    var next = index + 1
-    while next < items.size and items[next].width <= items[index].width {
-      // Whatever a link from an item that's no wider passes over is no wider either.
-      invariant is_link(items, index, next)
-
-      // The quick check needs this too.
-      invariant index < next and every at, link in next_wider { link > at }
-      decreases items.size - next
-
-      next = next_wider[next]
+    var block = Block { end: index + 1, width: items[index].width }
+    if blocks.get(block.end) is some(near)
+        and blocks.get(near.end) is some(far)
+        and near.end - block.end == far.end - near.end {
+      block = Block { end: far.end, width: max(block.width, max(near.width, far.width)) }
     }
 
-    next_wider[index] = next
+    blocks[index] = block
   }
 
-  next_wider
+  blocks
 }
 
-// A link passes over nothing that's wider than the item that it starts from.
-spec fn is_link(items: [Item], from: Int, to: Int) -> Bool {
-  0 <= from < to <= items.size
-    and every index in from..to { items[index].width <= items[from].width }
+spec fn is_block(items: [Item], start: Int, block: Block) -> Bool {
+  start < block.end <= items.size and block.width == widest(items, start, block.end)
 }
 
-pub spec fn are_links(items: [Item], next_wider: [Int]) -> Bool {
-  next_wider.size == items.size and every index, next in next_wider { is_link(items, index, next) }
+pub spec fn are_blocks(items: [Item], blocks: [Block]) -> Bool {
+  blocks.size == items.size and every index, block in blocks { is_block(items, index, block) }
 }
 
 // Returns the position of the first item that doesn't fit, in columns of this many rows.
-fn reach(items: [Item], next_wider: Links, start: Size, rows: Size, options: Options) -> Size {
-  proved require start <= items.size and rows >= 1 and are_links(items, next_wider)
+fn reach(items: [Item], blocks: Blocks, start: Size, rows: Size, options: Options) -> Size {
+  proved require start <= items.size and rows >= 1 and are_blocks(items, blocks)
   claim start <= result <= items.size and (result == start or not heads_entry(items, result - 1))
   claim fits_down(items, start, result, rows, options.width, options.gap)
   claim every end in result + 1..=items.size {
@@ -106,13 +97,20 @@ fn reach(items: [Item], next_wider: Links, start: Size, rows: Size, options: Opt
 
     var at = top, width = 0
     while at < foot {
-      invariant top <= at <= items.size and (at == top or width <= room)
-      invariant width == widest(items, top, min(at, foot))
-      decreases items.size - at
+      invariant top <= at <= foot and (at == top or width <= room)
+      invariant width == widest(items, top, at)
+      decreases foot - at
 
-      if items[at].width > room { return max(top, titles.break_before(items, at)) }
-      width = max(width, items[at].width)
-      at = next_wider[at]
+      block = blocks[at]
+      if block.end <= foot and block.width <= room {
+        width = max(width, block.width)
+        at = block.end
+      } else if items[at].width <= room {
+        width = max(width, items[at].width)
+        at += 1
+      } else {
+        return max(top, titles.break_before(items, at))
+      }
     }
 
     room -= width + options.gap

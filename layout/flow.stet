@@ -91,7 +91,7 @@ fn add_run(edit sheet: Sheet, items: [Item], end: Size, usual: Usual?) {
   options = sheet.options
   first = sheet.cells.size
   run = items[first..end]
-  next_wider = down.find_next_wider(run)
+  blocks = down.find_blocks(run)
   var start = 0
   while start < run.size {
     invariant sheet.cells.size == first + start and 0 <= start <= run.size
@@ -99,7 +99,7 @@ fn add_run(edit sheet: Sheet, items: [Item], end: Size, usual: Usual?) {
 
     sheet.make_room(items)
     max_rows = sheet.rows_left() else (run.size - start)
-    var band = plain_grid(run, next_wider, start, max_rows, options)
+    var band = plain_grid(run, blocks, start, max_rows, options)
     if usual is some(widths) {
       band = spill.improve(run[start..], band, max_rows, widths, options)
     }
@@ -128,12 +128,12 @@ fn add_run(edit sheet: Sheet, items: [Item], end: Size, usual: Usual?) {
 // The grid without spills that holds the most items from `start` on, in the fewest rows.
 fn plain_grid(
   run: [Item],
-  next_wider: down.Links,
+  blocks: down.Blocks,
   start: Size,
   max_rows: Size,
   options: Options,
 ) -> Grid {
-  proved require start < run.size and is_run(run, options) and down.are_links(run, next_wider)
+  proved require start < run.size and is_run(run, options) and down.are_blocks(run, blocks)
   proved require max_rows >= if heads_entry(run, start) { 2 } else { 1 }
   claim is_band(result, run[start..], max_rows, options) and result.slots.size >= 1
   claim is_tight(result, run[start..], options.gap)
@@ -147,7 +147,7 @@ fn plain_grid(
   }
 
   slots = match options.direction {
-    :down => slots_down(run, next_wider, start, max_rows, options)
+    :down => slots_down(run, blocks, start, max_rows, options)
     :across => slots_across(run, start, max_rows, options)
   }
 
@@ -179,17 +179,17 @@ spec fn are_best(
 
 fn slots_down(
   run: [Item],
-  next_wider: down.Links,
+  blocks: down.Blocks,
   start: Size,
   max_rows: Size,
   options: Options,
 ) -> List<Slot> {
   spec needed = if heads_entry(run, start) { 2 } else { 1 }
-  proved require start < run.size and is_run(run, options) and down.are_links(run, next_wider)
+  proved require start < run.size and is_run(run, options) and down.are_blocks(run, blocks)
   proved require options.direction is :down and max_rows >= needed
   claim are_best(result, run, start, max_rows, options)
 
-  fit = down.search(run, next_wider, start, max_rows, options)
+  fit = down.search(run, blocks, start, max_rows, options)
   slots = down.slots(run[start..], List.filled(fit.end - start, Span(1)), fit.line_size)
 
   prove rules.fits_down(run, start, start + needed, needed, options.width, options.gap)
