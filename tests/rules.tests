@@ -72,6 +72,26 @@ fn check_spills(items: [Item], options: Options, layout: Layout) {
   }
 }
 
+// Even with spills, some item reaches the right edge of each column, and the next column starts
+// just the gap after it.
+fn check_widths(items: [Item], options: Options, layout: Layout) {
+  var edges = Map<(Size, Int), Int>()
+  for index, cell in layout.cells {
+    if items[index].width >= cell.width {
+      edges[(cell.band, cell.column + cell.span)] = cell.offset + cell.width + options.gap
+    }
+  }
+
+  for cell in layout.cells {
+    expect edges.get((cell.band, cell.column + cell.span)) == cell.offset + cell.width + options.gap
+    if cell.column == 0 {
+      expect cell.offset == 0
+    } else {
+      expect edges.get((cell.band, cell.column)) == cell.offset
+    }
+  }
+}
+
 // Returns whether anything spilled.
 fn check_with_and_without_spills(items: [Item], options: Options) -> Bool {
   plain = arrange(items, options)
@@ -79,6 +99,7 @@ fn check_with_and_without_spills(items: [Item], options: Options) -> Bool {
   check_rules(items, options, plain)
   check_rules(items, options, spilled)
   check_spills(items, options, spilled)
+  check_widths(items, options, spilled)
 
   expect plain.cells.all(cell => cell.span == 1)
   expect spilled == plain or row_count(spilled) < row_count(plain)
