@@ -57,7 +57,7 @@ A million file names take about 0.1 s at a width of 200, and up to about 4 s wit
 The claims are on `arrange` and the two lemmas below it, in columns.stet. Their terms are defined in layout/rules.stet.
 
 For any items and options, with spilling on or off:
-- `arrange` ends, and doesn't panic, unless memory runs out. It fails in just the case above, and then names a title that has an entry.
+- `arrange` ends, and doesn't panic, unless memory runs out. It fails in just the case above, and then names the first title that has an entry.
 - Each item has one cell, and reading the cells in the chosen direction gives the items in their order.
 - Every cell is within the width and the height, neighbors are at least the gap apart, and a band's columns line up.
 - An item is flagged exactly when it's wider than the whole space. Its cell then has the whole width, and nothing shares its row. Any other item fits in its cell.
@@ -82,5 +82,4 @@ The package says `must not panic`, so a program that uses it proves much of this
 - With spilling off, which of the grids with the fewest rows is used, and that its columns or rows are filled in turn. Every cell is compared with a slow model that tries all the grids.
 - That spilling finds a shorter layout at all. It's a heuristic, so it may miss one.
 - That an item never spills across a column that has no item of its own.
-- That `ScreenTooShort` names the first such title.
 - Speed. test/large.stet arranges 300,000 items in each way, but sets no time limit of its own.

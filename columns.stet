@@ -84,7 +84,9 @@ pub fn arrange(items: [Item], options: Options) -> Layout fails ScreenTooShort {
   claim never panics
   claim terminates
   claim fails == (options.height == 1 and any index in 0..items.size { heads_entry(items, index) })
-  claim if fails ScreenTooShort { title: at } { heads_entry(items, at) }
+  claim if fails ScreenTooShort { title: at } {
+    heads_entry(items, at) and every index in 0..at { not heads_entry(items, index) }
+  }
 
   // Each item has room, in its order.
   claim if succeeds { result.cells.size == items.size }
