@@ -35,8 +35,8 @@ Each item is `entry(width)` or `title(width)`. A title goes directly above its f
 | `width` | | The width of the whole space. |
 | `gap` | `2` | The least space between neighbors in a row. |
 | `direction` | `:down` | Whether reading runs `:down` each column or `:across` each row. |
-| `height` | `none` | The most rows on a screen. Each screen is filled in turn, and has columns of its own. |
-| `spill` | `false` | Lets an item take several columns, if it's over twice the median width and among the widest tenth, and that makes the listing shorter. |
+| `height` | `none` | The most rows on a screen. Each screen in turn takes as many items as it can, in columns of its own. That may leave some of its rows unused. |
+| `spill` | `false` | Lets an item take several columns, if it's over twice the median width and among the widest tenth, and that makes the listing shorter. It spills to the right, so reading down, one near the end gains little. |
 
 `arrange` fails only with `ScreenTooShort`, when the height is 1 and a title has an entry to go below it.
 
@@ -51,7 +51,7 @@ Each item is `entry(width)` or `title(width)`. A title goes directly above its f
 | `is_too_wide` | It's wider than the whole space, and has a row to itself. Cut it to the cell's `width`, or let it overflow. |
 | `band` | Which stack of rows it's in. A new screen, or an item with a row to itself, starts a new band with new columns. Read one band to its end before the next. |
 
-A million file names take about 0.1 s at a width of 200, and up to about 4 s with spilling.
+A million file names take 0.1 to 0.3 s at a width of 200, and up to about 5 s with spilling. Reading across, or with spilling, the time can grow as the count of items times the count that fit in one row. So 80,000 items can take 10 s or more if tens of thousands fit in a row, as those of no width do with no gap.
 
 ## What's proved
 The claims are on `arrange` and the two lemmas below it, in columns.stet. Their terms are defined in layout/rules.stet.
@@ -74,7 +74,7 @@ With spilling on:
 - The layout is either the same as with spilling off, or has fewer rows and no more screens.
 - An item that spills is over twice the median width, and among the widest tenth. Items that have a row to themselves aren't counted.
 
-The fewest rows are proved band by band. Ending a screen early could sometimes save a row on a later one, and isn't tried.
+The fewest rows are proved band by band. Ending a screen early would often save a row on a later one, and now and then a screen, but isn't tried. NOTES.md asks about that.
 
 The package says `must not panic`, so a program that uses it proves much of this again, which adds about a minute to its first release. slow/importer.sh tries that with the example above. Run it after you change a proof.
 
@@ -82,4 +82,5 @@ The package says `must not panic`, so a program that uses it proves much of this
 - With spilling off, which of the grids with the fewest rows is used, and that its columns or rows are filled in turn. Every cell is compared with a slow model that tries all the grids.
 - That spilling finds a shorter layout at all. It's a heuristic, so it may miss one.
 - That an item never spills across a column that has no item of its own.
-- Speed. test/large.stet arranges 300,000 items in each way, but sets no time limit of its own.
+- With spilling on, that columns and gaps are only as wide as they need to be.
+- Speed. test/orders.stet limits the time for 300,000 items with spilling off, with their widths in eight orders. test/large.stet arranges as many with spilling on too, but sets no time limit of its own.
