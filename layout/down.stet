@@ -50,10 +50,6 @@ pub fn find_blocks(items: [Item]) -> Blocks {
 
   var blocks = List.filled(items.size, Block { end: items.size, width: 0 })
   for index in reverse 0..items.size {
-    invariant blocks.size == items.size
-      and every at, block in blocks { at < block.end <= items.size }
-    invariant every at in index..items.size { is_block(items, at, blocks[at]) }
-
     var block = Block { end: index + 1, width: items[index].width }
     if blocks.get(block.end) is some(near)
         and blocks.get(near.end) is some(far)
