@@ -74,7 +74,7 @@ With spilling on:
 - The layout is either the same as with spilling off, or has fewer rows and no more screens.
 - An item that spills is over twice the median width, and among the widest tenth. Items that have a row to themselves aren't counted.
 
-The fewest rows are proved band by band. Ending a screen early would often save a row on a later one, and now and then a screen, but isn't tried. NOTES.md asks about that.
+The fewest rows are proved band by band. Ending a screen early would often save a row on a later one, and now and then a screen, but no screen ends early for that.
 
 The package says `must not panic`, so a program that uses it proves much of this again, which adds about a minute to its first release. slow/importer.sh tries that with the example above. Run it after you change a proof.
 

@@ -190,3 +190,20 @@ test "long items don't spill if they're over a tenth of the listing" {
     "ii jj kk ll",
   ]
 }
+
+// "a | cherry damson | b" would take two rows.
+test "a column isn't left short to save a row" {
+  expect picture("a cherry damson b", Options { width: 12 }) == ["a       b", "cherry", "damson"]
+}
+
+// With "plum" on a screen by itself, the rest would fit on the next.
+test "a screen isn't ended early to save a later one" {
+  options = Options { width: 5, gap: 1, height: 2 }
+  expect picture("plum a b cc fig", options) == ["plum", "a", "~", "b cc", "~", "fig"]
+  expect picture("a b cc fig", options) == ["a cc", "b fig"]
+}
+
+test "a screen ends when its grid can hold no more, even with rows to spare" {
+  options = Options { width: 9, height: 3, direction: each(:down, :across) }
+  expect picture("a b c pineapple", options) == ["a  b  c", "~", "pineapple"]
+}
