@@ -105,7 +105,10 @@ pub fn arrange(items: [Item], options: Options) -> Layout fails ScreenTooShort {
   claim if succeeds { rules.only_rare_and_long_spill(result.cells, items, options) }
 
   // Bands and screens end only where they have to.
-  claim if succeeds { rules.breaks_as_needed(result.cells, items, options) }
+  claim if succeeds {
+    rules.breaks_as_needed(result.cells, items, options.width, options)
+  }
+
   claim if succeeds and options.height is some(height) {
     every cell in result.cells { cell.row < height }
   }
@@ -125,7 +128,10 @@ pub fn arrange(items: [Item], options: Options) -> Layout fails ScreenTooShort {
 
   // With spilling off, no width and no row is wasted.
   claim if succeeds and not options.spill { rules.wastes_no_width(result.cells, items, options) }
-  claim if succeeds and not options.spill { rules.are_bands_best(result.cells, items, options) }
+  claim if succeeds and not options.spill {
+    rules.are_bands_best(result.cells, items, options.width, options)
+  }
+
   claim if succeeds and not options.spill and options.height is none and is_run(items, options) {
     is_shortest(result.cells, items, options)
   }
@@ -137,8 +143,8 @@ pub fn arrange(items: [Item], options: Options) -> Layout fails ScreenTooShort {
   }
 
   claim if succeeds { result.screens.size == rules.screens_taken(result.cells) }
-  claim if succeeds { plain_sheet(items, options) returns _ }
-  claim if succeeds and plain_sheet(items, options) returns plain {
+  claim if succeeds { plain_sheet(items, options.width, options) returns _ }
+  claim if succeeds and plain_sheet(items, options.width, options) returns plain {
     result.cells == plain.cells or (options.spill and rules.is_shorter(result.cells, plain.cells))
   }
 
@@ -148,7 +154,7 @@ pub fn arrange(items: [Item], options: Options) -> Layout fails ScreenTooShort {
     }
   }
 
-  var sheet = plain_sheet(items, options)
+  var sheet = plain_sheet(items, options.width, options)
   prove if not options.spill and options.height is none and is_run(items, options) {
     is_shortest(sheet.cells, items, options)
   } by {
@@ -158,7 +164,7 @@ pub fn arrange(items: [Item], options: Options) -> Layout fails ScreenTooShort {
   if options.spill and spill.find_usual(widths_in_columns(items, options)) is some(usual) {
     // A screen that gains from a spill changes what the next one starts with, which could cost more
     // than it saved. So the listings are compared as wholes.
-    spilled = fill_sheet(items, usual, options)
+    spilled = fill_sheet(items, usual, options.width, options)
     if spilled.is_shorter_than(sheet) { sheet = spilled }
   }
 
@@ -184,15 +190,19 @@ pub proof fn one_row_if_all_fit(items: [Item], options: Options) {
 
   plain = Options { ..options, spill: false }
   lemmas.side_by_side_fit(items, plain)
-  if plain_sheet(items, options) returns sheet { lemmas.one_row_is_best(sheet.cells, items, plain) }
+  if plain_sheet(items, options.width, options) returns sheet {
+    lemmas.one_row_is_best(sheet.cells, items, plain)
+  }
 }
 
-// The listing that the caller would get with spilling off.
-fn plain_sheet(items: [Item], options: Options) -> Sheet {
+// The listing in which nothing spills. If `max_shared` is the whole width, it's the one that the
+// caller would get with spilling off.
+fn plain_sheet(items: [Item], max_shared: Size, options: Options) -> Sheet {
+  proved require max_shared <= options.width
   proved require options.height != 1
     or every index in 0..items.size { not heads_entry(items, index) }
 
-  fill_sheet(items, none, Options { ..options, spill: false })
+  fill_sheet(items, none, max_shared, Options { ..options, spill: false })
 }
 
 // In either direction, the items of a row come in the order of their offsets.

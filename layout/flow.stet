@@ -13,30 +13,32 @@ import ./sheet as sheets { Sheet }
 import ./spill { Usual }
 import ./titles
 
-// Nothing spills if `usual` is none.
-pub fn fill_sheet(items: [Item], usual: Usual?, options: Options) -> Sheet {
+// An item that's wider than `max_shared` gets a row to itself. Nothing spills if `usual` is none.
+pub fn fill_sheet(items: [Item], usual: Usual?, max_shared: Size, options: Options) -> Sheet {
+  proved require max_shared <= options.width
   proved require options.height != 1
     or every index in 0..items.size { not heads_entry(items, index) }
-  claim result.options == options and result.cells.size == items.size and result.holds(items)
+  claim result.options == options and result.max_shared == max_shared
+  claim result.cells.size == items.size and result.holds(items)
   claim items.size == 0 or result.top > 0
   claim if usual is none { wastes_no_width(result.cells, items, options) }
-  claim if usual is none { are_bands_best(result.cells, items, options) }
+  claim if usual is none { are_bands_best(result.cells, items, max_shared, options) }
   claim if usual is some(widths) {
     cells_spill_over(widths.widest, result.cells, items, options)
   }
 
-  var sheet = Sheet.new(options), start = 0
+  var sheet = Sheet.new(max_shared, options), start = 0
   while start < items.size {
     invariant sheet.options == options and sheet.cells.size == start and sheet.holds(items)
 
-    if is_lone(items, start, options) {
+    if is_lone(items, start, max_shared, options) {
       sheet.add_lone(items)
       start += 1
       continue
     }
 
     var end = start + 1
-    while end < items.size and not is_lone(items, end, options) { end += 1 }
+    while end < items.size and not is_lone(items, end, max_shared, options) { end += 1 }
 
     add_run(edit sheet, items, end, usual)
     start = end
@@ -46,11 +48,11 @@ pub fn fill_sheet(items: [Item], usual: Usual?, options: Options) -> Sheet {
 }
 
 // Whether this item gets a row to itself.
-fn is_lone(items: [Item], index: Size, options: Options) -> Bool {
+fn is_lone(items: [Item], index: Size, max_shared: Size, options: Options) -> Bool {
   proved require index < items.size
-  claim result == stands_alone(items, index, options)
+  claim result == stands_alone(items, index, max_shared, options)
 
-  items[index].width > options.width or titles.needs_own_row(items, index, options)
+  items[index].width > max_shared or titles.needs_own_row(items, index, max_shared, options)
 }
 
 pub fn widths_in_columns(items: [Item], options: Options) -> List<Size> {
@@ -58,7 +60,7 @@ pub fn widths_in_columns(items: [Item], options: Options) -> List<Size> {
 
   var widths = List<Size>()
   for index, item in items {
-    if not is_lone(items, index, options) { widths.push(item.width) }
+    if not is_lone(items, index, options.width, options) { widths.push(item.width) }
   }
 
   widths
@@ -69,15 +71,16 @@ pub fn widths_in_columns(items: [Item], options: Options) -> List<Size> {
 fn add_run(edit sheet: Sheet, items: [Item], end: Size, usual: Usual?) {
   proved require sheet.cells.size < end <= items.size
   proved require sheet.holds(items) and sheet.may_break(items)
-  proved require can_share_rows(items, sheet.cells.size, end, sheet.options)
-  proved require end == items.size or stands_alone(items, end, sheet.options)
+  proved require can_share_rows(items, sheet.cells.size, end, sheet.max_shared, sheet.options)
+  proved require end == items.size or stands_alone(items, end, sheet.max_shared, sheet.options)
   proved require sheet.options.height != 1
     or every index in 0..items.size { not heads_entry(items, index) }
   proved require if usual is some(widths) {
     cells_spill_over(widths.widest, sheet.cells, items, sheet.options)
   }
 
-  claim sheet.options == old sheet.options and sheet.cells.size == end and sheet.holds(items)
+  claim sheet.options == old sheet.options and sheet.max_shared == old sheet.max_shared
+  claim sheet.cells.size == end and sheet.holds(items)
   claim if usual is some(widths) {
     cells_spill_over(widths.widest, sheet.cells, items, sheet.options)
   }
@@ -85,8 +88,11 @@ fn add_run(edit sheet: Sheet, items: [Item], end: Size, usual: Usual?) {
   claim sheet.may_break(items) and sheet.top > 0
   spec was_tight = usual is none and wastes_no_width(old sheet.cells, items, old sheet.options)
   claim if was_tight { wastes_no_width(sheet.cells, items, sheet.options) }
-  spec were_best = usual is none and are_bands_best(old sheet.cells, items, old sheet.options)
-  claim if were_best { are_bands_best(sheet.cells, items, sheet.options) }
+  spec were_best = usual is none
+    and are_bands_best(old sheet.cells, items, old sheet.max_shared, old sheet.options)
+  claim if were_best {
+    are_bands_best(sheet.cells, items, sheet.max_shared, sheet.options)
+  }
 
   options = sheet.options
   first = sheet.cells.size
@@ -107,7 +113,13 @@ fn add_run(edit sheet: Sheet, items: [Item], end: Size, usual: Usual?) {
     prove is_band(band, items[sheet.cells.size..], max_rows, options)
     sheet.add_grid(items, band, max_rows)
     prove if usual is none {
-      rules.is_best_band(sheet.cells[first + start..], items, first + start, options)
+      rules.is_best_band(
+        sheet.cells[first + start..],
+        items,
+        first + start,
+        sheet.max_shared,
+        options,
+      )
     } by {
       prove every rows in 1..=max_rows {
         every further in sheet.cells.size..=end {

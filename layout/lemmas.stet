@@ -75,22 +75,28 @@ proof fn same_total_width(items: [Item], other: [Item], count: Int, columns: Int
 }
 
 // A band that starts where the listing may break, and whose items share rows, breaks nowhere else.
-pub proof fn join_breaks(before: [Cell], band: [Cell], items: [Item], options: Options) {
+pub proof fn join_breaks(
+  before: [Cell],
+  band: [Cell],
+  items: [Item],
+  max_shared: Size,
+  options: Options,
+) {
   spec next = before.size
 
   require band.size >= 1 and every cell in band { cell.band == band[0].band }
-  require rules.breaks_as_needed(before, items, options)
-  require band.size == 1 or rules.can_share_rows(items, next, next + band.size, options)
+  require rules.breaks_as_needed(before, items, max_shared, options)
+  require band.size == 1 or rules.can_share_rows(items, next, next + band.size, max_shared, options)
   require next == 0 or before[next - 1].band != band[0].band
   require next == 0
-    or if rules.can_share_rows(items, next - 1, next + 1, options) {
+    or if rules.can_share_rows(items, next - 1, next + 1, max_shared, options) {
       before[next - 1].screen != band[0].screen
     } else {
       before[next - 1].screen == band[0].screen
         or rules.is_screen_full(before, items, next, options)
     }
 
-  claim rules.breaks_as_needed(before + band, items, options)
+  claim rules.breaks_as_needed(before + band, items, max_shared, options)
 }
 
 pub proof fn join_rows(before: [Cell], band: [Cell], screen: Int, top: Int) {
@@ -128,14 +134,20 @@ pub proof fn join_tight_cells(before: [Cell], band: [Cell], items: [Item], optio
 }
 
 // A new band leaves the bands before it as they were.
-pub proof fn one_more_band(before: [Cell], band: [Cell], items: [Item], options: Options) {
+pub proof fn one_more_band(
+  before: [Cell],
+  band: [Cell],
+  items: [Item],
+  max_shared: Size,
+  options: Options,
+) {
   require band.size >= 1 and every cell in band { cell.band == band[0].band }
   require every cell in before { cell.band != band[0].band }
 
   spec after = before + band
-  claim if are_bands_best(before, items, options)
-      and is_best_band(band, items, before.size, options) {
-    are_bands_best(after, items, options)
+  claim if are_bands_best(before, items, max_shared, options)
+      and is_best_band(band, items, before.size, max_shared, options) {
+    are_bands_best(after, items, max_shared, options)
   }
 }
 
@@ -143,13 +155,14 @@ pub proof fn one_more_band(before: [Cell], band: [Cell], items: [Item], options:
 pub proof fn one_band_is_shortest(cells: [Cell], items: [Item], options: Options) {
   require cells.size == items.size and options.height is none and rules.is_run(items, options)
   require rules.skips_nothing(cells) and every cell in cells { cell.screen == 0 }
-  require rules.breaks_as_needed(cells, items, options) and are_bands_best(cells, items, options)
+  require rules.breaks_as_needed(cells, items, options.width, options)
+    and are_bands_best(cells, items, options.width, options)
   claim rules.is_shortest(cells, items, options)
 
   if cells.size > 0 {
-    prove rules.can_share_rows(items, 0, items.size, options)
+    prove rules.can_share_rows(items, 0, items.size, options.width, options)
     prove rules.is_whole_band(cells, 0, cells.size)
-    prove is_best_band(cells[0..cells.size], items, 0, options)
+    prove is_best_band(cells[0..cells.size], items, 0, options.width, options)
   }
 }
 
@@ -280,7 +293,7 @@ pub proof fn side_by_side_fit(items: [Item], options: Options) {
   require items.size >= 1 and every item in items { not item.is_title }
   require items.sum(item => item.width + options.gap) <= options.width + options.gap
   claim fits(items, 0, items.size, 1, options)
-    and rules.can_share_rows(items, 0, items.size, options)
+    and rules.can_share_rows(items, 0, items.size, options.width, options)
 
   side_by_side_down(items, 0, options.width, options.gap)
   side_by_side_across(items, items.size, options.gap)
@@ -314,17 +327,17 @@ proof fn side_by_side_across(items: [Item], count: Int, gap: Int) {
 pub proof fn one_row_is_best(cells: [Cell], items: [Item], options: Options) {
   require cells.size == items.size >= 1
     and rules.skips_nothing(cells)
-    and are_bands_best(cells, items, options)
+    and are_bands_best(cells, items, options.width, options)
   require every j in 0..cells.size {
     every i in 0..j { rules.precedes(cells[i], cells[j], options) }
   }
 
   require fits(items, 0, items.size, 1, options)
-    and rules.can_share_rows(items, 0, items.size, options)
+    and rules.can_share_rows(items, 0, items.size, options.width, options)
   claim rows_taken(cells) == 1
 
   end = cells.find_where(cell => cell.band != cells[0].band) else cells.size
-  prove is_best_band(cells[0..end], items, 0, options)
+  prove is_best_band(cells[0..end], items, 0, options.width, options)
   prove end == cells.size and every cell in cells { cell.row == 0 and cell.screen == 0 }
   rows_of_band([], cells, 0, 0)
 }

@@ -8,16 +8,23 @@ pub spec fn heads_entry(items: [Item], index: Int) -> Bool {
   0 <= index and index + 1 < items.size and items[index].is_title and not items[index + 1].is_title
 }
 
-// The item is too wide, or it's a title whose entry has to start the next row.
-pub spec fn stands_alone(items: [Item], index: Int, options: Options) -> Bool {
+// The item is wider than `max_shared`, the most that an item may take of a row that it shares, or
+// it's a title whose entry has to start the next row.
+pub spec fn stands_alone(items: [Item], index: Int, max_shared: Size, options: Options) -> Bool {
   0 <= index < items.size
-    and (items[index].width > options.width
+    and (items[index].width > max_shared
       or (items[index].is_title and options.direction is :across)
-      or (heads_entry(items, index) and items[index + 1].width > options.width))
+      or (heads_entry(items, index) and items[index + 1].width > max_shared))
 }
 
-pub spec fn can_share_rows(items: [Item], start: Int, end: Int, options: Options) -> Bool {
-  every index in start..end { not stands_alone(items, index, options) }
+pub spec fn can_share_rows(
+  items: [Item],
+  start: Int,
+  end: Int,
+  max_shared: Size,
+  options: Options,
+) -> Bool {
+  every index in start..end { not stands_alone(items, index, max_shared, options) }
 }
 
 // The widest of the items in `start..end`.
@@ -285,12 +292,18 @@ pub spec fn is_screen_full(cells: [Cell], items: [Item], index: Int, options: Op
 
 // An item that stands alone is a band of its own, and only a full screen ends beside it. Other
 // items stay in one band until their screen ends.
-pub spec fn breaks_as_needed(cells: [Cell], items: [Item], options: Options) -> Bool {
+pub spec fn breaks_as_needed(
+  cells: [Cell],
+  items: [Item],
+  max_shared: Size,
+  options: Options,
+) -> Bool {
   opaque
 
   every index in 1..cells.size {
     (a, b) = (cells[index - 1], cells[index])
-    if stands_alone(items, index - 1, options) or stands_alone(items, index, options) {
+    if stands_alone(items, index - 1, max_shared, options)
+        or stands_alone(items, index, max_shared, options) {
       a.band != b.band and (a.screen == b.screen or is_screen_full(cells, items, index, options))
     } else {
       a.band == b.band or a.screen != b.screen
@@ -338,7 +351,13 @@ pub spec fn is_whole_band(cells: [Cell], start: Int, end: Int) -> Bool {
 
 // `band` has the cells of some items from `start` on. In the rows that were left on its screen, no
 // grid holds more of the items that can share rows, or as many in fewer rows.
-pub spec fn is_best_band(band: [Cell], items: [Item], start: Int, options: Options) -> Bool {
+pub spec fn is_best_band(
+  band: [Cell],
+  items: [Item],
+  start: Int,
+  max_shared: Size,
+  options: Options,
+) -> Bool {
   opaque
 
   top = band.first()?.row else return false
@@ -346,7 +365,7 @@ pub spec fn is_best_band(band: [Cell], items: [Item], start: Int, options: Optio
     every end in start + band.size..=items.size {
       if rows >= 1
           and (if options.height is some(height) { top + rows <= height })
-          and can_share_rows(items, start, end, options)
+          and can_share_rows(items, start, end, max_shared, options)
           and fits(items, start, end, rows, options) {
         end == start + band.size and every cell in band { cell.row < top + rows }
       }
@@ -354,12 +373,19 @@ pub spec fn is_best_band(band: [Cell], items: [Item], start: Int, options: Optio
   }
 }
 
-pub spec fn are_bands_best(cells: [Cell], items: [Item], options: Options) -> Bool {
+pub spec fn are_bands_best(
+  cells: [Cell],
+  items: [Item],
+  max_shared: Size,
+  options: Options,
+) -> Bool {
   opaque
 
   every end in 1..=cells.size {
     every start in 0..end {
-      if is_whole_band(cells, start, end) { is_best_band(cells[start..end], items, start, options) }
+      if is_whole_band(cells, start, end) {
+        is_best_band(cells[start..end], items, start, max_shared, options)
+      }
     }
   }
 }
@@ -433,12 +459,12 @@ pub spec fn has_no_blanks(screens: [Screen]) -> Bool {
 // The widths of those of the first `count` items that can share rows.
 pub spec fn shared_widths(items: [Item], count: Int, options: Options) -> [Size] {
   claim every index in 0..min(count, items.size) {
-    stands_alone(items, index, options) or result.has(items[index].width)
+    stands_alone(items, index, options.width, options) or result.has(items[index].width)
   }
 
   if count <= 0 { return [] }
   before = shared_widths(items, count - 1, options)
-  if count > items.size or stands_alone(items, count - 1, options) { return before }
+  if count > items.size or stands_alone(items, count - 1, options.width, options) { return before }
   before + [items[count - 1].width]
 }
 
@@ -452,7 +478,7 @@ pub spec fn only_rare_and_long_spill(cells: [Cell], items: [Item], options: Opti
   cells.size == items.size and every index, cell in cells {
     cell.span == 1
       or (cell.span > 1
-        and not stands_alone(items, index, options)
+        and not stands_alone(items, index, options.width, options)
         and is_rare_and_long(items[index].width, shared_widths(items, items.size, options)))
   }
 }
@@ -465,6 +491,8 @@ pub spec fn slots_spill_over(limit: Int, slots: [Slot], items: [Item]) -> Bool {
 pub spec fn cells_spill_over(limit: Int, cells: [Cell], items: [Item], options: Options) -> Bool {
   cells.size <= items.size and every i, cell in cells {
     cell.span == 1
-      or (cell.span > 1 and items[i].width > limit and not stands_alone(items, i, options))
+      or (cell.span > 1
+        and items[i].width > limit
+        and not stands_alone(items, i, options.width, options))
   }
 }

@@ -13,6 +13,8 @@ import ./titles
 
 pub type Sheet {
   pub readonly options: Options,
+  // An item that's wider than this has a row to itself.
+  pub readonly max_shared: Size,
   pub readonly cells: List<Cell> = [],
   // On all the screens together.
   total_rows: Size = 0,
@@ -26,6 +28,7 @@ pub type Sheet {
 // the next band will start directly below it.
 pub spec fn Sheet.holds(self, items: [Item]) -> Bool {
   @cells.size <= items.size
+    and @max_shared <= @options.width
     and @has_rows(0)
     and (@options.height is not none or @screen == 0)
     and (every index, cell in @cells { has_room(cell, items[index], @options) and @is_past(cell) })
@@ -35,7 +38,7 @@ pub spec fn Sheet.holds(self, items: [Item]) -> Bool {
     and are_titles_kept(@cells, items)
     and are_aligned(@cells)
     and skips_nothing(@cells)
-    and rules.breaks_as_needed(@cells, items, @options)
+    and rules.breaks_as_needed(@cells, items, @max_shared, @options)
     and @total_rows == rules.rows_taken(@cells)
     and @screen + min(@top, 1) <= @band <= @cells.size
     and @top <= @total_rows
@@ -50,7 +53,8 @@ pub spec fn Sheet.holds(self, items: [Item]) -> Bool {
 pub spec fn Sheet.may_break(self, items: [Item]) -> Bool {
   next = @cells.size
   if next == 0 or next >= items.size { return true }
-  if stands_alone(items, next - 1, @options) or stands_alone(items, next, @options) {
+  if stands_alone(items, next - 1, @max_shared, @options)
+      or stands_alone(items, next, @max_shared, @options) {
     @top > 0 or rules.is_screen_full(@cells, items, next, @options)
   } else {
     @top == 0
@@ -74,7 +78,7 @@ spec fn Sheet.is_past(self, cell: Cell) -> Bool {
     and if @options.height is some(height) { cell.row < height }
 }
 
-pub fn Sheet.new(options: Options) -> Sheet { Sheet { options } }
+pub fn Sheet.new(max_shared: Size, options: Options) -> Sheet { Sheet { options, max_shared } }
 
 pub fn Sheet.is_shorter_than(self, other: Sheet) -> Bool {
   @total_rows < other.total_rows and @screen <= other.screen
@@ -110,11 +114,14 @@ pub fn Sheet.make_room(edit self, items: [Item]) {
 pub fn Sheet.add_lone(edit self, items: [Item]) {
   proved require @holds(items) and @cells.size < items.size
   proved require @options.height != 1 or not heads_entry(items, @cells.size)
-  proved require @may_break(items) and stands_alone(items, @cells.size, @options)
+  proved require @may_break(items) and stands_alone(items, @cells.size, @max_shared, @options)
   claim @may_break(items) and @top > 0
   claim @holds(items) and @cells.size == old @cells.size + 1 and @options == old @options
   claim if wastes_no_width(old @cells, items, @options) { wastes_no_width(@cells, items, @options) }
-  claim if are_bands_best(old @cells, items, @options) { are_bands_best(@cells, items, @options) }
+  claim if are_bands_best(old @cells, items, @max_shared, @options) {
+    are_bands_best(@cells, items, @max_shared, @options)
+  }
+
   claim every limit: Size {
     if cells_spill_over(limit, old @cells, items, @options) {
       cells_spill_over(limit, @cells, items, @options)
@@ -141,10 +148,10 @@ pub fn Sheet.add_lone(edit self, items: [Item]) {
   spec band = [@cells[@cells.size - 1]]
   prove @cells == old @cells + band
   proof lemmas.join_rows(old @cells, band, @screen, top)
-  proof lemmas.join_breaks(old @cells, band, items, @options)
+  proof lemmas.join_breaks(old @cells, band, items, @max_shared, @options)
   proof lemmas.join_tight_cells(old @cells, band, items, @options)
   proof lemmas.one_more_cell(old @cells, band[0])
-  proof lemmas.one_more_band(old @cells, band, items, @options)
+  proof lemmas.one_more_band(old @cells, band, items, @max_shared, @options)
 }
 
 // Adds a grid of the next items.
@@ -153,14 +160,20 @@ pub fn Sheet.add_grid(edit self, items: [Item], grid: Grid, max_rows: Size) {
   proved require @holds(items) and @has_rows(max_rows)
   proved require is_band(grid, items[@cells.size..], max_rows, @options)
   proved require @may_break(items)
-    and rules.can_share_rows(items, @cells.size, @cells.size + grid.slots.size, @options)
+    and rules.can_share_rows(
+      items,
+      @cells.size,
+      @cells.size + grid.slots.size,
+      @max_shared,
+      @options,
+    )
   claim @top > 0
   claim @holds(items)
     and @cells.size == old @cells.size + grid.slots.size
     and @options == old @options
-  claim if are_bands_best(old @cells, items, @options)
-      and is_best_band(@cells[old @cells.size..], items, old @cells.size, @options) {
-    are_bands_best(@cells, items, @options)
+  claim if are_bands_best(old @cells, items, @max_shared, @options)
+      and is_best_band(@cells[old @cells.size..], items, old @cells.size, @max_shared, @options) {
+    are_bands_best(@cells, items, @max_shared, @options)
   }
 
   claim every limit: Size {
@@ -185,12 +198,12 @@ pub fn Sheet.add_grid(edit self, items: [Item], grid: Grid, max_rows: Size) {
   }
 
   proof lemmas.join_rows(before, band, @screen, @top)
-  proof lemmas.join_breaks(before, band, items, @options)
+  proof lemmas.join_breaks(before, band, items, @max_shared, @options)
   proof lemmas.rows_of_band(before, band, @screen, @top)
   prove lemmas.bottom(band, @top) == @top + grid.rows
   proof lemmas.tight_cells(band, grid, items[before.size..], @options)
   proof lemmas.join_tight_cells(before, band, items, @options)
-  proof lemmas.one_more_band(before, band, items, @options)
+  proof lemmas.one_more_band(before, band, items, @max_shared, @options)
 
   @cells.append(added)
   @end_band(grid.rows)

@@ -19,12 +19,12 @@ pub fn break_before(items: [Item], end: Size) -> Size {
 }
 
 // Whether this item is a title that needs a row to itself. Reading across, its entry has to start
-// the next row. An entry that's too wide starts a row in either direction.
-pub fn needs_own_row(items: [Item], index: Size, options: Options) -> Bool {
+// the next row. An entry that's wider than `max_shared` starts a row in either direction.
+pub fn needs_own_row(items: [Item], index: Size, max_shared: Size, options: Options) -> Bool {
   proved require index < items.size
 
   match options.direction {
     :across => items[index].is_title
-    :down => has_entry(items, index) and items[index + 1].width > options.width
+    :down => has_entry(items, index) and items[index + 1].width > max_shared
   }
 }
