@@ -136,6 +136,15 @@ pub fn arrange(items: [Item], options: Options) -> Layout fails ScreenTooShort {
     is_shortest(result.cells, items, options)
   }
 
+  // With spilling on, it would never be shorter to just give the bulky items their own rows.
+  spec has_bulky = any index in 0..items.size { rules.is_bulky(items, index, options) }
+  claim if succeeds and options.spill and has_bulky {
+    any max_shared: Size {
+      rules.sets_bulky_apart(max_shared, items, options)
+        and not rules.is_shorter(plain_sheet(items, max_shared, options).cells, result.cells)
+    }
+  }
+
   // `spilling_never_lengthens` follows from these.
   claim if succeeds { result.screens == screens_of(result.cells) }
   claim if succeeds {
@@ -145,7 +154,7 @@ pub fn arrange(items: [Item], options: Options) -> Layout fails ScreenTooShort {
   claim if succeeds { result.screens.size == rules.screens_taken(result.cells) }
   claim if succeeds { plain_sheet(items, options.width, options) returns _ }
   claim if succeeds and plain_sheet(items, options.width, options) returns plain {
-    result.cells == plain.cells or (options.spill and rules.is_shorter(result.cells, plain.cells))
+    result.cells == plain.cells or (options.spill and rules.saves_a_row(result.cells, plain.cells))
   }
 
   if options.height == 1 {

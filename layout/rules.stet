@@ -446,8 +446,15 @@ pub spec fn screens_taken(cells: [Cell]) -> Int {
   last.screen + 1
 }
 
-pub spec fn is_shorter(cells: [Cell], other: [Cell]) -> Bool {
+pub spec fn saves_a_row(cells: [Cell], other: [Cell]) -> Bool {
   rows_taken(cells) < rows_taken(other) and screens_taken(cells) <= screens_taken(other)
+}
+
+// No more rows, no more screens, and fewer of one or the other.
+pub spec fn is_shorter(cells: [Cell], other: [Cell]) -> Bool {
+  rows_taken(cells) <= rows_taken(other)
+    and screens_taken(cells) <= screens_taken(other)
+    and (rows_taken(cells) < rows_taken(other) or screens_taken(cells) < screens_taken(other))
 }
 
 pub spec fn has_no_blanks(screens: [Screen]) -> Bool {
@@ -472,6 +479,22 @@ pub spec fn shared_widths(items: [Item], count: Int, options: Options) -> [Size]
 pub spec fn is_rare_and_long(width: Int, widths: [Size]) -> Bool {
   2 * widths.count(other => 2 * other < width) >= widths.size
     and widths.count(other => other >= width) <= widths.size.ceil_div(10)
+}
+
+// The item is rare and very long, and wider than half of the whole space.
+pub spec fn is_bulky(items: [Item], index: Int, options: Options) -> Bool {
+  0 <= index < items.size
+    and not stands_alone(items, index, options.width, options)
+    and is_rare_and_long(items[index].width, shared_widths(items, items.size, options))
+    and 2 * items[index].width > options.width
+}
+
+// Of the items that could share rows, just the bulky ones are wider than `max_shared`.
+pub spec fn sets_bulky_apart(max_shared: Size, items: [Item], options: Options) -> Bool {
+  max_shared <= options.width and every index, item in items {
+    stands_alone(items, index, options.width, options)
+      or (item.width > max_shared) == is_bulky(items, index, options)
+  }
 }
 
 pub spec fn only_rare_and_long_spill(cells: [Cell], items: [Item], options: Options) -> Bool {

@@ -56,7 +56,7 @@ fn best_table(items: [Item], start: Int, last_end: Int, max_rows: Int, options: 
   none
 }
 
-fn model(items: [Item], options: Options) -> List<Cell> {
+pub fn model(items: [Item], options: Options) -> List<Cell> {
   height = options.height else items.size
   var cells = List<Cell>(), screen = 0, band = 0, top = 0
   while cells.size < items.size {

@@ -1,0 +1,114 @@
+// Models which layout is used with spilling on. A bulky item is rare, very long and over half the
+// width. The model gives one a row by making it too wide, and then mends its cell.
+//
+// The grids without spills come from the slow model. Those with spills come from the package, since
+// finding them is a heuristic.
+
+import columns { Cell, Direction, Item, Options, arrange }
+import random
+import ../layout/flow
+import ../layout/spill { Usual }
+import ./model { is_alone, model }
+
+data Length { rows: Int, screens: Int }
+
+fn length_of(cells: [Cell]) -> Length {
+  Length {
+    rows: Set.of(cells.map(cell => (cell.screen, cell.row))).size,
+    screens: Set.of(cells.map(cell => cell.screen)).size,
+  }
+}
+
+fn is_shorter(cells: [Cell], other: [Cell]) -> Bool {
+  (a, b) = (length_of(cells), length_of(other))
+  a.rows <= b.rows and a.screens <= b.screens and a != b
+}
+
+fn with_spills(items: [Item], usual: Usual?, options: Options) -> List<Cell> {
+  plain = model(items, options)
+  spilled = flow.fill_sheet(items, usual, options.width, options).cells
+  saves_a_row = is_shorter(spilled, plain) and length_of(spilled).rows < length_of(plain).rows
+  if saves_a_row { spilled } else { plain }
+}
+
+// Returns whether the bulky items got their own rows.
+fn compare(items: [Item], options: Options) -> Bool {
+  sharing =
+    List.filled_by(items.size, index => index).filter(index => not is_alone(items, index, options))
+  widths = sharing.map(index => items[index].width).sorted()
+  bulky = sharing.filter(index => {
+    width = items[index].width
+    width > 2 * widths[(widths.size - 1) / 2]
+      and widths.count(other => other >= width) <= widths.size.ceil_div(10)
+      and 2 * width > options.width
+  })
+
+  usual = spill.find_usual(widths)
+  together = with_spills(items, usual, options)
+
+  var widened = copy items
+  for index in bulky { widened[index].width = options.width + 1 }
+  var apart = with_spills(widened, usual, options)
+  for index in bulky {
+    apart[index] = Cell { ..apart[index], width: items[index].width, is_too_wide: false }
+  }
+
+  cells = arrange(items, options).cells
+  expect not is_shorter(model(widened, options), cells)
+  expect cells == if is_shorter(apart, together) { apart } else { together }
+  cells != together
+}
+
+// Short items, with a few of about half the width, and a few of any width up to too wide.
+fn compare_a_random_listing(edit rng: random.Rng) -> Bool {
+  width = 8 + rng.below(16)
+  items = List.filled_by(rng.below(36), _ => Item {
+    width: match rng.below(20) {
+      0 => width / 2 - 1 + rng.below(3)
+      1 => rng.below(width + 3)
+      else => rng.below(3)
+    },
+    is_title: rng.below(10) == 0,
+  })
+
+  compare(items, Options {
+    width,
+    gap: rng.below(3),
+    direction: Direction.all[rng.below(2)],
+    height: if rng.below(3) == 0 { none } else { 2 + rng.below(5) },
+    spill: true,
+  })
+}
+
+test "the layout is the one that the model chooses" (seed: u64) {
+  var rng = random.new(seed)
+  _ = compare_a_random_listing(edit rng)
+}
+
+test "the model often gives bulky items their own rows, and often doesn't" {
+  var rng = random.new(3), apart_count = 0
+  for _ in 0..1000 {
+    if compare_a_random_listing(edit rng) { apart_count += 1 }
+  }
+
+  expect 50 <= apart_count <= 500
+}
+
+test "it's the model's choice wherever one long entry or title is, at any height" {
+  options = Options {
+    width: 9,
+    gap: 1,
+    direction: each(Direction.all),
+    height: each(none, 1, 2, 3, 4),
+    spill: true,
+  }
+
+  is_title = options.height != 1 and each(false, true)
+  for at in 0..12 {
+    for width in 3..=10 {
+      var items = List.filled(12, Item { width: 1 })
+      items[at] = Item { width, is_title }
+      _ = compare(items, options)
+    }
+  }
+}
