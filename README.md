@@ -36,9 +36,16 @@ Each item is `entry(width)` or `title(width)`. A title goes directly above its f
 | `gap` | `2` | The least space between neighbors in a row. |
 | `direction` | `:down` | Whether reading runs `:down` each column or `:across` each row. |
 | `height` | `none` | The most rows on a screen. Each screen in turn takes as many items as it can, in columns of its own. That may leave some of its rows unused. |
-| `spill` | `false` | Lets an item take several columns, if it's over twice the median width and among the widest tenth, and that makes the listing shorter. It spills to the right, so reading down, one near the end gains little. |
+| `spill` | `false` | Lets an item take several columns, if it's over twice the median width and among the widest tenth, and that makes the listing shorter. The widest may get their own rows instead, as below. |
 
 `arrange` fails only with `ScreenTooShort`, when the height is 1 and a title has an entry to go below it.
+
+### Long items with a row to themselves
+An item spills to the right, so one that comes late has little to spill across. With spilling on, in either direction, one more layout is therefore considered.
+
+An item is *bulky* if it may spill, and is also wider than half of the whole space. Exactly half isn't enough. In this layout, every bulky item has a row to itself, as does a title whose first entry it is. It isn't flagged, and its cell has column 0, span 1, offset 0 and the item's own width. The other items go around those rows as they do around an item that's too wide, and the long ones among them still spill if that saves a row and adds no screen.
+
+This layout is used only if it's *shorter*: it has no more rows, no more screens, and fewer of one or the other. So 99 names of width 6 and then one of 70 take 11 rows at a width of 80, and not 50. The rule doesn't always find the shortest layout. Reading down, a late item of half the width or less still gains little: if that last name's width is 40, they take 17 rows.
 
 ## What you get
 `layout.screens` lists the items in each row of each screen, from left to right. `layout.cells` has a cell for each item, in your order:
@@ -63,7 +70,7 @@ For any items and options, with spilling on or off:
 - An item is flagged exactly when it's wider than the whole space. Its cell then has the whole width, and nothing shares its row. Any other item fits in its cell.
 - A title's first entry is directly below it, on the same screen.
 - `layout.screens` lists each item once, in the screen and row that its cell names, from left to right. No row or screen is empty.
-- A band ends only at an item that needs a row to itself, or at the end of a screen. Just before or after such an item, a screen ends only if it has no room for what comes next.
+- A band ends only at an item that needs a row to itself, or at the end of a screen. With spilling on, either all of the bulky items count as needing one, or none does. Just before or after such an item, a screen ends only if it has no room for what comes next.
 - Entries that fit side by side, with no titles among them, take one row.
 
 With spilling off:
@@ -71,8 +78,9 @@ With spilling off:
 - Every span is 1, and each column is exactly as wide as its widest item. The first is at the left edge, and the rest are exactly the gap apart.
 
 With spilling on:
-- The layout is either the same as with spilling off, or has fewer rows and no more screens.
-- An item that spills is over twice the median width, and among the widest tenth. Items that have a row to themselves aren't counted.
+- The layout is either the same as with spilling off, or shorter. It can only save a screen without a row if the bulky items have their own rows.
+- Giving the bulky items their own rows and spilling nothing wouldn't be shorter.
+- An item that spills is over twice the median width, and among the widest tenth. Items that have a row to themselves even with spilling off aren't counted.
 
 The fewest rows are proved band by band. Ending a screen early would often save a row on a later one, and now and then a screen, but no screen ends early for that.
 

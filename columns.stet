@@ -9,11 +9,11 @@ must not panic
 must terminate
 must be proved
 
-import ./layout/flow { fill_sheet, widths_in_columns }
+import ./layout/flow { bulky_limit, fill_sheet, widths_in_columns }
 import ./layout/lemmas
 import ./layout/rules { are_titles_kept, has_room, heads_entry, is_run, is_shortest, precedes }
 import ./layout/sheet { Sheet }
-import ./layout/spill
+import ./layout/spill { Usual }
 import ./layout/titles
 
 pub data Item { width: Size, is_title: Bool = false }
@@ -36,7 +36,8 @@ pub data Options {
   // The most rows on a screen. With none, everything goes on one screen.
   height: Height? = none,
   // Lets a rare, very long item take several columns, if that makes the listing shorter. Such an
-  // item is over twice the median width, and among the widest tenth.
+  // item is over twice the median width, and among the widest tenth. Those that are also over half
+  // of `width` each get a row to themselves instead, if that's shorter still.
   spill: Bool = false,
 }
 
@@ -104,9 +105,11 @@ pub fn arrange(items: [Item], options: Options) -> Layout fails ScreenTooShort {
   claim if succeeds { are_titles_kept(result.cells, items) }
   claim if succeeds { rules.only_rare_and_long_spill(result.cells, items, options) }
 
-  // Bands and screens end only where they have to.
+  // Bands and screens end only where they have to. With spilling on, either all of the bulky items
+  // have their own rows or none does.
   claim if succeeds {
     rules.breaks_as_needed(result.cells, items, options.width, options)
+      or (options.spill and rules.are_bulky_apart(result.cells, items, options))
   }
 
   claim if succeeds and options.height is some(height) {
@@ -137,8 +140,7 @@ pub fn arrange(items: [Item], options: Options) -> Layout fails ScreenTooShort {
   }
 
   // With spilling on, it would never be shorter to just give the bulky items their own rows.
-  spec has_bulky = any index in 0..items.size { rules.is_bulky(items, index, options) }
-  claim if succeeds and options.spill and has_bulky {
+  claim if succeeds and options.spill and rules.has_bulky(items, options) {
     any max_shared: Size {
       rules.sets_bulky_apart(max_shared, items, options)
         and not rules.is_shorter(plain_sheet(items, max_shared, options).cells, result.cells)
@@ -154,7 +156,11 @@ pub fn arrange(items: [Item], options: Options) -> Layout fails ScreenTooShort {
   claim if succeeds { result.screens.size == rules.screens_taken(result.cells) }
   claim if succeeds { plain_sheet(items, options.width, options) returns _ }
   claim if succeeds and plain_sheet(items, options.width, options) returns plain {
-    result.cells == plain.cells or (options.spill and rules.saves_a_row(result.cells, plain.cells))
+    result.cells == plain.cells
+      or (options.spill and rules.saves_a_row(result.cells, plain.cells))
+      or (options.spill
+        and rules.is_shorter(result.cells, plain.cells)
+        and rules.are_bulky_apart(result.cells, items, options))
   }
 
   if options.height == 1 {
@@ -171,22 +177,27 @@ pub fn arrange(items: [Item], options: Options) -> Layout fails ScreenTooShort {
   }
 
   if options.spill and spill.find_usual(widths_in_columns(items, options)) is some(usual) {
-    // A screen that gains from a spill changes what the next one starts with, which could cost more
-    // than it saved. So the listings are compared as wholes.
-    spilled = fill_sheet(items, usual, options.width, options)
-    if spilled.is_shorter_than(sheet) { sheet = spilled }
+    try_spilling(edit sheet, items, usual)
+
+    // Late in a listing, a long item has little to spill across, so its own row may do better.
+    if bulky_limit(items, usual, options) is some(max_shared) {
+      var apart = plain_sheet(items, max_shared, options)
+      try_spilling(edit apart, items, usual)
+      proof lemmas.bulky_apart(apart.cells, items, max_shared, options)
+      if apart.is_shorter_than(sheet) { sheet = apart }
+    }
   }
 
   Layout { screens: screens_of(sheet.cells), cells: sheet.cells }
 }
 
-// Turning spilling on either changes nothing, or saves a row without adding a screen.
+// Turning spilling on either changes nothing, or saves a row or a screen and adds neither.
 pub proof fn spilling_never_lengthens(items: [Item], options: Options) {
   claim if arrange(items, Options { ..options, spill: false }) returns plain
       and arrange(items, Options { ..options, spill: true }) returns spilled {
-    spilled == plain
-      or (rules.row_count(spilled.screens) < rules.row_count(plain.screens)
-        and spilled.screens.size <= plain.screens.size)
+    rows_saved = rules.row_count(plain.screens) - rules.row_count(spilled.screens)
+    screens_saved = plain.screens.size - spilled.screens.size
+    spilled == plain or (rows_saved >= 0 and screens_saved >= 0 and rows_saved + screens_saved > 0)
   }
 }
 
@@ -212,6 +223,19 @@ fn plain_sheet(items: [Item], max_shared: Size, options: Options) -> Sheet {
     or every index in 0..items.size { not heads_entry(items, index) }
 
   fill_sheet(items, none, max_shared, Options { ..options, spill: false })
+}
+
+// Lets the unusual items that share rows spill, if that saves a row and adds no screen.
+//
+// A screen that gains from a spill changes what the next one starts with, which could cost more
+// than it saved. So the listings are compared as wholes.
+fn try_spilling(edit sheet: Sheet, items: [Item], usual: Usual) {
+  proved require sheet.max_shared <= sheet.options.width
+  proved require sheet.options.height != 1
+    or every index in 0..items.size { not heads_entry(items, index) }
+
+  spilled = fill_sheet(items, usual, sheet.max_shared, sheet.options)
+  if spilled.saves_a_row_over(sheet) { sheet = spilled }
 }
 
 // In either direction, the items of a row come in the order of their offsets.

@@ -66,6 +66,25 @@ pub fn widths_in_columns(items: [Item], options: Options) -> List<Size> {
   widths
 }
 
+// An item is bulky if it's unusual, and wider than half of the whole space. Returns the width that
+// just those are over, or none if there are none.
+pub fn bulky_limit(items: [Item], usual: Usual, options: Options) -> Size? {
+  spec widths = rules.shared_widths(items, items.size, options)
+  proved require every width in widths {
+    rules.is_rare_and_long(width, widths) == (width > usual.widest)
+  }
+
+  claim (result is not none) == rules.has_bulky(items, options)
+  claim if result is some(max_shared) { rules.sets_bulky_apart(max_shared, items, options) }
+
+  limit = max(usual.widest, options.width / 2)
+  for index, item in items {
+    if item.width > limit and not is_lone(items, index, options.width, options) { return limit }
+  }
+
+  none
+}
+
 // Adds the next items up to `end`, which may share rows, as one band on each screen that they
 // reach.
 fn add_run(edit sheet: Sheet, items: [Item], end: Size, usual: Usual?) {

@@ -99,6 +99,15 @@ pub proof fn join_breaks(
   claim rules.breaks_as_needed(before + band, items, max_shared, options)
 }
 
+// Names the limit that `are_bulky_apart` asks for, given the cells of a sheet that has that limit.
+pub proof fn bulky_apart(cells: [Cell], items: [Item], max_shared: Size, options: Options) {
+  require rules.has_bulky(items, options) and rules.sets_bulky_apart(max_shared, items, options)
+  require rules.breaks_as_needed(cells, items, max_shared, Options { ..options, spill: false })
+  claim rules.are_bulky_apart(cells, items, options)
+
+  prove rules.breaks_as_needed(cells, items, max_shared, options)
+}
+
 pub proof fn join_rows(before: [Cell], band: [Cell], screen: Int, top: Int) {
   require rules.skips_nothing(before) and screen <= rules.screens_taken(before) and screen >= 0
   require top == 0 or is_row_taken(before, screen, top - 1)

@@ -489,11 +489,29 @@ pub spec fn is_bulky(items: [Item], index: Int, options: Options) -> Bool {
     and 2 * items[index].width > options.width
 }
 
+pub spec fn has_bulky(items: [Item], options: Options) -> Bool {
+  opaque
+
+  any index in 0..items.size { is_bulky(items, index, options) }
+}
+
 // Of the items that could share rows, just the bulky ones are wider than `max_shared`.
 pub spec fn sets_bulky_apart(max_shared: Size, items: [Item], options: Options) -> Bool {
+  opaque
+
   max_shared <= options.width and every index, item in items {
     stands_alone(items, index, options.width, options)
       or (item.width > max_shared) == is_bulky(items, index, options)
+  }
+}
+
+// There are bulky items, and the listing breaks at each as it does at an item that's too wide.
+pub spec fn are_bulky_apart(cells: [Cell], items: [Item], options: Options) -> Bool {
+  opaque
+
+  has_bulky(items, options) and any max_shared: Size {
+    sets_bulky_apart(max_shared, items, options)
+      and breaks_as_needed(cells, items, max_shared, options)
   }
 }
 

@@ -80,8 +80,12 @@ spec fn Sheet.is_past(self, cell: Cell) -> Bool {
 
 pub fn Sheet.new(max_shared: Size, options: Options) -> Sheet { Sheet { options, max_shared } }
 
-pub fn Sheet.is_shorter_than(self, other: Sheet) -> Bool {
+pub fn Sheet.saves_a_row_over(self, other: Sheet) -> Bool {
   @total_rows < other.total_rows and @screen <= other.screen
+}
+
+pub fn Sheet.is_shorter_than(self, other: Sheet) -> Bool {
+  @saves_a_row_over(other) or (@total_rows == other.total_rows and @screen < other.screen)
 }
 
 // Returns none if the height isn't limited.

@@ -102,8 +102,10 @@ fn check_with_and_without_spills(items: [Item], options: Options) -> Bool {
   check_widths(items, options, spilled)
 
   expect plain.cells.all(cell => cell.span == 1)
-  expect spilled == plain or row_count(spilled) < row_count(plain)
-  expect spilled.screens.size <= plain.screens.size
+  expect row_count(spilled) <= row_count(plain) and spilled.screens.size <= plain.screens.size
+  expect spilled == plain
+    or row_count(spilled) < row_count(plain)
+    or spilled.screens.size < plain.screens.size
   expect spilled.cells.count(cell => cell.span > 1) <= items.size.ceil_div(10)
   spilled.cells.any(cell => cell.span > 1)
 }
