@@ -79,6 +79,7 @@ With spilling off:
 
 With spilling on:
 - The layout is either the same as with spilling off, or shorter. It can only save a screen without a row if the bulky items have their own rows.
+- Where the bulky items have their own rows, each of them, and a title whose first entry it is, is a band of its own. Its cell has column 0, span 1, offset 0 and its own width.
 - Giving the bulky items their own rows and spilling nothing wouldn't be shorter.
 - An item that spills is over twice the median width, and among the widest tenth. Items that have a row to themselves even with spilling off aren't counted.
 

@@ -102,10 +102,16 @@ pub proof fn join_breaks(
 // Names the limit that `are_bulky_apart` asks for, given the cells of a sheet that has that limit.
 pub proof fn bulky_apart(cells: [Cell], items: [Item], max_shared: Size, options: Options) {
   require rules.has_bulky(items, options) and rules.sets_bulky_apart(max_shared, items, options)
-  require rules.breaks_as_needed(cells, items, max_shared, Options { ..options, spill: false })
+
+  spec plain = Options { ..options, spill: false }
+
+  require rules.breaks_as_needed(cells, items, max_shared, plain)
+  require rules.are_lone_cells_plain(cells, items, max_shared, plain)
+
   claim rules.are_bulky_apart(cells, items, options)
 
   prove rules.breaks_as_needed(cells, items, max_shared, options)
+  prove rules.are_lone_cells_plain(cells, items, max_shared, options)
 }
 
 pub proof fn join_rows(before: [Cell], band: [Cell], screen: Int, top: Int) {

@@ -311,6 +311,25 @@ pub spec fn breaks_as_needed(
   }
 }
 
+// An item that stands alone is at the left edge, in one column that's no wider than it needs.
+pub spec fn are_lone_cells_plain(
+  cells: [Cell],
+  items: [Item],
+  max_shared: Size,
+  options: Options,
+) -> Bool {
+  opaque
+
+  every index, cell in cells {
+    if stands_alone(items, index, max_shared, options) {
+      cell.column == 0
+        and cell.span == 1
+        and cell.offset == 0
+        and cell.width == min(items[index].width, options.width)
+    }
+  }
+}
+
 pub spec fn is_directly_below(below: Cell, above: Cell) -> Bool {
   below.screen == above.screen and below.row == above.row + 1 and below.offset == above.offset
 }
@@ -505,13 +524,14 @@ pub spec fn sets_bulky_apart(max_shared: Size, items: [Item], options: Options) 
   }
 }
 
-// There are bulky items, and the listing breaks at each as it does at an item that's too wide.
+// There are bulky items, and each stands alone, as an item that's too wide does.
 pub spec fn are_bulky_apart(cells: [Cell], items: [Item], options: Options) -> Bool {
   opaque
 
   has_bulky(items, options) and any max_shared: Size {
     sets_bulky_apart(max_shared, items, options)
       and breaks_as_needed(cells, items, max_shared, options)
+      and are_lone_cells_plain(cells, items, max_shared, options)
   }
 }
 

@@ -39,6 +39,7 @@ pub spec fn Sheet.holds(self, items: [Item]) -> Bool {
     and are_aligned(@cells)
     and skips_nothing(@cells)
     and rules.breaks_as_needed(@cells, items, @max_shared, @options)
+    and rules.are_lone_cells_plain(@cells, items, @max_shared, @options)
     and @total_rows == rules.rows_taken(@cells)
     and @screen + min(@top, 1) <= @band <= @cells.size
     and @top <= @total_rows
