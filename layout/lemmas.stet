@@ -114,6 +114,26 @@ pub proof fn bulky_apart(cells: [Cell], items: [Item], max_shared: Size, options
   prove rules.are_lone_cells_plain(cells, items, max_shared, options)
 }
 
+// A band that's in order, and comes after all the cells before it, keeps the whole in order.
+pub proof fn join_order(before: [Cell], band: [Cell], options: Options) {
+  require every j in 0..before.size {
+    every i in 0..j { rules.precedes(before[i], before[j], options) }
+  }
+
+  require every j in 0..band.size {
+    every i in 0..j { rules.precedes(band[i], band[j], options) }
+  }
+
+  require every a in before {
+    every b in band { rules.precedes(a, b, options) }
+  }
+
+  spec after = before + band
+  claim every j in 0..after.size {
+    every i in 0..j { rules.precedes(after[i], after[j], options) }
+  }
+}
+
 pub proof fn join_rows(before: [Cell], band: [Cell], screen: Int, top: Int) {
   require rules.skips_nothing(before) and screen <= rules.screens_taken(before) and screen >= 0
   require top == 0 or is_row_taken(before, screen, top - 1)

@@ -202,6 +202,9 @@ pub fn Sheet.add_grid(edit self, items: [Item], grid: Grid, max_rows: Size) {
     cell.row == @top or any i in 0..j { band[i].row + 1 == cell.row }
   }
 
+  // Without this, the proof needs a long search.
+  proof lemmas.join_order(before, band, @options)
+
   proof lemmas.join_rows(before, band, @screen, @top)
   proof lemmas.join_breaks(before, band, items, @max_shared, @options)
   proof lemmas.rows_of_band(before, band, @screen, @top)
