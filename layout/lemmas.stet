@@ -109,9 +109,6 @@ pub proof fn bulky_apart(cells: [Cell], items: [Item], max_shared: Size, options
   require rules.are_lone_cells_plain(cells, items, max_shared, plain)
 
   claim rules.are_bulky_apart(cells, items, options)
-
-  prove rules.breaks_as_needed(cells, items, max_shared, options)
-  prove rules.are_lone_cells_plain(cells, items, max_shared, options)
 }
 
 // A band that's in order, and comes after all the cells before it, keeps the whole in order.
