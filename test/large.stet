@@ -16,10 +16,15 @@ fn main() -> u8 {
   heights: List<Height?> = [none, 50]
   for direction in Direction.all {
     for height in heights {
-      plain_rows = count_rows(items, Options { width: 200, direction, height })
-      spilled_rows = count_rows(items, Options { width: 200, direction, height, spill: true })
-      Console.print("{direction}: {plain_rows} rows, and {spilled_rows} with spilling")
-      if spilled_rows >= plain_rows { return 1 }
+      // At the smaller width, the longest names are over half of it, and may get their own rows.
+      for width in [200, 100] {
+        plain_rows = count_rows(items, Options { width, direction, height })
+        spilled_rows = count_rows(items, Options { width, direction, height, spill: true })
+        Console.print(
+          "{direction}, width {width}: {plain_rows} rows, and {spilled_rows} with spilling"
+        )
+        if spilled_rows >= plain_rows { return 1 }
+      }
     }
   }
 

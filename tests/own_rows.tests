@@ -90,3 +90,21 @@ test "reading across, the rows on each side of a long word have their own column
     "c  d  lime",
   ]
 }
+
+test "a shorter long word still spills, beside one that has a row to itself" {
+  expect picture("a lime b c d e f g h i j watermelon", narrow) == [
+    "a  c  e  h",
+    "lime  f  i",
+    "b  d  g  j",
+    "watermelon",
+  ]
+}
+
+test "a long title gets a row to itself, directly above its entry" {
+  expect picture("a b c d e f g h Tropicals: i j", narrow) == [
+    "a  c  e  g",
+    "b  d  f  h",
+    "Tropicals:",
+    "i  j",
+  ]
+}
