@@ -58,7 +58,7 @@ This layout is used only if it's *shorter*: it has no more rows, no more screens
 | `is_too_wide` | It's wider than the whole space, and has a row to itself. Cut it to the cell's `width`, or let it overflow. |
 | `band` | Which stack of rows it's in. A new screen, or an item with a row to itself, starts a new band with new columns. Read one band to its end before the next. |
 
-A million file names take 0.1 to 0.3 s at a width of 200, and up to about 5 s with spilling. Reading across, or with spilling, the time can grow as the count of items times the count that fit in one row. So 80,000 items can take 10 s or more if tens of thousands fit in a row, as those of no width do with no gap.
+A million file names take 0.1 to 0.3 s at a width of 200, and up to about 6 s with spilling, which takes up to twice as long if any item is bulky. Reading across, or with spilling, the time can grow as the count of items times the count that fit in one row. So 80,000 items can take 10 s or more if tens of thousands fit in a row, as those of no width do with no gap.
 
 ## What's proved
 The claims are on `arrange` and the two lemmas below it, in columns.stet. Their terms are defined in layout/rules.stet.
@@ -79,8 +79,8 @@ With spilling off:
 
 With spilling on:
 - The layout is either the same as with spilling off, or shorter. It can only save a screen without a row if the bulky items have their own rows.
-- Where the bulky items have their own rows, each of them, and a title whose first entry it is, is a band of its own. Its cell has column 0, span 1, offset 0 and its own width.
-- Giving the bulky items their own rows and spilling nothing wouldn't be shorter.
+- If a screen is cut into bands for one bulky item, then every bulky item, and a title whose first entry it is, is a band of its own. Its cell has column 0, span 1, offset 0 and its own width.
+- Giving the bulky items their own rows and spilling nothing wouldn't be shorter. That layout comes from the same code as with spilling off, and its bands are proved to be the best in the same way.
 - An item that spills is over twice the median width, and among the widest tenth. Items that have a row to themselves even with spilling off aren't counted.
 
 The fewest rows are proved band by band. Ending a screen early would often save a row on a later one, and now and then a screen, but no screen ends early for that.
@@ -89,7 +89,8 @@ The package says `must not panic`, so a program that uses it proves much of this
 
 ## What's only tested
 - With spilling off, which of the grids with the fewest rows is used, and that its columns or rows are filled in turn. Every cell is compared with a slow model that tries all the grids.
+- That the layout with the bulky items' own rows is used exactly when it's shorter than the one in which they spill, and that the other long items still spill in it. tests/choice.tests compares every cell with a model of that choice.
 - That spilling finds a shorter layout at all. It's a heuristic, so it may miss one.
 - That an item never spills across a column that has no item of its own.
 - With spilling on, that columns and gaps are only as wide as they need to be.
-- Speed. test/orders.stet limits the time for 300,000 items with spilling off, with their widths in eight orders. test/large.stet arranges as many with spilling on too, but sets no time limit of its own.
+- Speed. test/orders.stet limits the time for 300,000 items with spilling off, with their widths in eight orders. test/large.stet arranges as many with spilling on too, with and without bulky items, but sets no time limit of its own.
