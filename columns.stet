@@ -26,6 +26,13 @@ pub fn title(width: Size) -> Item { Item { width, is_title: true } }
 // The order in which a band is read: down each column, or across each row.
 pub type Direction = down | across
 
+// How sections are laid out. An entry's section is that of the nearest title before it.
+pub type Sections =
+  // Reading down, sections run on through the columns. Reading across, they're blocks.
+  | flowing
+  // Each title has a row to itself, and its entries have columns of their own below it.
+  | blocks
+
 pub type Height = Size where it >= 1
 
 pub data Options {
@@ -39,6 +46,7 @@ pub data Options {
   // item is over twice the median width, and among the widest tenth. Those that are also over half
   // of `width` each get a row to themselves instead, if that's shorter still.
   spill: Bool = false,
+  sections: Sections = :flowing,
 }
 
 // Where one item goes. Everything counts from 0.

@@ -8,12 +8,16 @@ pub spec fn heads_entry(items: [Item], index: Int) -> Bool {
   0 <= index and index + 1 < items.size and items[index].is_title and not items[index + 1].is_title
 }
 
+pub spec fn can_titles_share_rows(options: Options) -> Bool {
+  options.sections is :flowing and options.direction is :down
+}
+
 // The item is wider than `max_shared`, the most that an item may take of a row that it shares, or
-// it's a title whose entry has to start the next row.
+// it's a title that can't share one, or whose entry has to start the next row.
 pub spec fn stands_alone(items: [Item], index: Int, max_shared: Size, options: Options) -> Bool {
   0 <= index < items.size
     and (items[index].width > max_shared
-      or (items[index].is_title and options.direction is :across)
+      or (items[index].is_title and not can_titles_share_rows(options))
       or (heads_entry(items, index) and items[index + 1].width > max_shared))
 }
 
@@ -202,7 +206,7 @@ pub spec fn is_band(grid: Grid, items: [Item], max_rows: Int, options: Options) 
 // These items can all go in grids.
 pub spec fn is_run(items: [Item], options: Options) -> Bool {
   every item in items {
-    item.width <= options.width and (options.direction is :down or not item.is_title)
+    item.width <= options.width and (can_titles_share_rows(options) or not item.is_title)
   }
 }
 

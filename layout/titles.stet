@@ -18,13 +18,14 @@ pub fn break_before(items: [Item], end: Size) -> Size {
   if end > 0 and has_entry(items, end - 1) { end - 1 } else { end }
 }
 
-// Whether this item is a title that needs a row to itself. Reading across, its entry has to start
-// the next row. An entry that's wider than `max_shared` starts a row in either direction.
+// Whether this item is a title that needs a row to itself. In blocks or reading across, they all
+// do. Otherwise it does if its entry is wider than `max_shared`, since that has to start a row.
 pub fn needs_own_row(items: [Item], index: Size, max_shared: Size, options: Options) -> Bool {
   proved require index < items.size
 
-  match options.direction {
-    :across => items[index].is_title
-    :down => has_entry(items, index) and items[index + 1].width > max_shared
+  if options.sections is not :flowing or options.direction is :across {
+    return items[index].is_title
   }
+
+  has_entry(items, index) and items[index + 1].width > max_shared
 }

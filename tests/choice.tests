@@ -4,7 +4,7 @@
 // The grids without spills come from the slow model. Those with spills come from the package, since
 // finding them is a heuristic.
 
-import columns { Cell, Direction, Item, Options, arrange }
+import columns { Cell, Direction, Item, Options, Sections, arrange }
 import random
 import ../layout/flow
 import ../layout/spill { Usual }
@@ -60,7 +60,7 @@ fn compare(items: [Item], options: Options) -> Bool {
 }
 
 // Short items, with a few of about half the width, and a few of any width up to too wide.
-fn compare_a_random_listing(edit rng: random.Rng) -> Bool {
+fn compare_a_random_listing(edit rng: random.Rng, sections: Sections) -> Bool {
   width = 8 + rng.below(16)
   items = List.filled_by(rng.below(36), _ => Item {
     width: match rng.below(20) {
@@ -77,18 +77,20 @@ fn compare_a_random_listing(edit rng: random.Rng) -> Bool {
     direction: Direction.all[rng.below(2)],
     height: if rng.below(3) == 0 { none } else { 2 + rng.below(5) },
     spill: true,
+    sections,
   })
 }
 
 test "the layout is the one that the model chooses" (seed: u64) {
   var rng = random.new(seed)
-  _ = compare_a_random_listing(edit rng)
+  for sections in Sections.all { _ = compare_a_random_listing(edit rng, sections) }
 }
 
 test "the model often gives bulky items their own rows, and often doesn't" {
+  sections = each(Sections.all)
   var rng = random.new(3), apart_count = 0
   for _ in 0..1000 {
-    if compare_a_random_listing(edit rng) { apart_count += 1 }
+    if compare_a_random_listing(edit rng, sections) { apart_count += 1 }
   }
 
   expect 50 <= apart_count <= 500
@@ -101,6 +103,7 @@ test "it's the model's choice wherever one long entry or title is, at any height
     direction: each(Direction.all),
     height: each(none, 1, 2, 3, 4),
     spill: true,
+    sections: each(Sections.all),
   }
 
   is_title = options.height != 1 and each(false, true)

@@ -1,6 +1,6 @@
 // Compares the package with a slow model, which builds every grid and keeps the best that fits.
 
-import columns { Cell, Direction, Item, Options, ScreenTooShort, arrange, entry }
+import columns { Cell, Direction, Item, Options, ScreenTooShort, Sections, arrange, entry }
 
 // A table of the items' positions. Each line is a column if it's read down, and otherwise a row.
 data Table { lines: List<List<Int>>, direction: Direction }
@@ -12,6 +12,7 @@ fn heads_entry(items: [Item], index: Int) -> Bool {
 pub fn is_alone(items: [Item], index: Int, options: Options) -> Bool {
   items[index].width > options.width
     or (items[index].is_title and options.direction is :across)
+    or (items[index].is_title and options.sections is not :flowing)
     or (heads_entry(items, index) and items[index + 1].width > options.width)
 }
 
@@ -134,7 +135,9 @@ test "it agrees with the model where there are titles" (
   height: Short?,
 ) {
   items = drawn.map(((size, kind)) => Item { width: size, is_title: kind == 1 })
-  compare(items, Options { width, gap, direction, height })
+  for sections in Sections.all {
+    compare(items, Options { width, gap, direction, height, sections })
+  }
 }
 
 test "it agrees with the model on every list of up to six items, of three widths" {
@@ -159,6 +162,7 @@ test "it agrees with the model on every list of five items, short or long, title
     gap: 1,
     direction: each(Direction.all),
     height: each(none, 1, 2, 3),
+    sections: each(Sections.all),
   }
 
   for digits in 0..4.pow(5) {

@@ -1,7 +1,7 @@
 // Tests the rules in NOTES.md on finished layouts, by what a reader would see. Spilling has no
 // model, so these are what cover it.
 
-import columns { Direction, Item, Layout, Options, arrange, entry }
+import columns { Direction, Item, Layout, Options, Sections, arrange, entry }
 import random
 import ./model { is_alone }
 
@@ -34,6 +34,7 @@ fn check_rules(items: [Item], options: Options, layout: Layout) {
         expect cell.screen == number and cell.row == row
         expect cell.is_too_wide == (items[index].width > options.width)
         expect if cell.is_too_wide { indexes.size == 1 } else { items[index].width <= cell.width }
+        if items[index].is_title and options.sections is not :flowing { expect indexes.size == 1 }
         expect free <= cell.offset and cell.offset + cell.width <= options.width
         free = cell.offset + cell.width + options.gap
         drawn += 1
@@ -119,7 +120,9 @@ test "the rules hold for any numbers" (
   direction: Direction,
   height: Tall?,
 ) {
-  _ = check_with_and_without_spills(items, Options { width, gap, direction, height })
+  for sections in Sections.all {
+    _ = check_with_and_without_spills(items, Options { width, gap, direction, height, sections })
+  }
 }
 
 // Generated lists are too short and too even to spill often, so these are made to.
@@ -127,6 +130,7 @@ test "the rules hold for listings with a few long items" {
   direction = each(Direction.all)
   height: Tall? = each(none, 2, 3, 7)
   scale = each(1, 1 << 48)
+  sections = each(Sections.all)
   var rng = random.new(7), spill_count = 0
   for _ in 0..200 {
     has_titles = rng.below(2) == 0
@@ -140,6 +144,7 @@ test "the rules hold for listings with a few long items" {
       gap: scale * rng.below(3),
       direction,
       height,
+      sections,
     }
 
     if check_with_and_without_spills(items, options) { spill_count += 1 }
@@ -163,12 +168,16 @@ test "the rules hold where the long items are barely long or rare enough" (seed:
       is_title: rng.below(20) == 0,
     })
 
-    _ = check_with_and_without_spills(items, Options {
+    options = Options {
       width: 8 + rng.below(25),
       gap: rng.below(2),
       direction: Direction.all[rng.below(2)],
       height: Tall.of(rng.below(5)),
-    })
+    }
+
+    for sections in Sections.all {
+      _ = check_with_and_without_spills(items, Options { ..options, sections })
+    }
   }
 }
 

@@ -1,0 +1,81 @@
+// Sections as blocks.
+
+import columns { Cell, Item, Layout, Options, ScreenTooShort, Sections, arrange, entry, title }
+import ./pictures { picture }
+
+const blocks = Options { width: 10, sections: :blocks }
+
+// A word is an item's width, with a T in front for a title.
+fn listing(words: Str) -> List<Item> {
+  words.words().map(word => Item {
+    width: word.trim_prefix("T").to_int() else panic("not a width"),
+    is_title: word.starts_with("T"),
+  })
+}
+
+// Each screen as its rows, and each row as the positions of its items.
+fn rows(layout: Layout) -> List<Text> {
+  layout.screens.map(screen => {
+    screen.rows.map(row => "[" + row.map(index => "{index}").join(" ") + "]").join(" ")
+  })
+}
+
+fn title_cell(band: Size, row: Size, width: Size) -> Cell {
+  Cell { screen: 0, band, row, column: 0, span: 1, offset: 0, width, is_too_wide: false }
+}
+
+const two_sections = listing("T6 5 7 6 4 3 T5 6 6 8")
+const long_section = [title(4)] + List.filled(20, entry(1))
+
+test "sections flow unless blocks are asked for" {
+  layout = arrange(two_sections, Options { width: 24 })
+  expect rows(layout) == ["[0 5] [1 6] [2 7] [3 8] [4 9]"]
+  expect layout == arrange(two_sections, Options { width: 24, sections: :flowing })
+}
+
+test "in blocks, a title is a band, and each section has its own columns" {
+  layout = arrange(two_sections, Options { ..blocks, width: 24 })
+  expect rows(layout) == ["[0] [1 3 5] [2 4] [6] [7 8 9]"]
+  expect layout.cells.map(cell => cell.offset) == [0, 0, 0, 9, 9, 17, 0, 0, 8, 16]
+  expect layout.cells[0] == title_cell(band: 0, row: 0, width: 6)
+  expect layout.cells[6] == title_cell(band: 2, row: 3, width: 5)
+}
+
+test "a block goes on over the next screen" {
+  layout = arrange(long_section, Options { ..blocks, height: 3 })
+  expect rows(layout) == ["[0] [1 3 5 7] [2 4 6 8]", "[9 12 15 18] [10 13 16 19] [11 14 17 20]"]
+}
+
+test "a block needs room for its title and first entry, or one row if it's empty" {
+  options = Options { ..blocks, height: 4, direction: each(:down, :across) }
+  expect picture("A: a b B: c", options) == ["A:", "a  b", "B:", "c"]
+  expect picture("a A: b B: c", options) == ["a", "A:", "b", "~", "B:", "c"]
+  expect picture("a A: b B: C: c", options) == ["a", "A:", "b", "B:", "~", "C:", "c"]
+}
+
+test "in blocks, a long title doesn't count among the widest tenth" {
+  expect picture("Tropicals: a b c d e f g h watermelon", Options { ..blocks, spill: true }) == [
+    "Tropicals:",
+    "a  c  e  g",
+    "b  d  f  h",
+    "watermelon",
+  ]
+}
+
+// If they did, the last entry would be bulky, and its own row would save one.
+test "in blocks, short titles don't pull the median down" {
+  items = List.filled(11, title(1)) + List.filled(9, entry(3)) + [entry(6)]
+  options = Options { ..blocks, gap: 0 }
+  expect arrange(items, Options { ..options, spill: true }) == arrange(items, options)
+}
+
+test "in blocks, a long entry doesn't get its own row if nothing would be saved" {
+  options = Options { ..blocks, height: 4, spill: each(false, true) }
+  expect rows(arrange(listing("T2 1 1 1 10 T2 1"), options)) == ["[0] [1 2 3]", "[4] [5] [6]"]
+}
+
+test "a height of 1 is refused just if a title has an entry, in every setting" {
+  options = Options { width: 10, height: 1, sections: each(Sections.all) }
+  expect arrange(listing("T12 4 4 11 4"), options) fails ScreenTooShort { title: 0 }
+  expect rows(arrange(listing("8 8 T8 T8"), options)) == ["[0]", "[1]", "[2]", "[3]"]
+}
