@@ -32,6 +32,8 @@ pub type Sections =
   | flowing
   // Each title has a row to itself, and its entries have columns of their own below it.
   | blocks
+  // Blocks, and a screen that opens in the middle of a section shows its title again in row 0.
+  | repeated_titles
 
 pub type Height = Size where it >= 1
 
@@ -71,6 +73,9 @@ pub data Cell {
 pub data Screen {
   // The positions of the items in each row, from left to right, which is how a terminal draws them.
   rows: List<List<Size>>,
+  // The position of the title that's shown again as the whole of row 0, if any is. It's drawn by
+  // the offset, width and flag of its one cell, which is on an earlier screen.
+  repeated_title: Size? = none,
 }
 
 pub data Layout {
@@ -156,7 +161,7 @@ pub fn arrange(items: [Item], options: Options) -> Layout fails ScreenTooShort {
   }
 
   // `spilling_never_lengthens` follows from these.
-  claim if succeeds { result.screens == screens_of(result.cells) }
+  claim if succeeds { result.screens == screens_of(result.cells, items) }
   claim if succeeds {
     rules.row_count(result.screens) == rules.rows_taken(result.cells)
   }
@@ -196,7 +201,7 @@ pub fn arrange(items: [Item], options: Options) -> Layout fails ScreenTooShort {
     }
   }
 
-  Layout { screens: screens_of(sheet.cells), cells: sheet.cells }
+  Layout { screens: screens_of(sheet.cells, items), cells: sheet.cells }
 }
 
 // Turning spilling on either changes nothing, or saves a row or a screen and adds neither.
@@ -247,8 +252,8 @@ fn try_spilling(edit sheet: Sheet, items: [Item], usual: Usual) {
 }
 
 // In either direction, the items of a row come in the order of their offsets.
-fn screens_of(cells: [Cell]) -> List<Screen> {
-  proved require rules.skips_nothing(cells)
+fn screens_of(cells: [Cell], items: [Item]) -> List<Screen> {
+  proved require cells.size == items.size and rules.skips_nothing(cells)
   proved require every j in 0..cells.size {
     every i in 0..j { cells[i].screen <= cells[j].screen }
   }
@@ -257,7 +262,7 @@ fn screens_of(cells: [Cell]) -> List<Screen> {
   claim rules.has_no_blanks(result) and result.size == rules.screens_taken(cells)
   claim rules.row_count(result) == rules.rows_taken(cells)
 
-  var screens = List<Screen>()
+  var screens = List<Screen>(), last_title: Size? = none
   for index, cell in cells {
     invariant rules.lists_every_cell(screens, cells[..index])
     invariant rules.lists_only_cells(screens, cells[..index])
@@ -271,8 +276,18 @@ fn screens_of(cells: [Cell]) -> List<Screen> {
       }
     }
 
-    screens.grow_to(cell.screen + 1, Screen { rows: [] })
-    prove rules.row_count(screens) == rules.rows_taken(cells[..index])
+    if items[index].is_title { last_title = index }
+    if cell.screen == screens.size {
+      // A sheet only starts a screen below row 0 to leave that row for a repeat.
+      screens.push(
+        if cell.row > 0 and last_title is some(at) {
+          Screen { rows: [[at]], repeated_title: at }
+        } else {
+          Screen { rows: [] }
+        }
+      )
+    }
+
     edit rows = screens[cell.screen].rows
     rows.grow_to(cell.row + 1, [])
     rows[cell.row].push(index)

@@ -152,7 +152,7 @@ fn add_run(edit sheet: Sheet, items: [Item], end: Size, usual: Usual?) {
     }
 
     start += band.slots.size
-    if start < run.size { sheet.next_screen() }
+    if start < run.size { sheet.next_screen(items) }
   }
 }
 

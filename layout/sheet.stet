@@ -16,8 +16,9 @@ pub type Sheet {
   // An item that's wider than this has a row to itself.
   pub readonly max_shared: Size,
   pub readonly cells: List<Cell> = [],
-  // On all the screens together.
+  // On all the screens together, with those of repeated titles.
   total_rows: Size = 0,
+  has_title_to_repeat: Bool = false,
   // Where the next band goes.
   screen: Size = 0,
   band: Size = 0,
@@ -96,11 +97,13 @@ pub fn Sheet.rows_left(self) -> Size? {
   (try @options.height) - @top
 }
 
-pub fn Sheet.next_screen(edit self) {
-  proved require @screen < @band
+// If the next item's title has to be repeated, this leaves the screen's first row for that.
+pub fn Sheet.next_screen(edit self, items: [Item]) {
+  proved require @screen < @band and @cells.size < items.size
 
   @screen += 1
-  @top = 0
+  @top = if @has_title_to_repeat and not items[@cells.size].is_title { 1 } else { 0 }
+  @total_rows += @top
 }
 
 // Goes on to the next screen, unless the next item can start on this one.
@@ -112,7 +115,9 @@ pub fn Sheet.make_room(edit self, items: [Item]) {
   claim if @options.height is none { @top == old @top }
   claim @has_rows(if heads_entry(items, @cells.size) { 2 } else { 1 })
 
-  if @rows_left() is some(left) and left < titles.rows_needed(items, @cells.size) { @next_screen() }
+  if @rows_left() is some(left) and left < titles.rows_needed(items, @cells.size) {
+    @next_screen(items)
+  }
 }
 
 // Gives the next item a row to itself.
@@ -148,6 +153,7 @@ pub fn Sheet.add_lone(edit self, items: [Item]) {
   })
 
   @end_band(1)
+  if item.is_title and @options.sections is :repeated_titles { @has_title_to_repeat = true }
 
   // The search for these facts is slow and unsteady without the lemmas.
   spec band = [@cells[@cells.size - 1]]

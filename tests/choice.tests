@@ -12,9 +12,10 @@ import ./model { is_alone, model }
 
 data Length { rows: Int, screens: Int }
 
+// Every screen has a row 0, which is a repeated title if it has no cell.
 fn length_of(cells: [Cell]) -> Length {
   Length {
-    rows: Set.of(cells.map(cell => (cell.screen, cell.row))).size,
+    rows: Set.of(cells.flat_map(cell => [(cell.screen, cell.row), (cell.screen, 0)])).size,
     screens: Set.of(cells.map(cell => cell.screen)).size,
   }
 }

@@ -16,6 +16,12 @@ pub fn is_alone(items: [Item], index: Int, options: Options) -> Bool {
     or (heads_entry(items, index) and items[index + 1].width > options.width)
 }
 
+// The title that's shown again if this item is the first on a screen.
+pub fn title_to_repeat(items: [Item], index: Int, options: Options) -> Size? {
+  if options.sections is not :repeated_titles or items[index].is_title { return none }
+  items[..index].find_last_where(item => item.is_title)
+}
+
 fn deal(items: [Item], start: Int, end: Int, line_size: Int, direction: Direction) -> Table {
   var lines = List<List<Int>>(), line = List<Int>()
   for index in start..end {
@@ -75,7 +81,7 @@ pub fn model(items: [Item], options: Options) -> List<Cell> {
 
     table = found else {
       screen += 1
-      top = 0
+      top = if title_to_repeat(items, start, options) is none { 0 } else { 1 }
       continue
     }
 
@@ -107,7 +113,12 @@ fn compare(items: [Item], options: Options) {
   if options.height == 1 and first_title is some(title) {
     expect arrange(items, options) fails ScreenTooShort { title }
   } else {
-    expect arrange(items, options).cells == model(items, options)
+    layout = arrange(items, options)
+    expect layout.cells == model(items, options)
+    for number, screen in layout.screens {
+      first = layout.cells.find_where(cell => cell.screen == number) else panic("an empty screen")
+      expect screen.repeated_title == title_to_repeat(items, first, options)
+    }
   }
 }
 

@@ -28,6 +28,13 @@ fn check_rules(items: [Item], options: Options, layout: Layout) {
     expect 1 <= screen.rows.size <= (options.height else items.size)
     for row, indexes in screen.rows {
       expect not indexes.is_empty()
+      if row == 0 and screen.repeated_title is some(title) {
+        expect options.sections is :repeated_titles and screen.rows.size >= 2
+        expect indexes == [title] and items[title].is_title and cells[title].screen < number
+        expect not items[screen.rows[1][0]].is_title
+        continue
+      }
+
       var free = 0
       for index in indexes {
         cell = cells[index]
@@ -47,6 +54,19 @@ fn check_rules(items: [Item], options: Options, layout: Layout) {
     (above, below) = (cells[index - 1], cells[index])
     if items[index - 1].is_title and not items[index].is_title {
       expect (below.screen, below.row, below.offset) == (above.screen, above.row + 1, above.offset)
+    }
+  }
+}
+
+// On each screen, the last title that a reader has passed is that of the entry that they're at.
+fn check_sections(items: [Item], layout: Layout) {
+  for screen in layout.screens {
+    var passed: Size? = none
+    for row in screen.rows {
+      for index in row {
+        if items[index].is_title { passed = index }
+        expect passed == items[..index + 1].find_last_where(item => item.is_title)
+      }
     }
   }
 }
@@ -101,6 +121,10 @@ fn check_with_and_without_spills(items: [Item], options: Options) -> Bool {
   check_rules(items, options, spilled)
   check_spills(items, options, spilled)
   check_widths(items, options, spilled)
+  if options.sections is :repeated_titles {
+    check_sections(items, plain)
+    check_sections(items, spilled)
+  }
 
   expect plain.cells.all(cell => cell.span == 1)
   expect row_count(spilled) <= row_count(plain) and spilled.screens.size <= plain.screens.size
