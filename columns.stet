@@ -142,6 +142,14 @@ pub fn arrange(items: [Item], options: Options) -> Layout fails ScreenTooShort {
 
   claim if succeeds { rules.has_no_blanks(result.screens) }
 
+  // A title is repeated on just the screens that need it, in a row that the cells leave for it.
+  claim if succeeds {
+    rules.repeats_as_needed(result.screens, result.cells, items, options)
+  }
+
+  claim if succeeds { rules.shows_repeats(result.screens) }
+  claim if succeeds { rules.leaves_rows_for_repeats(result.cells, items, options) }
+
   // With spilling off, no width and no row is wasted.
   claim if succeeds and not options.spill { rules.wastes_no_width(result.cells, items, options) }
   claim if succeeds and not options.spill {
@@ -201,7 +209,9 @@ pub fn arrange(items: [Item], options: Options) -> Layout fails ScreenTooShort {
     }
   }
 
-  Layout { screens: screens_of(sheet.cells, items), cells: sheet.cells }
+  screens = screens_of(sheet.cells, items)
+  proof lemmas.repeats_fill_rows(screens, sheet.cells, items, options)
+  Layout { screens, cells: sheet.cells }
 }
 
 // Turning spilling on either changes nothing, or saves a row or a screen and adds neither.
@@ -258,18 +268,39 @@ fn screens_of(cells: [Cell], items: [Item]) -> List<Screen> {
     every i in 0..j { cells[i].screen <= cells[j].screen }
   }
 
+  spec are_rows_left = every index, cell in cells {
+    if rules.opens_screen(cells, index) and cell.row > 0 {
+      cell.row == 1 and rules.has_section(items, index)
+    }
+  }
+
+  proved require are_rows_left
+
+  claim rules.shows_repeats(result) and rules.repeats_in_free_rows(result, cells, items)
   claim rules.lists_every_cell(result, cells) and rules.lists_only_cells(result, cells)
   claim rules.has_no_blanks(result) and result.size == rules.screens_taken(cells)
   claim rules.row_count(result) == rules.rows_taken(cells)
 
   var screens = List<Screen>(), last_title: Size? = none
   for index, cell in cells {
+    invariant if last_title is some(at) {
+      rules.is_title_of(items, at, index)
+    } else {
+      every i in 0..index { not items[i].is_title }
+    }
+
+    invariant rules.shows_repeats(screens)
+    invariant rules.repeats_in_free_rows(screens, cells[..index], items)
     invariant rules.lists_every_cell(screens, cells[..index])
     invariant rules.lists_only_cells(screens, cells[..index])
     invariant rules.has_no_blanks(screens) and screens.size == rules.screens_taken(cells[..index])
     invariant rules.row_count(screens) == rules.rows_taken(cells[..index])
 
     spec is_listed = cell.screen < screens.size and cell.row < screens[cell.screen].rows.size
+    prove if cell.screen < screens.size and screens[cell.screen].repeated_title is not none {
+      cell.row > 0
+    }
+
     prove rules.is_row_taken(cells[..index], cell.screen, cell.row) == is_listed by {
       prove if is_listed {
         cells[screens[cell.screen].rows[cell.row][0]].row == cell.row

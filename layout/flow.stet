@@ -20,7 +20,7 @@ pub fn fill_sheet(items: [Item], usual: Usual?, max_shared: Size, options: Optio
     or every index in 0..items.size { not heads_entry(items, index) }
   claim result.options == options and result.max_shared == max_shared
   claim result.cells.size == items.size and result.holds(items)
-  claim items.size == 0 or result.top > 0
+  claim items.size == 0 or not result.is_at_new_screen()
   claim if usual is none { wastes_no_width(result.cells, items, options) }
   claim if usual is none { are_bands_best(result.cells, items, max_shared, options) }
   claim if usual is some(widths) {
@@ -104,7 +104,7 @@ fn add_run(edit sheet: Sheet, items: [Item], end: Size, usual: Usual?) {
     cells_spill_over(widths.widest, sheet.cells, items, sheet.options)
   }
 
-  claim sheet.may_break(items) and sheet.top > 0
+  claim sheet.may_break(items) and not sheet.is_at_new_screen()
   spec was_tight = usual is none and wastes_no_width(old sheet.cells, items, old sheet.options)
   claim if was_tight { wastes_no_width(sheet.cells, items, sheet.options) }
   spec were_best = usual is none
@@ -120,6 +120,8 @@ fn add_run(edit sheet: Sheet, items: [Item], end: Size, usual: Usual?) {
   var start = 0
   while start < run.size {
     invariant sheet.cells.size == first + start and 0 <= start <= run.size
+    invariant sheet.holds(items) and sheet.may_break(items)
+    invariant start < run.size or not sheet.is_at_new_screen()
     decreases run.size - start
 
     sheet.make_room(items)
@@ -152,7 +154,9 @@ fn add_run(edit sheet: Sheet, items: [Item], end: Size, usual: Usual?) {
     }
 
     start += band.slots.size
+    prove options.height is not none or start == run.size
     if start < run.size { sheet.next_screen(items) }
+    prove sheet.holds(items)
   }
 }
 

@@ -1,6 +1,6 @@
 // Facts about the terms in rules.stet, which the proofs use. They're never compiled.
 
-import ../columns { Cell, Item, Options }
+import ../columns { Cell, Item, Options, Screen }
 import ./across
 import ./grid { Grid, Slot }
 import ./rules {
@@ -132,14 +132,43 @@ pub proof fn join_order(before: [Cell], band: [Cell], options: Options) {
 }
 
 pub proof fn join_rows(before: [Cell], band: [Cell], screen: Int, top: Int) {
-  require rules.skips_nothing(before) and screen <= rules.screens_taken(before) and screen >= 0
-  require top == 0 or is_row_taken(before, screen, top - 1)
+  require rules.skips_nothing(before)
+  require screen == rules.screens_taken(before)
+    or (screen + 1 == rules.screens_taken(before) and is_row_taken(before, screen, top - 1))
   require every cell in band { cell.screen == screen }
   require every j, cell in band {
     cell.row == top or any i in 0..j { band[i].row + 1 == cell.row }
   }
 
   claim rules.skips_nothing(before + band)
+}
+
+// A band that opens a screen starts below any repeat, and no other cell of it opens one.
+pub proof fn join_repeats(before: [Cell], band: [Cell], items: [Item], options: Options) {
+  require rules.leaves_rows_for_repeats(before, items, options)
+  require band.size >= 1 and every cell in band { cell.screen == band[0].screen }
+  require band[0].screen + 1 == rules.screens_taken(before)
+    or band[0].row == rules.first_row(items, before.size, options)
+
+  claim rules.leaves_rows_for_repeats(before + band, items, options)
+}
+
+// If the repeats go in the rows that a sheet left for them, they're just the ones that are needed.
+pub proof fn repeats_fill_rows(screens: [Screen], cells: [Cell], items: [Item], options: Options) {
+  require rules.leaves_rows_for_repeats(cells, items, Options { ..options, spill: false })
+  require rules.repeats_in_free_rows(screens, cells, items)
+
+  claim rules.leaves_rows_for_repeats(cells, items, options)
+  claim rules.repeats_as_needed(screens, cells, items, options)
+}
+
+// If an entry has a section, then some title has an entry, and so the height can't be 1.
+pub proof fn section_has_first_entry(items: [Item], index: Int) {
+  claim if rules.has_section(items, index) {
+    any at in 0..index { heads_entry(items, at) }
+  }
+
+  if index > 0 { section_has_first_entry(items, index - 1) }
 }
 
 // The cells of a tight grid waste no width.
@@ -186,6 +215,7 @@ pub proof fn one_more_band(
 // With no height and nothing that stands alone, there's just one band.
 pub proof fn one_band_is_shortest(cells: [Cell], items: [Item], options: Options) {
   require cells.size == items.size and options.height is none and rules.is_run(items, options)
+  require rules.leaves_rows_for_repeats(cells, items, options)
   require rules.skips_nothing(cells) and every cell in cells { cell.screen == 0 }
   require rules.breaks_as_needed(cells, items, options.width, options)
     and are_bands_best(cells, items, options.width, options)
@@ -216,12 +246,7 @@ pub proof fn ranks(sorted: [Size], at: Int, width: Int) {
   if sorted[at] < width { prove sorted[..at].count(other => other >= width) == 0 }
 }
 
-pub proof fn one_more_cell(cells: [Cell], cell: Cell) {
-  claim rows_taken(cells + [cell])
-    == rows_taken(cells) + if is_row_taken(cells, cell.screen, cell.row) { 0 } else { 1 }
-}
-
-// A band adds the rows from its top down to its lowest cell.
+// A band adds the rows from its top down to its lowest cell, and any above it if it opens a screen.
 pub proof fn rows_of_band(before: [Cell], band: [Cell], screen: Int, top: Int) {
   require every cell in before { cell.screen != screen or cell.row < top }
   require every cell in band { cell.screen == screen and cell.row >= top }
@@ -229,7 +254,9 @@ pub proof fn rows_of_band(before: [Cell], band: [Cell], screen: Int, top: Int) {
     cell.row == top or any i in 0..j { band[i].row + 1 == cell.row }
   }
 
-  claim rows_taken(before + band) == rows_taken(before) + bottom(band, top) - top
+  spec opens = band.size > 0 and screen + 1 != rules.screens_taken(before)
+  claim rows_taken(before + band)
+    == rows_taken(before) + bottom(band, top) - if opens { 0 } else { top }
   claim every row in top..bottom(band, top) {
     any cell in band { cell.row == row }
   }
@@ -359,6 +386,7 @@ proof fn side_by_side_across(items: [Item], count: Int, gap: Int) {
 pub proof fn one_row_is_best(cells: [Cell], items: [Item], options: Options) {
   require cells.size == items.size >= 1
     and rules.skips_nothing(cells)
+    and rules.leaves_rows_for_repeats(cells, items, options)
     and are_bands_best(cells, items, options.width, options)
   require every j in 0..cells.size {
     every i in 0..j { rules.precedes(cells[i], cells[j], options) }

@@ -237,14 +237,38 @@ pub spec fn precedes(a: Cell, b: Cell, options: Options) -> Bool {
   }
 }
 
-// No cell goes on a screen until the one before it has a cell, or in a row until the one above has.
+pub spec fn opens_screen(cells: [Cell], index: Int) -> Bool {
+  0 <= index < cells.size and (index == 0 or cells[index - 1].screen != cells[index].screen)
+}
+
+// The item is an entry that has a section.
+pub spec fn has_section(items: [Item], index: Int) -> Bool {
+  0 <= index < items.size and not items[index].is_title and any i in 0..index { items[i].is_title }
+}
+
+// The item's row if it opens a screen, which is below any repeat of its title.
+pub spec fn first_row(items: [Item], index: Int, options: Options) -> Int {
+  if options.sections is :repeated_titles and has_section(items, index) { 1 } else { 0 }
+}
+
+// A screen's first cell is in row 0, or in row 1 just if a title has to be repeated above it.
+pub spec fn leaves_rows_for_repeats(cells: [Cell], items: [Item], options: Options) -> Bool {
+  opaque
+
+  every index, cell in cells {
+    if opens_screen(cells, index) { cell.row == first_row(items, index, options) }
+  }
+}
+
+// No cell goes on a screen until the one before it has a cell. After a screen's first cell, none
+// starts a row until the one above has a cell.
 pub spec fn skips_nothing(cells: [Cell]) -> Bool {
   opaque
 
   every j, cell in cells {
     (if j == 0 { cell.screen == 0 } else { cell.screen <= cells[j - 1].screen + 1 })
-      and (cell.row == 0 or any i in 0..j {
-        cells[i].screen == cell.screen and cells[i].row + 1 == cell.row
+      and (opens_screen(cells, j) or any i in 0..j {
+        cells[i].screen == cell.screen and cells[i].row <= cell.row <= cells[i].row + 1
       })
   }
 }
@@ -422,17 +446,67 @@ pub spec fn lists_every_cell(screens: [Screen], cells: [Cell]) -> Bool {
   }
 }
 
-// Each row lists only the items whose cells are in it, once each and in their order.
+// Each row lists only the items whose cells are in it, once each and in their order, unless it's a
+// repeat.
 pub spec fn lists_only_cells(screens: [Screen], cells: [Cell]) -> Bool {
   every number, screen in screens {
     every row, indexes in screen.rows {
-      every at, index in indexes {
+      (row == 0 and screen.repeated_title is not none) or every at, index in indexes {
         index < cells.size
           and cells[index].screen == number
           and cells[index].row == row
           and (at == 0 or indexes[at - 1] < index)
       }
     }
+  }
+}
+
+// `at` is the position of the nearest title before this item.
+pub spec fn is_title_of(items: [Item], at: Int, index: Int) -> Bool {
+  0 <= at < index <= items.size
+    and items[at].is_title
+    and every i in at + 1..index { not items[i].is_title }
+}
+
+// A screen repeats a title just if titles are repeated and its first item is an entry that has a
+// section. It's that section's title.
+pub spec fn repeats_as_needed(
+  screens: [Screen],
+  cells: [Cell],
+  items: [Item],
+  options: Options,
+) -> Bool {
+  opaque
+
+  every index, cell in cells {
+    if opens_screen(cells, index) {
+      cell.screen < screens.size
+        and if screens[cell.screen].repeated_title is some(at) {
+          first_row(items, index, options) == 1 and is_title_of(items, at, index)
+        } else {
+          first_row(items, index, options) == 0
+        }
+    }
+  }
+}
+
+// A screen repeats the title of its first item just if that item isn't in row 0, and then no item
+// is.
+pub spec fn repeats_in_free_rows(screens: [Screen], cells: [Cell], items: [Item]) -> Bool {
+  every index, cell in cells {
+    cell.screen < screens.size
+      and if screens[cell.screen].repeated_title is some(at) {
+        cell.row > 0 and (not opens_screen(cells, index) or is_title_of(items, at, index))
+      } else {
+        cell.row == 0 or not opens_screen(cells, index)
+      }
+  }
+}
+
+// A repeat is the whole of row 0, and isn't alone on its screen.
+pub spec fn shows_repeats(screens: [Screen]) -> Bool {
+  every screen in screens {
+    if screen.repeated_title is some(at) { screen.rows.size >= 2 and screen.rows[0] == [at] }
   }
 }
 
@@ -455,12 +529,13 @@ pub spec fn is_row_taken(cells: [Cell], screen: Int, row: Int) -> Bool {
   any cell in cells { cell.screen == screen and cell.row == row }
 }
 
-// The rows that have a cell, on all the screens together.
+// The rows that have a cell, and those that are left for repeats, on all the screens together.
 pub spec fn rows_taken(cells: [Cell]) -> Int {
-  claim 0 <= result <= cells.size
+  claim result >= 0
 
   last = cells.last() else return 0
   before = cells[..cells.size - 1]
+  if opens_screen(cells, before.size) { return rows_taken(before) + last.row + 1 }
   rows_taken(before) + if is_row_taken(before, last.screen, last.row) { 0 } else { 1 }
 }
 

@@ -17,7 +17,7 @@ pub type Sheet {
   pub readonly max_shared: Size,
   pub readonly cells: List<Cell> = [],
   // On all the screens together, with those of repeated titles.
-  total_rows: Size = 0,
+  total_rows: Int = 0,
   has_title_to_repeat: Bool = false,
   // Where the next band goes.
   screen: Size = 0,
@@ -39,12 +39,16 @@ pub spec fn Sheet.holds(self, items: [Item]) -> Bool {
     and are_titles_kept(@cells, items)
     and are_aligned(@cells)
     and skips_nothing(@cells)
+    and rules.leaves_rows_for_repeats(@cells, items, @options)
+    and @has_title_to_repeat
+      == (@options.sections is :repeated_titles and any i in 0..@cells.size { items[i].is_title })
     and rules.breaks_as_needed(@cells, items, @max_shared, @options)
     and rules.are_lone_cells_plain(@cells, items, @max_shared, @options)
-    and @total_rows == rules.rows_taken(@cells)
-    and @screen + min(@top, 1) <= @band <= @cells.size
-    and @top <= @total_rows
-    and @follows_on()
+    and @total_rows == rules.rows_taken(@cells) + (if @is_at_new_screen() { @top } else { 0 })
+    and rules.screens_taken(@cells) <= @band <= @cells.size
+    and @top <= @cells.size
+    and @total_rows <= @cells.size + @screen
+    and @follows_on(items)
     and if heads_entry(items, @cells.size - 1) {
       title = @cells[@cells.size - 1]
       title.screen == @screen and title.row + 1 == @top and title.offset == 0 and @has_rows(1)
@@ -57,21 +61,23 @@ pub spec fn Sheet.may_break(self, items: [Item]) -> Bool {
   if next == 0 or next >= items.size { return true }
   if stands_alone(items, next - 1, @max_shared, @options)
       or stands_alone(items, next, @max_shared, @options) {
-    @top > 0 or rules.is_screen_full(@cells, items, next, @options)
+    not @is_at_new_screen() or rules.is_screen_full(@cells, items, next, @options)
   } else {
-    @top == 0
+    @is_at_new_screen()
   }
 }
+
+// The next band will be the first on its screen.
+pub spec fn Sheet.is_at_new_screen(self) -> Bool { @screen == rules.screens_taken(@cells) }
 
 pub spec fn Sheet.has_rows(self, rows: Int) -> Bool {
   if @options.height is some(height) { @top + rows <= height }
 }
 
-// The next band goes directly below the last, or at the top of the screen after it.
-spec fn Sheet.follows_on(self) -> Bool {
-  last = @cells.last() else return @screen == 0 and @top == 0
-  if @top == 0 { return last.screen + 1 == @screen }
-  last.screen == @screen and any cell in @cells { cell.screen == @screen and cell.row + 1 == @top }
+// The next band goes directly below the last, or on the screen after it, below any repeat.
+spec fn Sheet.follows_on(self, items: [Item]) -> Bool {
+  if @is_at_new_screen() { return @top == rules.first_row(items, @cells.size, @options) }
+  @screen + 1 == rules.screens_taken(@cells) and rules.is_row_taken(@cells, @screen, @top - 1)
 }
 
 spec fn Sheet.is_past(self, cell: Cell) -> Bool {
@@ -99,7 +105,7 @@ pub fn Sheet.rows_left(self) -> Size? {
 
 // If the next item's title has to be repeated, this leaves the screen's first row for that.
 pub fn Sheet.next_screen(edit self, items: [Item]) {
-  proved require @screen < @band and @cells.size < items.size
+  proved require @screen < @band and @cells.size < items.size and @total_rows <= 2 * @cells.size
 
   @screen += 1
   @top = if @has_title_to_repeat and not items[@cells.size].is_title { 1 } else { 0 }
@@ -108,13 +114,16 @@ pub fn Sheet.next_screen(edit self, items: [Item]) {
 
 // Goes on to the next screen, unless the next item can start on this one.
 pub fn Sheet.make_room(edit self, items: [Item]) {
-  proved require @holds(items) and (@options.height != 1 or not heads_entry(items, @cells.size))
+  proved require @holds(items) and @cells.size < items.size
+  proved require @options.height != 1
+    or every index in 0..items.size { not heads_entry(items, index) }
   proved require @may_break(items)
   claim @may_break(items)
   claim @holds(items) and @cells == old @cells and @options == old @options
   claim if @options.height is none { @top == old @top }
   claim @has_rows(if heads_entry(items, @cells.size) { 2 } else { 1 })
 
+  proof lemmas.section_has_first_entry(items, @cells.size)
   if @rows_left() is some(left) and left < titles.rows_needed(items, @cells.size) {
     @next_screen(items)
   }
@@ -123,9 +132,10 @@ pub fn Sheet.make_room(edit self, items: [Item]) {
 // Gives the next item a row to itself.
 pub fn Sheet.add_lone(edit self, items: [Item]) {
   proved require @holds(items) and @cells.size < items.size
-  proved require @options.height != 1 or not heads_entry(items, @cells.size)
+  proved require @options.height != 1
+    or every index in 0..items.size { not heads_entry(items, index) }
   proved require @may_break(items) and stands_alone(items, @cells.size, @max_shared, @options)
-  claim @may_break(items) and @top > 0
+  claim @may_break(items) and not @is_at_new_screen()
   claim @holds(items) and @cells.size == old @cells.size + 1 and @options == old @options
   claim if wastes_no_width(old @cells, items, @options) { wastes_no_width(@cells, items, @options) }
   claim if are_bands_best(old @cells, items, @max_shared, @options) {
@@ -161,7 +171,8 @@ pub fn Sheet.add_lone(edit self, items: [Item]) {
   proof lemmas.join_rows(old @cells, band, @screen, top)
   proof lemmas.join_breaks(old @cells, band, items, @max_shared, @options)
   proof lemmas.join_tight_cells(old @cells, band, items, @options)
-  proof lemmas.one_more_cell(old @cells, band[0])
+  proof lemmas.join_repeats(old @cells, band, items, @options)
+  proof lemmas.rows_of_band(old @cells, band, @screen, top)
   proof lemmas.one_more_band(old @cells, band, items, @max_shared, @options)
 }
 
@@ -178,7 +189,7 @@ pub fn Sheet.add_grid(edit self, items: [Item], grid: Grid, max_rows: Size) {
       @max_shared,
       @options,
     )
-  claim @top > 0
+  claim not @is_at_new_screen()
   claim @holds(items)
     and @cells.size == old @cells.size + grid.slots.size
     and @options == old @options
@@ -212,6 +223,7 @@ pub fn Sheet.add_grid(edit self, items: [Item], grid: Grid, max_rows: Size) {
   proof lemmas.join_order(before, band, @options)
 
   proof lemmas.join_rows(before, band, @screen, @top)
+  proof lemmas.join_repeats(before, band, items, @options)
   proof lemmas.join_breaks(before, band, items, @max_shared, @options)
   proof lemmas.rows_of_band(before, band, @screen, @top)
   prove lemmas.bottom(band, @top) == @top + grid.rows
@@ -233,7 +245,7 @@ pub fn Sheet.add_grid(edit self, items: [Item], grid: Grid, max_rows: Size) {
 
     prove are_titles_kept(@cells, items)
     prove are_aligned(@cells)
-    prove @follows_on()
+    prove @follows_on(items)
   }
 }
 
@@ -257,7 +269,8 @@ fn Sheet.cell_for(self, slot: Slot, edges: [Int]) -> Cell {
 }
 
 fn Sheet.end_band(edit self, rows: Size) {
-  proved require @band < @cells.size and @top <= @total_rows <= @cells.size - rows
+  proved require @band < @cells.size and @top + rows <= @cells.size
+  proved require @total_rows <= 2 * @cells.size
 
   @band += 1
   @top += rows
