@@ -116,6 +116,10 @@ pub fn arrange(items: [Item], options: Options) -> Layout fails ScreenTooShort {
 
   claim if succeeds { rules.are_aligned(result.cells) }
   claim if succeeds { are_titles_kept(result.cells, items) }
+  claim if succeeds and options.sections is not :flowing {
+    rules.are_titles_apart(result.cells, items, options.width)
+  }
+
   claim if succeeds { rules.only_rare_and_long_spill(result.cells, items, options) }
 
   // Bands and screens end only where they have to. With spilling on, either all of the bulky items
@@ -210,6 +214,7 @@ pub fn arrange(items: [Item], options: Options) -> Layout fails ScreenTooShort {
   }
 
   screens = screens_of(sheet.cells, items)
+  proof lemmas.titles_apart(sheet.cells, items, sheet.max_shared, sheet.options)
   proof lemmas.repeats_fill_rows(screens, sheet.cells, items, options)
   Layout { screens, cells: sheet.cells }
 }
@@ -221,6 +226,39 @@ pub proof fn spilling_never_lengthens(items: [Item], options: Options) {
     rows_saved = rules.row_count(plain.screens) - rules.row_count(spilled.screens)
     screens_saved = plain.screens.size - spilled.screens.size
     spilled == plain or (rows_saved >= 0 and screens_saved >= 0 and rows_saved + screens_saved > 0)
+  }
+}
+
+// With repeated titles, a reader who looks up from any entry, at `index`, first finds the title of
+// its section, at `at`, on the same screen.
+pub proof fn entry_is_under_its_title(items: [Item], options: Options, index: Size, at: Size) {
+  require options.sections is :repeated_titles
+  require index < items.size and not items[index].is_title and rules.is_title_of(items, at, index)
+  claim if arrange(items, options) returns layout {
+    cell = layout.cells[index]
+    rules.is_under_title(layout.screens[cell.screen], cell.row, at, items)
+  }
+
+  if arrange(items, options) returns layout {
+    lemmas.under_title(layout.screens, layout.cells, items, at, index, options)
+  }
+}
+
+// A repeat is never alone on a screen, and never makes one taller than the height.
+pub proof fn repeats_fit_on_their_screens(items: [Item], options: Options) {
+  claim if arrange(items, options) returns layout {
+    every number, screen in layout.screens {
+      (any cell in layout.cells { cell.screen == number })
+        and if options.height is some(height) { screen.rows.size <= height }
+    }
+  }
+
+  if arrange(items, options) returns layout {
+    prove every number, screen in layout.screens {
+      last_row = screen.rows.size - 1
+      cell = layout.cells[screen.rows[last_row][0]]
+      cell.screen == number and cell.row == last_row
+    }
   }
 }
 

@@ -111,6 +111,77 @@ pub proof fn bulky_apart(cells: [Cell], items: [Item], max_shared: Size, options
   claim rules.are_bulky_apart(cells, items, options)
 }
 
+// In blocks, a title's neighbors are in other bands, and so the rest are too.
+pub proof fn titles_apart(cells: [Cell], items: [Item], max_shared: Size, options: Options) {
+  require cells.size == items.size and rules.breaks_as_needed(cells, items, max_shared, options)
+  require rules.are_lone_cells_plain(cells, items, max_shared, options)
+  require every j in 0..cells.size {
+    every i in 0..j { rules.precedes(cells[i], cells[j], options) }
+  }
+
+  claim if options.sections is not :flowing { rules.are_titles_apart(cells, items, options.width) }
+
+  if options.sections is not :flowing {
+    prove every index in 0..cells.size {
+      if items[index].is_title {
+        (index == 0 or cells[index - 1].band < cells[index].band)
+          and (index + 1 == cells.size or cells[index].band < cells[index + 1].band)
+      }
+    }
+  }
+}
+
+// An entry's title is either on the entry's screen, or on an earlier one and so repeated.
+pub proof fn under_title(
+  screens: [Screen],
+  cells: [Cell],
+  items: [Item],
+  at: Int,
+  index: Int,
+  options: Options,
+) {
+  require 0 <= at < index < items.size and cells.size == items.size
+  require not items[index].is_title and rules.is_title_of(items, at, index)
+  require options.sections is :repeated_titles
+    and rules.are_titles_apart(cells, items, options.width)
+  require rules.lists_every_cell(screens, cells) and rules.lists_only_cells(screens, cells)
+  require rules.repeats_as_needed(screens, cells, items, options) and rules.shows_repeats(screens)
+  require rules.leaves_rows_for_repeats(cells, items, options)
+  require every j in 0..cells.size {
+    every i in 0..j { rules.precedes(cells[i], cells[j], options) }
+  }
+
+  claim rules.is_under_title(screens[cells[index].screen], cells[index].row, at, items)
+
+  (title, cell) = (cells[at], cells[index])
+  screen = screens[cell.screen]
+  prove every i, other in cells {
+    if items[i].is_title and other.screen == cell.screen {
+      if i <= at {
+        other.screen == title.screen and other.row <= title.row
+      } else {
+        other.row > cell.row
+      }
+    }
+  }
+
+  if title.screen == cell.screen {
+    prove title.row < cell.row
+    prove every i, other in cells {
+      if other.screen == title.screen and other.row == title.row { i == at }
+    }
+
+    prove screen.repeated_title is none or title.row > 0
+    prove every i in screen.rows[title.row] { i == at }
+    prove screen.rows[title.row].size == 1
+  } else {
+    first = cells.find_where(other => other.screen == cell.screen) else index
+    prove at < first <= index and rules.opens_screen(cells, first)
+    prove screen.repeated_title is some(repeated) and repeated == at
+    prove cell.row > 0
+  }
+}
+
 // A band that's in order, and comes after all the cells before it, keeps the whole in order.
 pub proof fn join_order(before: [Cell], band: [Cell], options: Options) {
   require every j in 0..before.size {

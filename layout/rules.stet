@@ -358,6 +358,22 @@ pub spec fn are_lone_cells_plain(
   }
 }
 
+// Each title is a band of its own, so nothing shares its row. It's at the left edge, in one column
+// that's no wider than it needs.
+pub spec fn are_titles_apart(cells: [Cell], items: [Item], width: Int) -> Bool {
+  opaque
+
+  cells.size == items.size and every index, cell in cells {
+    if items[index].is_title {
+      cell.column == 0
+        and cell.span == 1
+        and cell.offset == 0
+        and cell.width == min(items[index].width, width)
+        and every i, other in cells { i == index or other.band != cell.band }
+    }
+  }
+}
+
 pub spec fn is_directly_below(below: Cell, above: Cell) -> Bool {
   below.screen == above.screen and below.row == above.row + 1 and below.offset == above.offset
 }
@@ -507,6 +523,20 @@ pub spec fn repeats_in_free_rows(screens: [Screen], cells: [Cell], items: [Item]
 pub spec fn shows_repeats(screens: [Screen]) -> Bool {
   every screen in screens {
     if screen.repeated_title is some(at) { screen.rows.size >= 2 and screen.rows[0] == [at] }
+  }
+}
+
+// The title at `at` is the whole of some row above this one, and no title is shown from there down
+// to the end of this one.
+pub spec fn is_under_title(screen: Screen, row: Int, at: Int, items: [Item]) -> Bool {
+  opaque
+
+  row < screen.rows.size and any above in 0..row {
+    screen.rows[above].size == 1
+      and screen.rows[above][0] == at
+      and every between in above + 1..=row {
+        every index in screen.rows[between] { index < items.size and not items[index].is_title }
+      }
   }
 }
 
