@@ -41,7 +41,7 @@ fn print_menu(heading: Str, options: Options) {
   Console.print(heading)
   for screen in layout.screens {
     Console.print("-".repeat(options.width))
-    for row in screen.rows {
+    for number, row in screen.rows {
       var line = ""
       for index in row {
         cell = layout.cells[index]
@@ -50,6 +50,7 @@ fn print_menu(heading: Str, options: Options) {
         line += if cell.is_too_wide { label[..cell.width - 1] + ">" } else { label }
       }
 
+      if number == 0 and screen.repeated_title is not none { line += " (more)" }
       Console.print(line)
     }
   }
@@ -62,4 +63,10 @@ fn main() {
   print_menu("Down, with spilling", Options { width: 44, spill: true })
   print_menu("Across, with spilling", Options { width: 44, direction: :across, spill: true })
   print_menu("Down, on small screens", Options { width: 24, height: 5 })
+  print_menu("Down, in blocks", Options { width: 44, spill: true, sections: :blocks })
+  print_menu("Down, on small screens, with titles repeated", Options {
+    width: 24,
+    height: 5,
+    sections: :repeated_titles,
+  })
 }

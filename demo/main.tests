@@ -1,10 +1,19 @@
 import system { FakeLog, FakeStdout }
 
-test "the long name spills, and is cut where it's too wide" {
+fn printed() -> Text {
   var stdout = FakeStdout.new()
   code = with Console = edit stdout, Log = FakeLog.new() { main() }
   expect code == 0
-  text = stdout.out.utf8_lossy()
+  stdout.out.utf8_lossy()
+}
+
+test "the long name spills, and is cut where it's too wide" {
+  text = printed()
   expect text.lines().has("apricot  Hubbardston Nonesuch apple  sage")
   expect text.lines().has("Hubbardston Nonesuch ap>")
+}
+
+test "a block has its own columns, and a repeated title is marked" {
+  expect printed().contains("Nuts:\nalmond  cashew  hazelnut  pecan  walnut\nHerbs:\n")
+  expect printed().contains("-\nFruit: (more)\n")
 }
