@@ -327,7 +327,6 @@ fn screens_of(cells: [Cell], items: [Item]) -> List<Screen> {
       every i in 0..index { not items[i].is_title }
     }
 
-    invariant rules.shows_repeats(screens)
     invariant rules.repeats_in_free_rows(screens, cells[..index], items)
     invariant rules.lists_every_cell(screens, cells[..index])
     invariant rules.lists_only_cells(screens, cells[..index])

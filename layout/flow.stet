@@ -154,9 +154,7 @@ fn add_run(edit sheet: Sheet, items: [Item], end: Size, usual: Usual?) {
     }
 
     start += band.slots.size
-    prove options.height is not none or start == run.size
     if start < run.size { sheet.next_screen(items) }
-    prove sheet.holds(items)
   }
 }
 

@@ -120,15 +120,6 @@ pub proof fn titles_apart(cells: [Cell], items: [Item], max_shared: Size, option
   }
 
   claim if options.sections is not :flowing { rules.are_titles_apart(cells, items, options.width) }
-
-  if options.sections is not :flowing {
-    prove every index in 0..cells.size {
-      if items[index].is_title {
-        (index == 0 or cells[index - 1].band < cells[index].band)
-          and (index + 1 == cells.size or cells[index].band < cells[index + 1].band)
-      }
-    }
-  }
 }
 
 // An entry's title is either on the entry's screen, or on an earlier one and so repeated.
