@@ -213,6 +213,9 @@ pub fn arrange(items: [Item], options: Options) -> Layout fails ScreenTooShort {
     }
   }
 
+  // Without this, the proof needs a long search.
+  proof lemmas.free_rows_have_titles(sheet.cells, items, sheet.options)
+
   screens = screens_of(sheet.cells, items)
   proof lemmas.titles_apart(sheet.cells, items, sheet.max_shared, sheet.options)
   proof lemmas.repeats_fill_rows(screens, sheet.cells, items, options)
@@ -306,13 +309,7 @@ fn screens_of(cells: [Cell], items: [Item]) -> List<Screen> {
     every i in 0..j { cells[i].screen <= cells[j].screen }
   }
 
-  spec are_rows_left = every index, cell in cells {
-    if rules.opens_screen(cells, index) and cell.row > 0 {
-      cell.row == 1 and rules.has_section(items, index)
-    }
-  }
-
-  proved require are_rows_left
+  proved require rules.can_fill_free_rows(cells, items)
 
   claim rules.shows_repeats(result) and rules.repeats_in_free_rows(result, cells, items)
   claim rules.lists_every_cell(result, cells) and rules.lists_only_cells(result, cells)

@@ -215,6 +215,11 @@ pub proof fn join_repeats(before: [Cell], band: [Cell], items: [Item], options: 
   claim rules.leaves_rows_for_repeats(before + band, items, options)
 }
 
+pub proof fn free_rows_have_titles(cells: [Cell], items: [Item], options: Options) {
+  require rules.leaves_rows_for_repeats(cells, items, options)
+  claim rules.can_fill_free_rows(cells, items)
+}
+
 // If the repeats go in the rows that a sheet left for them, they're just the ones that are needed.
 pub proof fn repeats_fill_rows(screens: [Screen], cells: [Cell], items: [Item], options: Options) {
   require rules.leaves_rows_for_repeats(cells, items, Options { ..options, spill: false })

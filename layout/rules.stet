@@ -241,9 +241,15 @@ pub spec fn opens_screen(cells: [Cell], index: Int) -> Bool {
   0 <= index < cells.size and (index == 0 or cells[index - 1].screen != cells[index].screen)
 }
 
+pub spec fn has_title_before(items: [Item], end: Int) -> Bool {
+  opaque
+
+  any index in 0..min(end, items.size) { items[index].is_title }
+}
+
 // The item is an entry that has a section.
 pub spec fn has_section(items: [Item], index: Int) -> Bool {
-  0 <= index < items.size and not items[index].is_title and any i in 0..index { items[i].is_title }
+  0 <= index < items.size and not items[index].is_title and has_title_before(items, index)
 }
 
 // The item's row if it opens a screen, which is below any repeat of its title.
@@ -257,6 +263,15 @@ pub spec fn leaves_rows_for_repeats(cells: [Cell], items: [Item], options: Optio
 
   every index, cell in cells {
     if opens_screen(cells, index) { cell.row == first_row(items, index, options) }
+  }
+}
+
+// If a screen's first cell isn't in row 0, it's in row 1 and has a title that could go above it.
+pub spec fn can_fill_free_rows(cells: [Cell], items: [Item]) -> Bool {
+  opaque
+
+  every index, cell in cells {
+    if opens_screen(cells, index) and cell.row > 0 { cell.row == 1 and has_section(items, index) }
   }
 }
 

@@ -41,7 +41,7 @@ pub spec fn Sheet.holds(self, items: [Item]) -> Bool {
     and skips_nothing(@cells)
     and rules.leaves_rows_for_repeats(@cells, items, @options)
     and @has_title_to_repeat
-      == (@options.sections is :repeated_titles and any i in 0..@cells.size { items[i].is_title })
+      == (@options.sections is :repeated_titles and rules.has_title_before(items, @cells.size))
     and rules.breaks_as_needed(@cells, items, @max_shared, @options)
     and rules.are_lone_cells_plain(@cells, items, @max_shared, @options)
     and @total_rows == rules.rows_taken(@cells) + (if @is_at_new_screen() { @top } else { 0 })
