@@ -144,11 +144,13 @@ test "it agrees with the model where there are titles" (
   gap: Gap,
   direction: Direction,
   height: Short?,
+  sections: Sections,
 ) {
+  // The model takes many seconds on a list of a few hundred items.
+  set_time_limit(120s)
+
   items = drawn.map(((size, kind)) => Item { width: size, is_title: kind == 1 })
-  for sections in Sections.all {
-    compare(items, Options { width, gap, direction, height, sections })
-  }
+  compare(items, Options { width, gap, direction, height, sections })
 }
 
 test "it agrees with the model on every list of up to six items, of three widths" {
