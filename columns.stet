@@ -20,7 +20,7 @@ pub data Item { width: Size, is_title: Bool = false }
 
 pub fn entry(width: Size) -> Item { Item { width } }
 
-// A section's title. If an entry follows it, that entry goes directly below it, on the same screen.
+// A section's title. If an entry follows it, that entry is in the row below it, on the same screen.
 pub fn title(width: Size) -> Item { Item { width, is_title: true } }
 
 // The order in which a band is read: down each column, or across each row.
@@ -49,6 +49,9 @@ pub data Options {
   // of `width` each get a row to themselves instead, if that's shorter still.
   spill: Bool = false,
   sections: Sections = :flowing,
+  // In blocks, how far a section's entries are set in from the left edge. One that's too wide for
+  // that has a row to itself, and is set in as far as it can be. Flowing sections ignore this.
+  indent: Size = 0,
 }
 
 // Where one item goes. Everything counts from 0.
@@ -62,7 +65,7 @@ pub data Cell {
   column: Size,
   // How many columns the item takes, which is 1 unless it spills.
   span: Size,
-  // The distance from the left edge.
+  // The distance from the left edge of the whole space, which includes any indent.
   offset: Size,
   // The room that the item has, which is the width of the columns that it takes.
   width: Size,

@@ -27,20 +27,24 @@ pub fn fill_sheet(items: [Item], usual: Usual?, max_shared: Size, options: Optio
     cells_spill_over(widths.widest, result.cells, items, options)
   }
 
+  first_block = titles.first_block(items, options)
   var sheet = Sheet.new(max_shared, options), start = 0
   while start < items.size {
     invariant sheet.options == options and sheet.cells.size == start and sheet.holds(items)
 
-    if is_lone(items, start, max_shared, options) {
-      sheet.add_lone(items)
+    indent = titles.indent_at(items, start, first_block, options)
+    if is_lone(items, start, first_block, max_shared, options) {
+      sheet.add_lone(items, indent)
       start += 1
       continue
     }
 
     var end = start + 1
-    while end < items.size and not is_lone(items, end, max_shared, options) { end += 1 }
+    while end < items.size and not is_lone(items, end, first_block, max_shared, options) {
+      end += 1
+    }
 
-    add_run(edit sheet, items, end, usual)
+    add_run(edit sheet, items, end, indent, usual)
     start = end
   }
 
@@ -48,19 +52,28 @@ pub fn fill_sheet(items: [Item], usual: Usual?, max_shared: Size, options: Optio
 }
 
 // Whether this item gets a row to itself.
-fn is_lone(items: [Item], index: Size, max_shared: Size, options: Options) -> Bool {
+fn is_lone(
+  items: [Item],
+  index: Size,
+  first_block: Size,
+  max_shared: Size,
+  options: Options,
+) -> Bool {
   proved require index < items.size
   claim result == stands_alone(items, index, max_shared, options)
 
-  items[index].width > max_shared or titles.needs_own_row(items, index, max_shared, options)
+  room = options.width - titles.indent_at(items, index, first_block, options)
+  items[index].width > min(max_shared, room)
+    or titles.needs_own_row(items, index, max_shared, options)
 }
 
 pub fn widths_in_columns(items: [Item], options: Options) -> List<Size> {
   claim result == rules.shared_widths(items, items.size, options)
 
+  first_block = titles.first_block(items, options)
   var widths = List<Size>()
   for index, item in items {
-    if not is_lone(items, index, options.width, options) { widths.push(item.width) }
+    if not is_lone(items, index, first_block, options.width, options) { widths.push(item.width) }
   }
 
   widths
@@ -77,9 +90,12 @@ pub fn bulky_limit(items: [Item], usual: Usual, options: Options) -> Size? {
   claim (result is not none) == rules.has_bulky(items, options)
   claim if result is some(max_shared) { rules.sets_bulky_apart(max_shared, items, options) }
 
+  first_block = titles.first_block(items, options)
   limit = max(usual.widest, options.width / 2)
   for index, item in items {
-    if item.width > limit and not is_lone(items, index, options.width, options) { return limit }
+    if item.width > limit and not is_lone(items, index, first_block, options.width, options) {
+      return limit
+    }
   }
 
   none
@@ -87,7 +103,7 @@ pub fn bulky_limit(items: [Item], usual: Usual, options: Options) -> Size? {
 
 // Adds the next items up to `end`, which may share rows, as one band on each screen that they
 // reach.
-fn add_run(edit sheet: Sheet, items: [Item], end: Size, usual: Usual?) {
+fn add_run(edit sheet: Sheet, items: [Item], end: Size, indent: Size, usual: Usual?) {
   proved require sheet.cells.size < end <= items.size
   proved require sheet.holds(items) and sheet.may_break(items)
   proved require can_share_rows(items, sheet.cells.size, end, sheet.max_shared, sheet.options)
@@ -113,7 +129,8 @@ fn add_run(edit sheet: Sheet, items: [Item], end: Size, usual: Usual?) {
     are_bands_best(sheet.cells, items, sheet.max_shared, sheet.options)
   }
 
-  options = sheet.options
+  // The grids are found as if the width that the indent leaves were the whole space.
+  options = Options { ..sheet.options, width: sheet.options.width - indent }
   first = sheet.cells.size
   run = items[first..end]
   blocks = down.find_blocks(run)
@@ -132,7 +149,7 @@ fn add_run(edit sheet: Sheet, items: [Item], end: Size, usual: Usual?) {
     }
 
     prove is_band(band, items[sheet.cells.size..], max_rows, options)
-    sheet.add_grid(items, band, max_rows)
+    sheet.add_grid(items, band, indent, max_rows)
     prove if usual is none {
       rules.is_best_band(
         sheet.cells[first + start..],

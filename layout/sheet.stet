@@ -129,8 +129,8 @@ pub fn Sheet.make_room(edit self, items: [Item]) {
   }
 }
 
-// Gives the next item a row to itself.
-pub fn Sheet.add_lone(edit self, items: [Item]) {
+// Gives the next item a row to itself. It's set in by as much of the indent as it has room for.
+pub fn Sheet.add_lone(edit self, items: [Item], indent: Size) {
   proved require @holds(items) and @cells.size < items.size
   proved require @options.height != 1
     or every index in 0..items.size { not heads_entry(items, index) }
@@ -151,14 +151,15 @@ pub fn Sheet.add_lone(edit self, items: [Item]) {
   @make_room(items)
   spec top = @top
   item = items[@cells.size]
+  width = min(item.width, @options.width)
   @cells.push(Cell {
     screen: @screen,
     band: @band,
     row: @top,
     column: 0,
     span: 1,
-    offset: 0,
-    width: min(item.width, @options.width),
+    offset: min(indent, @options.width - width),
+    width,
     is_too_wide: item.width > @options.width,
   })
 
@@ -176,8 +177,8 @@ pub fn Sheet.add_lone(edit self, items: [Item]) {
   proof lemmas.one_more_band(old @cells, band, items, @max_shared, @options)
 }
 
-// Adds a grid of the next items.
-pub fn Sheet.add_grid(edit self, items: [Item], grid: Grid, max_rows: Size) {
+// Adds a grid of the next items, with its first column at the indent.
+pub fn Sheet.add_grid(edit self, items: [Item], grid: Grid, indent: Size, max_rows: Size) {
   require grid.slots.size >= 1
   proved require @holds(items) and @has_rows(max_rows)
   proved require is_band(grid, items[@cells.size..], max_rows, @options)
@@ -212,7 +213,7 @@ pub fn Sheet.add_grid(edit self, items: [Item], grid: Grid, max_rows: Size) {
     wastes_no_width(@cells, items, @options)
   }
 
-  added = grid.slots.map(slot => @cell_for(slot, grid.edges))
+  added = grid.slots.map(slot => @cell_for(slot, grid.edges, indent))
   spec before = @cells
   spec band = added
   prove every j, cell in band {
@@ -249,12 +250,12 @@ pub fn Sheet.add_grid(edit self, items: [Item], grid: Grid, max_rows: Size) {
   }
 }
 
-fn Sheet.cell_for(self, slot: Slot, edges: [Int]) -> Cell {
+fn Sheet.cell_for(self, slot: Slot, edges: [Int], indent: Size) -> Cell {
   proved require slot.column + slot.span < edges.size and @top + slot.row <= 1 << 56
   proved require 0
     <= edges[slot.column]
     <= edges[slot.column + slot.span] - @options.gap
-    <= @options.width
+    <= @options.width - indent
 
   Cell {
     screen: @screen,
@@ -262,7 +263,7 @@ fn Sheet.cell_for(self, slot: Slot, edges: [Int]) -> Cell {
     row: @top + slot.row,
     column: slot.column,
     span: slot.span,
-    offset: edges[slot.column],
+    offset: indent + edges[slot.column],
     width: edges[slot.column + slot.span] - @options.gap - edges[slot.column],
     is_too_wide: false,
   }

@@ -18,6 +18,20 @@ pub fn break_before(items: [Item], end: Size) -> Size {
   if end > 0 and has_entry(items, end - 1) { end - 1 } else { end }
 }
 
+// The position of the title that starts the first block, or the count of items if there's none.
+pub fn first_block(items: [Item], options: Options) -> Size {
+  if options.sections is :flowing { return items.size }
+  items.find_where(item => item.is_title) else items.size
+}
+
+// The part of the width that the indent takes from this item. It can't take more than there is.
+pub fn indent_at(items: [Item], index: Size, first_block: Size, options: Options) -> Size {
+  proved require index < items.size
+
+  is_in_block = index > first_block and not items[index].is_title
+  if is_in_block { min(options.indent, options.width) } else { 0 }
+}
+
 // Whether this item is a title that needs a row to itself. In blocks or reading across, they all
 // do. Otherwise it does if its entry is wider than `max_shared`, since that has to start a row.
 pub fn needs_own_row(items: [Item], index: Size, max_shared: Size, options: Options) -> Bool {

@@ -7,7 +7,7 @@ const blocks = Options { width: 10, sections: :blocks }
 const repeated = Options { width: 10, sections: :repeated_titles }
 
 // A word is an item's width, with a T in front for a title.
-fn listing(words: Str) -> List<Item> {
+pub fn listing(words: Str) -> List<Item> {
   words.words().map(word => Item {
     width: word.trim_prefix("T").to_int() else panic("not a width"),
     is_title: word.starts_with("T"),
@@ -15,7 +15,7 @@ fn listing(words: Str) -> List<Item> {
 }
 
 // Each screen as its rows, and each row as the positions of its items.
-fn rows(layout: Layout) -> List<Text> {
+pub fn rows(layout: Layout) -> List<Text> {
   layout.screens.map(screen => {
     screen.rows.map(row => "[" + row.map(index => "{index}").join(" ") + "]").join(" ")
   })
