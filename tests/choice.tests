@@ -8,7 +8,7 @@ import columns { Cell, Direction, Item, Options, Sections, arrange }
 import random
 import ../layout/flow
 import ../layout/spill { Usual }
-import ./model { is_alone, model }
+import ./model { band_offset, is_alone, model }
 
 data Length { rows: Int, screens: Int }
 
@@ -51,7 +51,12 @@ fn compare(items: [Item], options: Options) -> Bool {
   for index in bulky { widened[index].width = options.width + 1 }
   var apart = with_spills(widened, usual, options)
   for index in bulky {
-    apart[index] = Cell { ..apart[index], width: items[index].width, is_too_wide: false }
+    apart[index] = Cell {
+      ..apart[index],
+      offset: band_offset(items, index, options),
+      width: items[index].width,
+      is_too_wide: false,
+    }
   }
 
   cells = arrange(items, options).cells
@@ -61,7 +66,7 @@ fn compare(items: [Item], options: Options) -> Bool {
 }
 
 // Short items, with a few of about half the width, and a few of any width up to too wide.
-fn compare_a_random_listing(edit rng: random.Rng, sections: Sections) -> Bool {
+fn compare_a_random_listing(edit rng: random.Rng, sections: Sections, indent: Size) -> Bool {
   width = 8 + rng.below(16)
   items = List.filled_by(rng.below(36), _ => Item {
     width: match rng.below(20) {
@@ -79,19 +84,23 @@ fn compare_a_random_listing(edit rng: random.Rng, sections: Sections) -> Bool {
     height: if rng.below(3) == 0 { none } else { 2 + rng.below(5) },
     spill: true,
     sections,
+    indent,
   })
 }
 
 test "the layout is the one that the model chooses" (seed: u64) {
   var rng = random.new(seed)
-  for sections in Sections.all { _ = compare_a_random_listing(edit rng, sections) }
+  for sections in Sections.all {
+    for indent in [0, 1 + rng.below(8)] { _ = compare_a_random_listing(edit rng, sections, indent) }
+  }
 }
 
 test "the model often gives bulky items their own rows, and often doesn't" {
   sections = each(Sections.all)
+  indent = each(0, 2)
   var rng = random.new(3), apart_count = 0
   for _ in 0..1000 {
-    if compare_a_random_listing(edit rng, sections) { apart_count += 1 }
+    if compare_a_random_listing(edit rng, sections, indent) { apart_count += 1 }
   }
 
   expect 50 <= apart_count <= 500

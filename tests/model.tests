@@ -9,8 +9,22 @@ fn heads_entry(items: [Item], index: Int) -> Bool {
   items[index].is_title and items.get(index + 1)?.is_title == false
 }
 
+// The indent of an entry of a section, in blocks. One that's over the width counts as the width.
+fn indent_for(items: [Item], index: Int, options: Options) -> Size {
+  if options.sections is :flowing or items[index].is_title { return 0 }
+  if items[..index].any(item => item.is_title) { min(options.indent, options.width) } else { 0 }
+}
+
+// Where the item's band starts. An item is moved back from the indent by as much as it would stick
+// out, but not past the left edge.
+pub fn band_offset(items: [Item], index: Int, options: Options) -> Size {
+  indent = indent_for(items, index, options)
+  excess = indent + items[index].width - options.width
+  if excess > 0 { max(indent - excess, 0) } else { indent }
+}
+
 pub fn is_alone(items: [Item], index: Int, options: Options) -> Bool {
-  items[index].width > options.width
+  indent_for(items, index, options) + items[index].width > options.width
     or (items[index].is_title and options.direction is :across)
     or (items[index].is_title and options.sections is not :flowing)
     or (heads_entry(items, index) and items[index + 1].width > options.width)
@@ -48,7 +62,8 @@ fn widest(items: [Item], column: [Int]) -> Size {
 fn Table.fits(self, items: [Item], options: Options) -> Bool {
   if @lines.any(line => heads_entry(items, line[line.size - 1])) { return false }
   all = @columns()
-  all.sum(column => widest(items, column)) + options.gap * (all.size - 1) <= options.width
+  taken = all.sum(column => widest(items, column)) + options.gap * (all.size - 1)
+  indent_for(items, @lines[0][0], options) + taken <= options.width
 }
 
 // Takes the table with the most items, then the fewest rows, and then the most columns.
@@ -85,7 +100,7 @@ pub fn model(items: [Item], options: Options) -> List<Cell> {
       continue
     }
 
-    var placed = List<(Int, Cell)>(), offset = 0
+    var placed = List<(Int, Cell)>(), offset: Int = band_offset(items, start, options)
     for column, indexes in table.columns() {
       width = if is_too_wide { options.width } else { widest(items, indexes) }
       for row, index in indexes {
@@ -145,12 +160,13 @@ test "it agrees with the model where there are titles" (
   direction: Direction,
   height: Short?,
   sections: Sections,
+  indent: Small?,  // This is optional so that no indent is often drawn.
 ) {
   // The model takes many seconds on a list of a few hundred items.
   set_time_limit(120s)
 
   items = drawn.map(((size, kind)) => Item { width: size, is_title: kind == 1 })
-  compare(items, Options { width, gap, direction, height, sections })
+  compare(items, Options { width, gap, direction, height, sections, indent: indent else 0 })
 }
 
 test "it agrees with the model on every list of up to six items, of three widths" {
@@ -176,6 +192,8 @@ test "it agrees with the model on every list of five items, short or long, title
     direction: each(Direction.all),
     height: each(none, 1, 2, 3),
     sections: each(Sections.all),
+    // At these widths, a long entry has room for all of this, for part of it, or for none.
+    indent: each(0, 3),
   }
 
   for digits in 0..4.pow(5) {

@@ -1,9 +1,9 @@
 // Tests the rules in NOTES.md on finished layouts, by what a reader would see. Spilling has no
 // model, so these are what cover it.
 
-import columns { Direction, Item, Layout, Options, Sections, arrange, entry }
+import columns { Direction, Item, Layout, Options, Sections, arrange, entry, title }
 import random
-import ./model { is_alone }
+import ./model { band_offset, is_alone }
 
 fn row_count(layout: Layout) -> Int { layout.screens.sum(screen => screen.rows.size) }
 
@@ -28,9 +28,9 @@ fn check_rules(items: [Item], options: Options, layout: Layout) {
     expect 1 <= screen.rows.size <= (options.height else items.size)
     for row, indexes in screen.rows {
       expect not indexes.is_empty()
-      if row == 0 and screen.repeated_title is some(title) {
+      if row == 0 and screen.repeated_title is some(at) {
         expect options.sections is :repeated_titles and screen.rows.size >= 2
-        expect indexes == [title] and items[title].is_title and cells[title].screen < number
+        expect indexes == [at] and items[at].is_title and cells[at].screen < number
         expect not items[screen.rows[1][0]].is_title
         continue
       }
@@ -41,7 +41,10 @@ fn check_rules(items: [Item], options: Options, layout: Layout) {
         expect cell.screen == number and cell.row == row
         expect cell.is_too_wide == (items[index].width > options.width)
         expect if cell.is_too_wide { indexes.size == 1 } else { items[index].width <= cell.width }
-        if items[index].is_title and options.sections is not :flowing { expect indexes.size == 1 }
+        if items[index].is_title and options.sections is not :flowing {
+          expect indexes.size == 1 and cell.offset == 0
+        }
+
         expect free <= cell.offset and cell.offset + cell.width <= options.width
         free = cell.offset + cell.width + options.gap
         drawn += 1
@@ -53,7 +56,8 @@ fn check_rules(items: [Item], options: Options, layout: Layout) {
   for index in 1..items.size {
     (above, below) = (cells[index - 1], cells[index])
     if items[index - 1].is_title and not items[index].is_title {
-      expect (below.screen, below.row, below.offset) == (above.screen, above.row + 1, above.offset)
+      expect (below.screen, below.row) == (above.screen, above.row + 1)
+      expect below.offset == above.offset + band_offset(items, index, options)
     }
   }
 }
@@ -103,10 +107,10 @@ fn check_widths(items: [Item], options: Options, layout: Layout) {
     }
   }
 
-  for cell in layout.cells {
+  for index, cell in layout.cells {
     expect edges.get((cell.band, cell.column + cell.span)) == cell.offset + cell.width + options.gap
     if cell.column == 0 {
-      expect cell.offset == 0
+      expect cell.offset == band_offset(items, index, options)
     } else {
       expect edges.get((cell.band, cell.column)) == cell.offset
     }
@@ -126,6 +130,11 @@ fn check_with_and_without_spills(items: [Item], options: Options) -> Bool {
     check_sections(items, spilled)
   }
 
+  if options.sections is :flowing and options.indent > 0 {
+    expect plain == arrange(items, Options { ..options, indent: 0 })
+    expect spilled == arrange(items, Options { ..options, spill: true, indent: 0 })
+  }
+
   expect plain.cells.all(cell => cell.span == 1)
   expect row_count(spilled) <= row_count(plain) and spilled.screens.size <= plain.screens.size
   expect spilled == plain
@@ -143,9 +152,12 @@ test "the rules hold for any numbers" (
   gap: Size,
   direction: Direction,
   height: Tall?,
+  indent: Size,
 ) {
   for sections in Sections.all {
-    _ = check_with_and_without_spills(items, Options { width, gap, direction, height, sections })
+    options = Options { width, gap, direction, height, sections }
+    _ = check_with_and_without_spills(items, options)
+    _ = check_with_and_without_spills(items, Options { ..options, indent })
   }
 }
 
@@ -155,6 +167,7 @@ test "the rules hold for listings with a few long items" {
   height: Tall? = each(none, 2, 3, 7)
   scale = each(1, 1 << 48)
   sections = each(Sections.all)
+  indent = each(0, 4)
   var rng = random.new(7), spill_count = 0
   for _ in 0..200 {
     has_titles = rng.below(2) == 0
@@ -169,6 +182,7 @@ test "the rules hold for listings with a few long items" {
       direction,
       height,
       sections,
+      indent: scale * indent,
     }
 
     if check_with_and_without_spills(items, options) { spill_count += 1 }
@@ -200,7 +214,9 @@ test "the rules hold where the long items are barely long or rare enough" (seed:
     }
 
     for sections in Sections.all {
-      _ = check_with_and_without_spills(items, Options { ..options, sections })
+      for indent in [0, 1 + rng.below(10)] {
+        _ = check_with_and_without_spills(items, Options { ..options, sections, indent })
+      }
     }
   }
 }
@@ -222,5 +238,18 @@ test "the rules hold at both ends of each number's range" {
     gap: each(0, 1, most),
     direction: each(Direction.all),
     height: each(none, 1, most),
+  })
+}
+
+test "the rules hold at both ends of the indent's range" {
+  most = 1 << 56
+  entries = [1, 0, 0, most, 1, 1, most - 1, 1, 0, 1, 1, 1, 1].map(width => entry(width))
+  _ = check_with_and_without_spills([entry(1), title(1)] + entries, Options {
+    width: each(0, 1, most - 1, most),
+    gap: each(0, 1, most),
+    direction: each(Direction.all),
+    height: each(none, 2, most),
+    sections: each(Sections.all),
+    indent: each(1, most - 1, most),
   })
 }
