@@ -118,7 +118,8 @@ pub fn arrange(items: [Item], options: Options) -> Layout fails ScreenTooShort {
   }
 
   claim if succeeds { rules.are_aligned(result.cells) }
-  claim if succeeds { are_titles_kept(result.cells, items) }
+  claim if succeeds { are_titles_kept(result.cells, items, options) }
+  claim if succeeds { rules.keeps_indents(result.cells, items, options) }
   claim if succeeds and options.sections is not :flowing {
     rules.are_titles_apart(result.cells, items, options.width)
   }
@@ -216,8 +217,9 @@ pub fn arrange(items: [Item], options: Options) -> Layout fails ScreenTooShort {
     }
   }
 
-  // Without this, the proof needs a long search.
+  // Without these, the proof needs a long search.
   proof lemmas.free_rows_have_titles(sheet.cells, items, sheet.options)
+  proof lemmas.indents_ignore_spilling(sheet.cells, items, options)
 
   screens = screens_of(sheet.cells, items)
   proof lemmas.titles_apart(sheet.cells, items, sheet.max_shared, sheet.options)
@@ -247,6 +249,33 @@ pub proof fn entry_is_under_its_title(items: [Item], options: Options, index: Si
 
   if arrange(items, options) returns layout {
     lemmas.under_title(layout.screens, layout.cells, items, at, index, options)
+  }
+}
+
+// In blocks, an entry, at `index`, is set in from its title, at `at`. The indent never cuts an
+// entry or pushes it over the right edge: one that's too wide for it ends at that edge, in a band
+// of its own.
+pub proof fn entry_is_set_in(items: [Item], options: Options, index: Size, at: Size) {
+  require options.sections is not :flowing
+  require index < items.size and not items[index].is_title and rules.is_title_of(items, at, index)
+  claim if arrange(items, options) returns layout {
+    (cell, width) = (layout.cells[index], items[index].width)
+    layout.cells[at].offset == 0
+      and if options.indent + width <= options.width {
+        cell.offset >= options.indent and (cell.column > 0 or cell.offset == options.indent)
+      } else if width <= options.width {
+        not cell.is_too_wide
+          and cell.offset + width == options.width
+          and (width == 0
+            or every i, other in layout.cells { i == index or other.band != cell.band })
+      } else {
+        cell.offset == 0 and cell.width == options.width
+      }
+  }
+
+  if arrange(items, options) returns layout {
+    prove rules.is_indented(items, index, options)
+    lemmas.at_its_left_edge(layout.cells, items, index, options)
   }
 }
 

@@ -59,7 +59,7 @@ fn is_lone(
   max_shared: Size,
   options: Options,
 ) -> Bool {
-  proved require index < items.size
+  proved require index < items.size and rules.is_first_block(first_block, items, options)
   claim result == stands_alone(items, index, max_shared, options)
 
   room = options.width - titles.indent_at(items, index, first_block, options)
@@ -106,6 +106,8 @@ pub fn bulky_limit(items: [Item], usual: Usual, options: Options) -> Size? {
 fn add_run(edit sheet: Sheet, items: [Item], end: Size, indent: Size, usual: Usual?) {
   proved require sheet.cells.size < end <= items.size
   proved require sheet.holds(items) and sheet.may_break(items)
+  proved require indent
+    == sheet.options.width - rules.width_left(items, sheet.cells.size, sheet.options)
   proved require can_share_rows(items, sheet.cells.size, end, sheet.max_shared, sheet.options)
   proved require end == items.size or stands_alone(items, end, sheet.max_shared, sheet.options)
   proved require sheet.options.height != 1
@@ -133,6 +135,7 @@ fn add_run(edit sheet: Sheet, items: [Item], end: Size, indent: Size, usual: Usu
   options = Options { ..sheet.options, width: sheet.options.width - indent }
   first = sheet.cells.size
   run = items[first..end]
+  proof lemmas.run_has_one_indent(items, first, end, sheet.max_shared, sheet.options)
   blocks = down.find_blocks(run)
   var start = 0
   while start < run.size {
@@ -156,7 +159,7 @@ fn add_run(edit sheet: Sheet, items: [Item], end: Size, indent: Size, usual: Usu
         items,
         first + start,
         sheet.max_shared,
-        options,
+        sheet.options,
       )
     } by {
       prove every rows in 1..=max_rows {

@@ -193,6 +193,20 @@ pub proof fn join_order(before: [Cell], band: [Cell], options: Options) {
   }
 }
 
+// Each title keeps its entry, whether that's in the new band with it, or starts the band below it.
+pub proof fn join_titles(before: [Cell], band: [Cell], items: [Item], options: Options) {
+  require rules.are_titles_kept(before, items, options)
+  require every i, cell in band {
+    index = before.size + i
+    if heads_entry(items, index - 1) {
+      above = if i == 0 { before[index - 1] } else { band[i - 1] }
+      rules.is_right_below(cell, above, rules.left_edge(items, index, options))
+    }
+  }
+
+  claim rules.are_titles_kept(before + band, items, options)
+}
+
 pub proof fn join_rows(before: [Cell], band: [Cell], screen: Int, top: Int) {
   require rules.skips_nothing(before)
   require screen == rules.screens_taken(before)
@@ -213,6 +227,57 @@ pub proof fn join_repeats(before: [Cell], band: [Cell], items: [Item], options: 
     or band[0].row == rules.first_row(items, before.size, options)
 
   claim rules.leaves_rows_for_repeats(before + band, items, options)
+}
+
+// In blocks, items that share rows have no title among them, so one indent goes for them all.
+pub proof fn run_has_one_indent(
+  items: [Item],
+  start: Int,
+  end: Int,
+  max_shared: Size,
+  options: Options,
+) {
+  require 0 <= start < end <= items.size
+  require rules.can_share_rows(items, start, end, max_shared, options)
+
+  claim every index in start..end {
+    rules.is_indented(items, index, options) == rules.is_indented(items, start, options)
+  }
+}
+
+// A band that starts at its left edge leaves every cell at or past its own.
+pub proof fn join_indents(before: [Cell], band: [Cell], items: [Item], options: Options) {
+  require rules.keeps_indents(before, items, options)
+  require band.size >= 1 and band[0].column == 0
+  require every i, cell in band {
+    edge = rules.left_edge(items, before.size + i, options)
+    cell.band == band[0].band and cell.offset >= edge and (cell.column > 0 or cell.offset == edge)
+  }
+
+  claim rules.keeps_indents(before + band, items, options)
+}
+
+pub proof fn indents_ignore_spilling(cells: [Cell], items: [Item], options: Options) {
+  require rules.keeps_indents(cells, items, Options { ..options, spill: false })
+  claim rules.keeps_indents(cells, items, options)
+}
+
+// What a finished layout says of one item's place. If it's wider than its indent leaves, its
+// neighbors are in other bands, and so the rest are too.
+pub proof fn at_its_left_edge(cells: [Cell], items: [Item], index: Int, options: Options) {
+  require 0 <= index < items.size and cells.size == items.size
+  require rules.keeps_indents(cells, items, options)
+  require rules.breaks_as_needed(cells, items, options.width, options)
+    or rules.are_bulky_apart(cells, items, options)
+  require every j in 0..cells.size {
+    every i in 0..j { rules.precedes(cells[i], cells[j], options) }
+  }
+
+  spec edge = rules.left_edge(items, index, options)
+  claim cells[index].offset >= edge and (cells[index].column > 0 or cells[index].offset == edge)
+  claim if items[index].width > rules.width_left(items, index, options) {
+    every i, other in cells { i == index or other.band != cells[index].band }
+  }
 }
 
 pub proof fn free_rows_have_titles(cells: [Cell], items: [Item], options: Options) {
@@ -239,15 +304,15 @@ pub proof fn section_has_first_entry(items: [Item], index: Int) {
 }
 
 // The cells of a tight grid waste no width.
-pub proof fn tight_cells(band: [Cell], grid: Grid, items: [Item], options: Options) {
+pub proof fn tight_cells(band: [Cell], grid: Grid, items: [Item], indent: Size, options: Options) {
   require band.size == grid.slots.size and rules.is_measured(grid, items, options)
   require every i, cell in band {
     slot = grid.slots[i]
     cell.band == band[0].band
       and cell.column == slot.column
       and cell.span == slot.span
-      and cell.offset == grid.edges[slot.column]
-      and cell.offset + cell.width + options.gap == grid.edges[slot.column + slot.span]
+      and cell.offset == indent + grid.edges[slot.column]
+      and cell.offset + cell.width + options.gap == indent + grid.edges[slot.column + slot.span]
   }
 
   claim if rules.is_tight(grid, items, options.gap) { wastes_no_width(band, items, options) }

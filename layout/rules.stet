@@ -12,11 +12,32 @@ pub spec fn can_titles_share_rows(options: Options) -> Bool {
   options.sections is :flowing and options.direction is :down
 }
 
+// The item is an entry of a section, in blocks.
+pub spec fn is_indented(items: [Item], index: Int, options: Options) -> Bool {
+  options.sections is not :flowing and has_section(items, index)
+}
+
+// The width that the item's band is arranged in.
+pub spec fn width_left(items: [Item], index: Int, options: Options) -> Size {
+  if is_indented(items, index, options) {
+    max(options.width - options.indent, 0)
+  } else {
+    options.width
+  }
+}
+
+// Where the item's band starts, which is as much of its indent as the item has room for.
+pub spec fn left_edge(items: [Item], index: Int, options: Options) -> Int {
+  if not is_indented(items, index, options) { return 0 }
+  max(min(options.indent, options.width - items[index].width), 0)
+}
+
 // The item is wider than `max_shared`, the most that an item may take of a row that it shares, or
-// it's a title that can't share one, or whose entry has to start the next row.
+// than its indent leaves. Or it's a title that can't share a row, or whose entry has to start one.
 pub spec fn stands_alone(items: [Item], index: Int, max_shared: Size, options: Options) -> Bool {
   0 <= index < items.size
     and (items[index].width > max_shared
+      or items[index].width > width_left(items, index, options)
       or (items[index].is_title and not can_titles_share_rows(options))
       or (heads_entry(items, index) and items[index + 1].width > max_shared))
 }
@@ -247,6 +268,15 @@ pub spec fn has_title_before(items: [Item], end: Int) -> Bool {
   any index in 0..min(end, items.size) { items[index].is_title }
 }
 
+// In blocks, an item has a title before it just if it's after `first_block`. No other item is.
+pub spec fn is_first_block(first_block: Int, items: [Item], options: Options) -> Bool {
+  opaque
+
+  every index in 0..items.size {
+    (index > first_block) == (options.sections is not :flowing and has_title_before(items, index))
+  }
+}
+
 // The item is an entry that has a section.
 pub spec fn has_section(items: [Item], index: Int) -> Bool {
   0 <= index < items.size and not items[index].is_title and has_title_before(items, index)
@@ -301,8 +331,22 @@ pub spec fn are_aligned(cells: [Cell]) -> Bool {
   }
 }
 
-// Each cell takes one column, and some item in that column fills it. The first column is at the
-// left edge, and each of the others is exactly the gap from the one before it.
+// Each band starts in column 0, which is at its items' left edge, and no cell is left of that.
+pub spec fn keeps_indents(cells: [Cell], items: [Item], options: Options) -> Bool {
+  opaque
+
+  every index, cell in cells {
+    edge = left_edge(items, index, options)
+    if cell.column == 0 {
+      cell.offset == edge
+    } else {
+      cell.offset >= edge and index > 0 and cells[index - 1].band == cell.band
+    }
+  }
+}
+
+// Each cell takes one column, and some item in that column fills it. Each column but the first is
+// exactly the gap from the one before it.
 pub spec fn wastes_no_width(cells: [Cell], items: [Item], options: Options) -> Bool {
   opaque
 
@@ -313,9 +357,7 @@ pub spec fn wastes_no_width(cells: [Cell], items: [Item], options: Options) -> B
           and other.column == cell.column
           and cell.width == min(items[i].width, options.width)
       })
-      and if cell.column == 0 {
-        cell.offset == 0
-      } else {
+      and if cell.column > 0 {
         any left in cells {
           left.band == cell.band
             and left.column + 1 == cell.column
@@ -354,7 +396,7 @@ pub spec fn breaks_as_needed(
   }
 }
 
-// An item that stands alone is at the left edge, in one column that's no wider than it needs.
+// An item that stands alone is at its left edge, in one column that's no wider than it needs.
 pub spec fn are_lone_cells_plain(
   cells: [Cell],
   items: [Item],
@@ -367,7 +409,7 @@ pub spec fn are_lone_cells_plain(
     if stands_alone(items, index, max_shared, options) {
       cell.column == 0
         and cell.span == 1
-        and cell.offset == 0
+        and cell.offset == left_edge(items, index, options)
         and cell.width == min(items[index].width, options.width)
     }
   }
@@ -389,13 +431,17 @@ pub spec fn are_titles_apart(cells: [Cell], items: [Item], width: Int) -> Bool {
   }
 }
 
-pub spec fn is_directly_below(below: Cell, above: Cell) -> Bool {
-  below.screen == above.screen and below.row == above.row + 1 and below.offset == above.offset
+pub spec fn is_right_below(below: Cell, above: Cell, inset: Int) -> Bool {
+  below.screen == above.screen
+    and below.row == above.row + 1
+    and below.offset == above.offset + inset
 }
 
-pub spec fn are_titles_kept(cells: [Cell], items: [Item]) -> Bool {
+pub spec fn are_titles_kept(cells: [Cell], items: [Item], options: Options) -> Bool {
   every index in 1..cells.size {
-    if heads_entry(items, index - 1) { is_directly_below(cells[index], cells[index - 1]) }
+    if heads_entry(items, index - 1) {
+      is_right_below(cells[index], cells[index - 1], left_edge(items, index, options))
+    }
   }
 }
 
@@ -427,8 +473,9 @@ pub spec fn is_whole_band(cells: [Cell], start: Int, end: Int) -> Bool {
     and (end == cells.size or cells[end].band != cells[start].band)
 }
 
-// `band` has the cells of some items from `start` on. In the rows that were left on its screen, no
-// grid holds more of the items that can share rows, or as many in fewer rows.
+// `band` has the cells of some items from `start` on. In the rows that were left on its screen, and
+// the width that's left to it, no grid holds more of the items that can share rows, or as many in
+// fewer rows.
 pub spec fn is_best_band(
   band: [Cell],
   items: [Item],
@@ -439,12 +486,13 @@ pub spec fn is_best_band(
   opaque
 
   top = band.first()?.row else return false
+  inside = Options { ..options, width: width_left(items, start, options) }
   every rows: Size {
     every end in start + band.size..=items.size {
       if rows >= 1
           and (if options.height is some(height) { top + rows <= height })
           and can_share_rows(items, start, end, max_shared, options)
-          and fits(items, start, end, rows, options) {
+          and fits(items, start, end, rows, inside) {
         end == start + band.size and every cell in band { cell.row < top + rows }
       }
     }

@@ -26,7 +26,7 @@ pub type Sheet {
 }
 
 // The cells so far keep every rule, and come before the next band. If the last of them is a title,
-// the next band will start directly below it.
+// the next band will start in the row below it.
 pub spec fn Sheet.holds(self, items: [Item]) -> Bool {
   @cells.size <= items.size
     and @max_shared <= @options.width
@@ -36,7 +36,8 @@ pub spec fn Sheet.holds(self, items: [Item]) -> Bool {
     and (every j in 0..@cells.size {
       every i in 0..j { precedes(@cells[i], @cells[j], @options) }
     })
-    and are_titles_kept(@cells, items)
+    and are_titles_kept(@cells, items, @options)
+    and rules.keeps_indents(@cells, items, @options)
     and are_aligned(@cells)
     and skips_nothing(@cells)
     and rules.leaves_rows_for_repeats(@cells, items, @options)
@@ -135,6 +136,7 @@ pub fn Sheet.add_lone(edit self, items: [Item], indent: Size) {
   proved require @options.height != 1
     or every index in 0..items.size { not heads_entry(items, index) }
   proved require @may_break(items) and stands_alone(items, @cells.size, @max_shared, @options)
+  proved require indent == @options.width - rules.width_left(items, @cells.size, @options)
   claim @may_break(items) and not @is_at_new_screen()
   claim @holds(items) and @cells.size == old @cells.size + 1 and @options == old @options
   claim if wastes_no_width(old @cells, items, @options) { wastes_no_width(@cells, items, @options) }
@@ -173,6 +175,7 @@ pub fn Sheet.add_lone(edit self, items: [Item], indent: Size) {
   proof lemmas.join_breaks(old @cells, band, items, @max_shared, @options)
   proof lemmas.join_tight_cells(old @cells, band, items, @options)
   proof lemmas.join_repeats(old @cells, band, items, @options)
+  proof lemmas.join_indents(old @cells, band, items, @options)
   proof lemmas.rows_of_band(old @cells, band, @screen, top)
   proof lemmas.one_more_band(old @cells, band, items, @max_shared, @options)
 }
@@ -180,8 +183,13 @@ pub fn Sheet.add_lone(edit self, items: [Item], indent: Size) {
 // Adds a grid of the next items, with its first column at the indent.
 pub fn Sheet.add_grid(edit self, items: [Item], grid: Grid, indent: Size, max_rows: Size) {
   require grid.slots.size >= 1
+  proved require indent == @options.width - rules.width_left(items, @cells.size, @options)
   proved require @holds(items) and @has_rows(max_rows)
-  proved require is_band(grid, items[@cells.size..], max_rows, @options)
+  proved require is_band(grid, items[@cells.size..], max_rows, Options {
+    ..@options,
+    width: @options.width - indent,
+  })
+
   proved require @may_break(items)
     and rules.can_share_rows(
       items,
@@ -213,6 +221,13 @@ pub fn Sheet.add_grid(edit self, items: [Item], grid: Grid, indent: Size, max_ro
     wastes_no_width(@cells, items, @options)
   }
 
+  proof lemmas.run_has_one_indent(
+    items,
+    @cells.size,
+    @cells.size + grid.slots.size,
+    @max_shared,
+    @options,
+  )
   added = grid.slots.map(slot => @cell_for(slot, grid.edges, indent))
   spec before = @cells
   spec band = added
@@ -220,15 +235,21 @@ pub fn Sheet.add_grid(edit self, items: [Item], grid: Grid, indent: Size, max_ro
     cell.row == @top or any i in 0..j { band[i].row + 1 == cell.row }
   }
 
-  // Without this, the proof needs a long search.
+  // Without these, the proof needs a long search.
+  prove every index in before.size..before.size + band.size {
+    rules.left_edge(items, index, @options) == indent
+  }
+
+  proof lemmas.join_titles(before, band, items, @options)
   proof lemmas.join_order(before, band, @options)
 
   proof lemmas.join_rows(before, band, @screen, @top)
   proof lemmas.join_repeats(before, band, items, @options)
+  proof lemmas.join_indents(before, band, items, @options)
   proof lemmas.join_breaks(before, band, items, @max_shared, @options)
   proof lemmas.rows_of_band(before, band, @screen, @top)
   prove lemmas.bottom(band, @top) == @top + grid.rows
-  proof lemmas.tight_cells(band, grid, items[before.size..], @options)
+  proof lemmas.tight_cells(band, grid, items[before.size..], indent, @options)
   proof lemmas.join_tight_cells(before, band, items, @options)
   proof lemmas.one_more_band(before, band, items, @max_shared, @options)
 
@@ -244,7 +265,8 @@ pub fn Sheet.add_grid(edit self, items: [Item], grid: Grid, indent: Size, max_ro
       every i in 0..j { precedes(@cells[i], @cells[j], @options) }
     }
 
-    prove are_titles_kept(@cells, items)
+    prove are_titles_kept(@cells, items, @options)
+    prove rules.keeps_indents(@cells, items, @options)
     prove are_aligned(@cells)
     prove @follows_on(items)
   }
