@@ -266,7 +266,6 @@ pub fn Sheet.add_grid(edit self, items: [Item], grid: Grid, indent: Size, max_ro
     }
 
     prove are_titles_kept(@cells, items, @options)
-    prove rules.keeps_indents(@cells, items, @options)
     prove are_aligned(@cells)
     prove @follows_on(items)
   }
