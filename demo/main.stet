@@ -64,6 +64,13 @@ fn main() {
   print_menu("Across, with spilling", Options { width: 44, direction: :across, spill: true })
   print_menu("Down, on small screens", Options { width: 24, height: 5 })
   print_menu("Down, in blocks", Options { width: 44, spill: true, sections: :blocks })
+  print_menu("Down, in blocks, with an indent", Options {
+    width: 44,
+    spill: true,
+    sections: :blocks,
+    indent: 2,
+  })
+
   print_menu("Down, on small screens, with titles repeated", Options {
     width: 24,
     height: 5,

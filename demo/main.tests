@@ -17,3 +17,7 @@ test "a block has its own columns, and a repeated title is marked" {
   expect printed().contains("Nuts:\nalmond  cashew  hazelnut  pecan  walnut\nHerbs:\n")
   expect printed().contains("-\nFruit: (more)\n")
 }
+
+test "entries are set in under their title" {
+  expect printed().contains("Nuts:\n  almond  cashew  hazelnut  pecan  walnut\nHerbs:\n  basil")
+}
