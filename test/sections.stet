@@ -1,5 +1,5 @@
 // Arranges a million items in blocks: as one section on screens of two rows, and as very many small
-// sections.
+// sections. Each is tried with an indent and without.
 
 import columns { Direction, Height, Item, Options, Sections }
 import random
@@ -23,11 +23,13 @@ fn main() -> u8 {
 
     for direction in Direction.all {
       for (sections, spill) in [(Sections.blocks, false), (Sections.repeated_titles, true)] {
-        options = Options { width: 80, direction, height, spill, sections }
-        limits = tasks.Limits { cpu: :total(time_limit) }
-        tasks.isolated(limits: limits, () => check_titles(items, section_size, options)) catch e {
-          Console.print("sections of {section_size}, {direction}, {sections}: {e}")
-          code = 1
+        for indent in [0, 4] {
+          options = Options { width: 80, direction, height, spill, sections, indent }
+          limits = tasks.Limits { cpu: :total(time_limit) }
+          tasks.isolated(limits: limits, () => check_titles(items, section_size, options)) catch e {
+            Console.print("sections of {section_size}, {options}: {e}")
+            code = 1
+          }
         }
       }
     }
@@ -39,6 +41,11 @@ fn main() -> u8 {
 fn check_titles(items: [Item], section_size: Size, options: Options) {
   layout = columns.arrange(items, options)
   if layout.cells.size != count { panic("an item was lost") }
+  for index, cell in layout.cells {
+    edge = if items[index].is_title { 0 } else { min(options.indent, options.width - cell.width) }
+    if cell.column == 0 and cell.offset != edge { panic("a band doesn't start at its indent") }
+  }
+
   if options.sections is not :repeated_titles { return }
   for screen in layout.screens {
     first = screen.rows[1][0]
