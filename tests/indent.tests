@@ -110,3 +110,13 @@ test "an indent that leaves no room puts each entry at the right edge" {
   expect rows(layout) == ["[0 1] [2] [3] [4] [5]"]
   expect offsets(layout) == [0, 3, 0, 9, 6, 10] and flagged(layout).is_empty()
 }
+
+test "the example in README.md" {
+  words = "Functions: abs ceil floor max min Constants: pi"
+  options = Options { width: 18, sections: :blocks }
+  expect picture(words, options)
+    == ["Functions:", "abs   floor  min", "ceil  max", "Constants:", "pi"]
+
+  expect picture(words, Options { ..options, indent: 2 })
+    == ["Functions:", "  abs   floor  min", "  ceil  max", "Constants:", "  pi"]
+}
