@@ -125,7 +125,7 @@ For any items and options, with spilling on or off, and in all three settings fo
 In blocks, with repeats or without:
 - Every title is a band of its own, and never spills. Its cell has column 0, span 1, offset 0 and its own width, or the whole width if it's flagged.
 - An entry that has a section, and has room for the indent, starts no further left than that. If it's in column 0, it starts exactly there. This holds on any screen, and with spilling on or off.
-- If such an entry fits the whole space but not the width that's left, it's a band of its own, isn't flagged, and ends at the right edge.
+- If an entry has a section, and fits the whole space but not the width that's left, it's a band of its own, isn't flagged, and ends at the right edge.
 - With repeats, every entry that has a section has that section's title above it on its own screen, with no other title between them.
 
 With spilling off:
