@@ -111,34 +111,35 @@ A million file names take 0.1 to 0.3 s at a width of 200, and up to about 6 s wi
 The claims are on `arrange` and the five lemmas below it, in columns.stet. Their terms are defined in layout/rules.stet.
 
 For any items and options, with spilling on or off, and in all three settings for sections:
-- `arrange` ends, and doesn't panic, unless memory runs out. It fails in just the case above, and then names the first title that has an entry.
-- Each item has one cell, and reading the cells in the chosen direction gives the items in their order.
+- `arrange` ends, and doesn't panic, unless memory runs out. It fails just when the height is 1 and a title has an entry, and then names the first such title.
+- Each item has one cell, and reading one band after another in the chosen direction gives the items in their order. An item that spills is read in its first column.
 - Every cell is within the width and the height, neighbors are at least the gap apart, and a band's columns line up.
 - An item is flagged exactly when it's wider than the whole space. Its cell then has the whole width, and nothing shares its row. Any other item fits in its cell.
 - A title's first entry is in the row right below it, on the same screen, and at the same offset but for its indent.
 - Each band starts in column 0. For items that aren't indented, which is all of them if sections flow, that column is at the left edge.
 - `layout.screens` lists each item once, in the screen and row that its cell names, from left to right. It lists nothing else but repeats. No row or screen is empty, and no screen is taller than the height, counting its repeat.
-- A band ends only at an item that needs a row to itself, or at the end of a screen. With spilling on, either all of the bulky items count as needing one, or none does. Just before or after such an item, a screen ends only if it has no room for what comes next.
-- Entries that fit side by side, with no titles among them, take one row.
-- A screen repeats a title just if you chose `:repeated_titles` and its first item is an entry that has a section. It's that section's title, it's the whole of row 0, and it's never alone on the screen.
+- A band ends only at the end of a screen, or at an item that needs a row to itself: one that's too wide for the space or for its indent, a title that can't share a row, or a bulky item if those have their own rows. Just before or after such an item, a screen ends only if it has no room for what comes next.
+- If the whole listing has no titles and fits side by side, it takes one row.
+- A screen repeats a title exactly when you chose `:repeated_titles` and its first item is an entry that has a section. It's that section's title, it's the whole of row 0, and it's never alone on the screen.
 
 In blocks, with repeats or without:
 - Every title is a band of its own, and never spills. Its cell has column 0, span 1, offset 0 and its own width, or the whole width if it's flagged.
-- An entry that has a section, and has room for the indent, starts no further left than that. If it's in column 0, it starts exactly there. This holds on any screen, and with spilling on or off.
+- An entry that has a section, and has room for the indent, starts no further left than the indent. If it's in column 0, it starts exactly there. This holds on any screen, and with spilling on or off.
 - If an entry has a section, and fits the whole space but not the width that's left, it's a band of its own, isn't flagged, and ends at the right edge.
 - With repeats, every entry that has a section has that section's title above it on its own screen, with no other title between them.
 
 With spilling off:
-- Each band holds as many items as any grid could, in the width that any indent leaves and the rows that were left on its screen below any repeat, and up to the next item with a row to itself, and no grid with fewer rows holds that many. So if there's no height and no item needs a row to itself, no grid in that direction with fewer rows would fit. A grid fills each column (down) or row (across) before it begins the next, as `ls` does, except that a title moves on with its entry.
-- Every span is 1, and each column is exactly as wide as its widest item. The first is at the left edge or the indent, and the rest are exactly the gap apart.
+- Each band holds as many items as any grid could in its space, and no grid holds that many in fewer rows. Its space is the width that any indent leaves, and the rows that were left on its screen. It stops at the next item with a row to itself. A *grid* fills each column (down) or row (across) before it begins the next, as `ls` does, except that a title moves on with its entry.
+- So if there's no height and no item needs a row to itself, no grid in that direction would fit the listing in fewer rows.
+- Every span is 1, and each column is exactly as wide as its widest item. Columns are exactly the gap apart.
 
 With spilling on, where a repeat counts as a row:
-- The layout is either the same as with spilling off, or shorter. It can only save a screen without a row if the bulky items have their own rows.
-- If a screen is cut into bands for one bulky item, then every bulky item, and a title whose first entry it is, is a band of its own. Its cell has column 0, span 1 and its own width, at offset 0 or at its section's indent.
+- The layout is either the same as with spilling off, or shorter. If it's shorter, it has fewer rows, except that giving the bulky items their own rows may save just a screen.
+- Either all of the bulky items get their own rows, or no screen is cut into bands for any of them. If they do, so does a title whose first entry is bulky. Each such cell is a band of its own, with column 0, span 1 and its own width, at offset 0 or at its section's indent.
 - Giving the bulky items their own rows and spilling nothing wouldn't be shorter. That layout comes from the same code as with spilling off, and its bands are proved to be the best in the same way.
 - An item that spills is over twice the median width, and among the widest tenth. Items that have a row to themselves even with spilling off aren't counted, which in blocks includes every title, and any entry that's too wide for the whole indent.
 
-The fewest rows are proved band by band. Ending a screen early would often save a row on a later one, and now and then a screen, but no screen ends early for that.
+The fewest rows are proved only with spilling off, and only band by band. Ending a screen early would often save a row on a later one, and now and then a screen, but no screen ends early for that.
 
 The package says `must not panic`, so a program that uses it proves much of this again, which adds about a minute to its first release. slow/importer.sh tries that with the example above. Run it after you change a proof.
 
