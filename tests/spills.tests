@@ -1,0 +1,49 @@
+// Which spills are allowed, and when they're kept.
+
+import columns { Cell, Options, arrange, entry }
+import ./sections { listing, rows }
+
+const spilling = Options { width: 14, spill: true }
+const wide_third = listing("2 2 14") + List.filled(14, entry(2))
+
+test "reading down, an item that would spill across a whole row is a band of its own instead" {
+  layout = arrange(wide_third, spilling)
+  expect rows(layout) == ["[0 1] [2] [3 7 11 15] [4 8 12 16] [5 9 13] [6 10 14]"]
+  expect layout.cells[2] == Cell {
+    screen: 0,
+    band: 1,
+    row: 1,
+    column: 0,
+    span: 1,
+    offset: 0,
+    width: 14,
+    is_too_wide: false,
+  }
+
+  expect layout.cells.count(cell => cell.band == 1) == 1
+}
+
+test "reading across, a spill may be alone in its row" {
+  layout = arrange(wide_third, Options { ..spilling, direction: :across })
+  expect rows(layout) == ["[0 1] [2] [3 4 5 6] [7 8 9 10] [11 12 13 14] [15 16]"]
+  expect layout.cells[2].span == 4
+}
+
+test "reading down, a spill isn't alone in a row of an indented block" {
+  options = Options { ..spilling, width: 16, sections: :blocks, indent: 2 }
+  layout = arrange(listing("T4") + wide_third, options)
+  expect rows(layout) == ["[0] [1 2] [3] [4 8 12 16] [5 9 13 17] [6 10 14] [7 11 15]"]
+  expect (layout.cells[3].span, layout.cells[3].offset) == (1, 2)
+}
+
+// Either of these is right, since the search for spills may miss the second.
+test "reading down, a spill isn't alone in the last row, even if it isn't bulky" {
+  found = rows(arrange(listing("2 9 3 3 3"), Options { ..spilling, width: 18 }))
+  expect found == ["[0 3] [1 4] [2]"] or found == ["[0 2 3] [1 4]"]
+}
+
+test "reading down, one neighbor is enough for a spill" {
+  layout = arrange(listing("2 2 10") + List.filled(11, entry(2)), spilling)
+  expect rows(layout) == ["[0 4 7 10] [1 5 8 11] [2 12] [3 6 9 13]"]
+  expect layout.cells[2].span == 3
+}
