@@ -125,6 +125,7 @@ pub fn arrange(items: [Item], options: Options) -> Layout fails ScreenTooShort {
   }
 
   claim if succeeds { rules.only_rare_and_long_spill(result.cells, items, options) }
+  claim if succeeds and options.direction is :down { rules.spills_share_rows(result.cells) }
 
   // Bands and screens end only where they have to. With spilling on, either all of the bulky items
   // have their own rows or none does.

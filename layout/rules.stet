@@ -716,6 +716,17 @@ pub spec fn only_rare_and_long_spill(cells: [Cell], items: [Item], options: Opti
   }
 }
 
+// Each item that spills has another item in its row.
+pub spec fn spills_share_rows(cells: [Cell]) -> Bool {
+  opaque
+
+  every index, cell in cells {
+    cell.span == 1 or any i, other in cells {
+      i != index and other.screen == cell.screen and other.row == cell.row
+    }
+  }
+}
+
 // An item that's no wider than `limit` takes one column.
 pub spec fn slots_spill_over(limit: Int, slots: [Slot], items: [Item]) -> Bool {
   slots.size <= items.size and every i, slot in slots { slot.span == 1 or items[i].width > limit }

@@ -75,7 +75,8 @@ fn check_sections(items: [Item], layout: Layout) {
   }
 }
 
-// Only a rare, very long item spills, and only across columns that have items of their own.
+// Only a rare, very long item spills, and only across columns that have items of their own. Reading
+// down, it has a neighbor in its row.
 fn check_spills(items: [Item], options: Options, layout: Layout) {
   var widths = List<Size>()
   for index, item in items {
@@ -89,6 +90,7 @@ fn check_spills(items: [Item], options: Options, layout: Layout) {
     expect not is_alone(items, index, options)
     expect width > 2 * widths[(widths.size - 1) / 2]
     expect widths.count(other => other >= width) <= widths.size.ceil_div(10)
+    expect options.direction is :across or layout.screens[cell.screen].rows[cell.row].size >= 2
 
     owners = layout.cells.filter(other => other.band == cell.band and other.span == 1)
     for column in cell.column..cell.column + cell.span {
