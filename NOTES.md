@@ -20,6 +20,7 @@ These hold in all three settings for sections, and with any indent. A repeated t
 12. A repeat is never alone on a screen.
 13. With an indent of 0, or with flowing sections, every layout is as it was before there was an indent.
 14. In blocks, titles and their repeats always start at the left edge.
+15. Reading down, an item that spills is never alone in its row.
 
 ## Other rules
 - An arrangement is a grid whose columns (down) or rows (across) are filled in turn. No column is left short to save a row.

@@ -87,6 +87,9 @@ Offsets are still measured from the left edge of the whole space, so the loop ab
 - An indent that's over the width counts as the width.
 - Flowing sections ignore the indent, in both directions.
 
+### Spilling
+Reading down, an item that spills always shares its row with another item, even if that costs rows. Alone, it would look like a band of its own, and a person couldn't tell whether the columns run on past it. Reading across, a spill may be alone in its row.
+
 ### Long items with a row to themselves
 An item spills to the right, so one that comes late has little to spill across. With spilling on, in either direction, one more layout is therefore considered.
 

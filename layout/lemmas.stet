@@ -257,6 +257,21 @@ pub proof fn join_indents(before: [Cell], band: [Cell], items: [Item], options: 
   claim rules.keeps_indents(before + band, items, options)
 }
 
+// A spill has the same neighbors on a screen as in its grid.
+pub proof fn spills_of_grid(band: [Cell], slots: [Slot], screen: Int, top: Int) {
+  require band.size == slots.size and every i, cell in band {
+    cell.screen == screen and cell.row == top + slots[i].row and cell.span == slots[i].span
+  }
+
+  claim if rules.slot_spills_share_rows(slots) { rules.spills_share_rows(band) }
+}
+
+pub proof fn join_spills(before: [Cell], band: [Cell]) {
+  claim if rules.spills_share_rows(before) and rules.spills_share_rows(band) {
+    rules.spills_share_rows(before + band)
+  }
+}
+
 pub proof fn indents_ignore_spilling(cells: [Cell], items: [Item], options: Options) {
   require rules.keeps_indents(cells, items, Options { ..options, spill: false })
   claim rules.keeps_indents(cells, items, options)

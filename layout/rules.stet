@@ -215,13 +215,23 @@ pub spec fn is_tight(grid: Grid, items: [Item], gap: Int) -> Bool {
   }
 }
 
+// Each slot that spans several columns has another slot in its row.
+pub spec fn slot_spills_share_rows(slots: [Slot]) -> Bool {
+  opaque
+
+  every index, slot in slots {
+    slot.span == 1 or any i, other in slots { i != index and other.row == slot.row }
+  }
+}
+
 // The grid can go on a screen as a band: it's placed and measured, and doesn't end between a title
-// and its entry.
+// and its entry. Reading down, no spill is alone in its row.
 pub spec fn is_band(grid: Grid, items: [Item], max_rows: Int, options: Options) -> Bool {
   are_placed(grid.slots, items, max_rows, options.direction)
     and is_measured(grid, items, options)
     and grid.rows <= max_rows
     and not heads_entry(items, grid.slots.size - 1)
+    and (options.direction is :across or slot_spills_share_rows(grid.slots))
 }
 
 // These items can all go in grids.

@@ -40,6 +40,7 @@ pub spec fn Sheet.holds(self, items: [Item]) -> Bool {
     and rules.keeps_indents(@cells, items, @options)
     and are_aligned(@cells)
     and skips_nothing(@cells)
+    and (@options.direction is :across or rules.spills_share_rows(@cells))
     and rules.leaves_rows_for_repeats(@cells, items, @options)
     and @has_title_to_repeat
       == (@options.sections is :repeated_titles and rules.has_title_before(items, @cells.size))
@@ -176,6 +177,7 @@ pub fn Sheet.add_lone(edit self, items: [Item], indent: Size) {
   proof lemmas.join_tight_cells(old @cells, band, items, @options)
   proof lemmas.join_repeats(old @cells, band, items, @options)
   proof lemmas.join_indents(old @cells, band, items, @options)
+  proof lemmas.join_spills(old @cells, band)
   proof lemmas.rows_of_band(old @cells, band, @screen, top)
   proof lemmas.one_more_band(old @cells, band, items, @max_shared, @options)
 }
@@ -246,6 +248,8 @@ pub fn Sheet.add_grid(edit self, items: [Item], grid: Grid, indent: Size, max_ro
   proof lemmas.join_rows(before, band, @screen, @top)
   proof lemmas.join_repeats(before, band, items, @options)
   proof lemmas.join_indents(before, band, items, @options)
+  proof lemmas.spills_of_grid(band, grid.slots, @screen, @top)
+  proof lemmas.join_spills(before, band)
   proof lemmas.join_breaks(before, band, items, @max_shared, @options)
   proof lemmas.rows_of_band(before, band, @screen, @top)
   prove lemmas.bottom(band, @top) == @top + grid.rows

@@ -197,8 +197,9 @@ fn offer(edit best: Grid, run: [Item], slots: [Slot], options: Options) {
   }
 }
 
-// Refuses a grid in which some column has no item of its own. That column would have no width, so a
-// reader couldn't tell it from the next.
+// Refuses a grid that a reader couldn't follow. A column that has no item of its own would have no
+// width, and so look like the next. Reading down, a spill that's alone in its row would look like a
+// band of its own, below which the columns start again.
 fn legible_grid(run: [Item], slots: [Slot], options: Options) -> Grid? {
   proved require slots.size <= run.size and every i, slot in slots { slot.row <= i }
   claim if result is some(found) {
@@ -219,5 +220,28 @@ fn legible_grid(run: [Item], slots: [Slot], options: Options) -> Grid? {
     if slot.span == 1 { has_own_item[slot.column] = true }
   }
 
-  if has_own_item.has(false) { none } else { measured }
+  if has_own_item.has(false) { return none }
+  if options.direction is :down and has_lone_spill(measured.slots, measured.rows) { return none }
+  measured
+}
+
+fn has_lone_spill(slots: [Slot], rows: Size) -> Bool {
+  proved require every slot in slots { slot.row < rows }
+  claim result or rules.slot_spills_share_rows(slots)
+
+  var counts = List.filled(rows, 0)
+  for done, slot in slots {
+    invariant every count in counts { 0 <= count <= done }
+    invariant every row, count in counts {
+      count == 0 or any i in 0..done { slots[i].row == row }
+    }
+
+    invariant every at in 0..done {
+      counts[slots[at].row] <= 1 or any i in 0..done { i != at and slots[i].row == slots[at].row }
+    }
+
+    counts[slot.row] += 1
+  }
+
+  slots.any(slot => slot.span > 1 and counts[slot.row] < 2)
 }
