@@ -47,3 +47,23 @@ test "reading down, one neighbor is enough for a spill" {
   expect rows(layout) == ["[0 4 7 10] [1 5 8 11] [2 12] [3 6 9 13]"]
   expect layout.cells[2].span == 3
 }
+
+test "a long title widens its column, and doesn't spill over another section's entry" {
+  items = listing("T4 4 4 T10 4 T4 4 4")
+  layout = arrange(items, Options { ..spilling, width: 20 })
+  expect layout == arrange(items, Options { width: 20 })
+  expect rows(layout) == ["[0 5] [1 6] [2 7] [3] [4]"]
+  expect layout.cells.map(cell => cell.offset) == [0, 0, 0, 0, 0, 12, 12, 12]
+}
+
+test "a title can still be bulky" {
+  layout = arrange(listing("T4 4 T14 4 T4 4 4"), Options { ..spilling, width: 16 })
+  expect rows(layout) == ["[0] [1] [2] [3 4 6] [5]"]
+  expect layout.cells[2].span == 1 and layout.cells.count(cell => cell.band == 1) == 1
+  expect layout.cells[2].band == 1
+}
+
+test "a title doesn't spill even where it would have a neighbor in its row" {
+  items = listing("2 T10") + List.filled(12, entry(2))
+  expect arrange(items, spilling).cells[1].span == 1
+}
