@@ -126,6 +126,9 @@ pub fn arrange(items: [Item], options: Options) -> Layout fails ScreenTooShort {
 
   claim if succeeds { rules.only_rare_and_long_spill(result.cells, items, options) }
   claim if succeeds and options.direction is :down { rules.spills_share_rows(result.cells) }
+  claim if succeeds {
+    every index, cell in result.cells { cell.span == 1 or not items[index].is_title }
+  }
 
   // Bands and screens end only where they have to. With spilling on, either all of the bulky items
   // have their own rows or none does.

@@ -75,8 +75,8 @@ fn check_sections(items: [Item], layout: Layout) {
   }
 }
 
-// Only a rare, very long item spills, and only across columns that have items of their own. Reading
-// down, it has a neighbor in its row.
+// Only a rare, very long entry spills, and only across columns that have items of their own.
+// Reading down, it has a neighbor in its row.
 fn check_spills(items: [Item], options: Options, layout: Layout) {
   var widths = List<Size>()
   for index, item in items {
@@ -87,7 +87,7 @@ fn check_spills(items: [Item], options: Options, layout: Layout) {
   for index, cell in layout.cells {
     if cell.span == 1 { continue }
     width = items[index].width
-    expect not is_alone(items, index, options)
+    expect not items[index].is_title and not is_alone(items, index, options)
     expect width > 2 * widths[(widths.size - 1) / 2]
     expect widths.count(other => other >= width) <= widths.size.ceil_div(10)
     expect options.direction is :across or layout.screens[cell.screen].rows[cell.row].size >= 2
