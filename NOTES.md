@@ -21,6 +21,7 @@ These hold in all three settings for sections, and with any indent. A repeated t
 13. With an indent of 0, or with flowing sections, every layout is as it was before there was an indent.
 14. In blocks, titles and their repeats always start at the left edge.
 15. Reading down, an item that spills is never alone in its row.
+16. A title never spills.
 
 ## Other rules
 - An arrangement is a grid whose columns (down) or rows (across) are filled in turn. No column is left short to save a row.
@@ -29,7 +30,7 @@ These hold in all three settings for sections, and with any indent. A repeated t
 - A title goes in the row right above its first entry, so a height of 1 refuses the pair, in every setting for sections.
 - Rare and very long means over twice the median width, and among the widest tenth (rounded up).
 - A title that's followed by another title, or by nothing, heads an empty section, and may end a column or a screen. Sections don't nest.
-- When sections flow and reading runs down, a title whose first entry has a row to itself has one too. Only then can a title spill or be bulky, and if it gets its own row, its entry starts the band below.
+- When sections flow and reading runs down, a title whose first entry has a row to itself has one too. Any other title there counts toward the median and the widest tenth, and can be bulky. If it gets its own row, its entry starts the band below.
 - In blocks, with repeats or without, every title is a band of its own. A section starts right below the one before, if the screen has room for its title and any first entry.
 - With repeated titles, a screen repeats one just when its first item is an entry that has a section. The repeat is alone in row 0, and has no cell and no band number.
 - In blocks, every band of a section's entries starts at the indent, on any screen, and so does a bulky entry's own row. Flagged items and the entries before the first title stay at the left edge.

@@ -36,7 +36,7 @@ Each item is `entry(width)` or `title(width)`. A title goes in the row right abo
 | `gap` | `2` | The least space between neighbors in a row. |
 | `direction` | `:down` | Whether reading runs `:down` each column or `:across` each row. |
 | `height` | `none` | The most rows on a screen. Each screen in turn takes as many items as it can, in columns of its own. That may leave some of its rows unused. |
-| `spill` | `false` | Lets an item take several columns, if it's over twice the median width and among the widest tenth, and that makes the listing shorter. The widest may get their own rows instead, as below. |
+| `spill` | `false` | Lets an entry take several columns, if it's over twice the median width and among the widest tenth, and that makes the listing shorter. The widest may get their own rows instead, as below. |
 | `sections` | `:flowing` | Whether sections are `:flowing`, `:blocks`, or blocks with `:repeated_titles`, as below. |
 | `indent` | `0` | In blocks, how far a section's entries are set in from the left edge, as below. |
 
@@ -45,8 +45,8 @@ Each item is `entry(width)` or `title(width)`. A title goes in the row right abo
 ### Sections
 An entry's section is that of the nearest title before it. Entries before the first title have none.
 
-- **`:flowing`** lets sections run on through the columns when reading down.
-- **`:blocks`** gives every title a row to itself, in either direction. Its entries go below it, in columns of their own. A section starts right below the one before, if the screen has room for its title and first entry. An empty section needs just one row. Titles never spill, are never bulky, and don't count toward the median or the widest tenth.
+- **`:flowing`** lets sections run on through the columns when reading down. A title there counts toward the median and the widest tenth, and can be bulky.
+- **`:blocks`** gives every title a row to itself, in either direction. Its entries go below it, in columns of their own. A section starts right below the one before, if the screen has room for its title and first entry. An empty section needs just one row. Titles are never bulky, and don't count toward the median or the widest tenth.
 - **`:repeated_titles`** is blocks, and a screen whose first item is an entry with a section shows that section's title again, alone in row 0. The repeat takes one of the screen's rows, so the items start in row 1.
 
 Here are the same items at a width of 18 and a height of 3, with a line above each screen:
@@ -88,12 +88,14 @@ Offsets are still measured from the left edge of the whole space, so the loop ab
 - Flowing sections ignore the indent, in both directions.
 
 ### Spilling
+A title never spills, since it would stand over another section's entries. A long one widens its column, or gets its own row as below.
+
 Reading down, an item that spills always shares its row with another item, even if that costs rows. Alone, it would look like a band of its own, and a person couldn't tell whether the columns run on past it. Reading across, a spill may be alone in its row.
 
 ### Long items with a row to themselves
 An item spills to the right, so one that comes late has little to spill across. With spilling on, in either direction, one more layout is therefore considered.
 
-An item is *bulky* if it may spill, and is also wider than half of the whole space, whatever the indent. Exactly half isn't enough. In this layout, every bulky item has a row to itself, as does a title whose first entry it is. It isn't flagged, and its cell has column 0, span 1 and the item's own width, at offset 0 or at its section's indent. The other items go around those rows as they do around an item that's too wide, and the long ones among them still spill if that saves a row and adds no screen.
+An item is *bulky* if it's over twice the median width and among the widest tenth, and is also wider than half of the whole space, whatever the indent. Exactly half isn't enough. In this layout, every bulky item has a row to itself, as does a title whose first entry it is. It isn't flagged, and its cell has column 0, span 1 and the item's own width, at offset 0 or at its section's indent. The other items go around those rows as they do around an item that's too wide, and the long entries among them still spill if that saves a row and adds no screen.
 
 This layout is used only if it's *shorter*: it has no more rows, no more screens, and fewer of one or the other. So 99 names of width 6 and then one of 70 take 11 rows at a width of 80, and not 50. The rule doesn't always find the shortest layout. Reading down, a late item of half the width or less still gains little: if that last name's width is 40, they take 17 rows.
 

@@ -44,9 +44,9 @@ pub data Options {
   direction: Direction = :down,
   // The most rows on a screen. With none, everything goes on one screen.
   height: Height? = none,
-  // Lets a rare, very long item take several columns, if that makes the listing shorter. Such an
+  // Lets a rare, very long entry take several columns, if that makes the listing shorter. Such an
   // item is over twice the median width, and among the widest tenth. Those that are also over half
-  // of `width` each get a row to themselves instead, if that's shorter still.
+  // of `width`, even titles, each get a row to themselves instead, if that's shorter still.
   spill: Bool = false,
   sections: Sections = :flowing,
   // In blocks, how far a section's entries are set in from the left edge. One that's too wide for

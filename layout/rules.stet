@@ -737,9 +737,11 @@ pub spec fn spills_share_rows(cells: [Cell]) -> Bool {
   }
 }
 
-// An item that's no wider than `limit` takes one column.
+// A title takes one column, and so does an entry that's no wider than `limit`.
 pub spec fn slots_spill_over(limit: Int, slots: [Slot], items: [Item]) -> Bool {
-  slots.size <= items.size and every i, slot in slots { slot.span == 1 or items[i].width > limit }
+  slots.size <= items.size and every i, slot in slots {
+    slot.span == 1 or (items[i].width > limit and not items[i].is_title)
+  }
 }
 
 pub spec fn cells_spill_over(limit: Int, cells: [Cell], items: [Item], options: Options) -> Bool {
@@ -747,6 +749,7 @@ pub spec fn cells_spill_over(limit: Int, cells: [Cell], items: [Item], options: 
     cell.span == 1
       or (cell.span > 1
         and items[i].width > limit
+        and not items[i].is_title
         and not stands_alone(items, i, options.width, options))
   }
 }

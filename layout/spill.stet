@@ -9,7 +9,7 @@ import ./lemmas
 import ./rules { are_placed, heads_entry, is_band, is_rare_and_long, slots_spill_over }
 import ./titles
 
-// The usual widths of a listing's items. One that's wider than `widest` may spill.
+// The usual widths of a listing's items. An entry that's wider than `widest` may spill.
 pub data Usual { median: Size, widest: Size }
 
 // An item is unusual if it's over twice the median width, and among the widest tenth. Returns none
@@ -36,6 +36,9 @@ pub fn find_usual(take widths: List<Size>) -> Usual? {
   if count == widths.size { none } else { Usual { median, widest: widths[count - 1] } }
 }
 
+// A title never spills, since it would stand over the entries of other sections.
+fn may_spill(item: Item, usual: Usual) -> Bool { item.width > usual.widest and not item.is_title }
+
 // Returns a grid that holds more of the run than `plain` does, or all of it in fewer rows. If it
 // finds none, it returns `plain`.
 pub fn improve(
@@ -52,7 +55,7 @@ pub fn improve(
 
   rows = if plain.slots.size == run.size { plain.rows - 1 } else { max_rows }
   items = run[..most_items(run, rows, options)]
-  if items.size < plain.slots.size or items.all(item => item.width <= usual.widest) { return plain }
+  if items.size < plain.slots.size or not items.any(item => may_spill(item, usual)) { return plain }
 
   // Some item here has a width, so the rows that hold it aren't empty.
   prove rows >= 1 and options.width >= 1 and items.size >= 1
@@ -134,13 +137,13 @@ fn spans_for(items: [Item], usual: Usual, column_width: Size, options: Options) 
   proved require items.size >= 1 and options.width >= 1
   proved require every item in items { item.width <= options.width }
   claim result.size == items.size
-  claim every i, span in result { span == 1 or items[i].width > usual.widest }
+  claim every i, span in result { span == 1 or may_spill(items[i], usual) }
 
   // There can't be more columns than items, so a narrower guess would only make empty ones.
   pitch = max(column_width + options.gap, (options.width + options.gap).ceil_div(items.size))
   prove pitch >= 1 and pitch * items.size >= options.width + options.gap
   items.map(item => {
-    if item.width > usual.widest { Span((item.width + options.gap).ceil_div(pitch)) } else { 1 }
+    if may_spill(item, usual) { Span((item.width + options.gap).ceil_div(pitch)) } else { 1 }
   })
 }
 
