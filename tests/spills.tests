@@ -67,3 +67,28 @@ test "a title doesn't spill even where it would have a neighbor in its row" {
   items = listing("2 T10") + List.filled(12, entry(2))
   expect arrange(items, spilling).cells[1].span == 1
 }
+
+test "a spill is kept if it saves a screen and no row" {
+  layout = arrange(listing("2 2 2 2 10 2"), Options { ..spilling, direction: :across, height: 2 })
+  expect rows(layout) == ["[0 1 2 3] [4 5]"]
+  expect layout.cells[4].span == 3 and layout.cells[5].offset == 12
+}
+
+// The 8 is bulky. If the 7 didn't spill, it would have a screen to itself.
+test "a spill below a bulky item's own row is kept if it saves a screen and no row" {
+  options = Options { ..spilling, direction: :across, height: 6 }
+  layout = arrange(listing("6 2 8 2 2 2 2 5 2 2 2 7"), options)
+  expect rows(layout) == ["[0 1] [2] [3 4 5] [6 7 8] [9 10] [11]"]
+  expect layout.cells[2].span == 1 and layout.cells[11].span == 2
+}
+
+// The 19 is bulky. Spills alone take 12 rows on two screens, and its own row alone takes 10 on
+// three, so neither is shorter than the other.
+test "spills and a bulky item's own row are kept if they're only shorter together" {
+  items = listing("2 2 2 10 2 2 2 2 9 2 2 2 2 2 2 2 2 9 19 2 2 9 2 2 2 2 2")
+  expect rows(arrange(items, Options { width: 20, direction: :across, height: 6, spill: true }))
+    == [
+      "[0 1 2] [3 4] [5 6 7] [8 9 10] [11 12 13] [14 15 16]",
+      "[17] [18] [19 20 21] [22 23 24] [25 26]",
+    ]
+}
