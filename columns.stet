@@ -180,6 +180,16 @@ pub fn arrange(items: [Item], options: Options) -> Layout fails ScreenTooShort {
     }
   }
 
+  // Nor would it be shorter to keep the spills that were found, with those rows or without.
+  claim if succeeds
+      and options.spill
+      and spill.find_usual(widths_in_columns(items, options)) is some(usual) {
+    not rules.is_shorter(fill_sheet(items, usual, options.width, options).cells, result.cells)
+      and if bulky_limit(items, usual, options) is some(max_shared) {
+        not rules.is_shorter(fill_sheet(items, usual, max_shared, options).cells, result.cells)
+      }
+  }
+
   // `spilling_never_lengthens` follows from these.
   claim if succeeds { result.screens == screens_of(result.cells, items) }
   claim if succeeds {

@@ -25,11 +25,9 @@ fn is_shorter(cells: [Cell], other: [Cell]) -> Bool {
   a.rows <= b.rows and a.screens <= b.screens and a != b
 }
 
-fn with_spills(items: [Item], usual: Usual?, options: Options) -> List<Cell> {
-  plain = model(items, options)
-  spilled = flow.fill_sheet(items, usual, options.width, options).cells
-  saves_a_row = is_shorter(spilled, plain) and length_of(spilled).rows < length_of(plain).rows
-  if saves_a_row { spilled } else { plain }
+// The layout in which nothing spills, and the one in which the long entries do.
+fn without_and_with_spills(items: [Item], usual: Usual?, options: Options) -> List<List<Cell>> {
+  [model(items, options), flow.fill_sheet(items, usual, options.width, options).cells]
 }
 
 // Returns whether the bulky items got their own rows.
@@ -45,24 +43,31 @@ fn compare(items: [Item], options: Options) -> Bool {
   })
 
   usual = spill.find_usual(widths)
-  together = with_spills(items, usual, options)
+  together = without_and_with_spills(items, usual, options)
 
   var widened = copy items
   for index in bulky { widened[index].width = options.width + 1 }
-  var apart = with_spills(widened, usual, options)
-  for index in bulky {
-    apart[index] = Cell {
-      ..apart[index],
-      offset: band_offset(items, index, options),
-      width: items[index].width,
-      is_too_wide: false,
+  var apart = without_and_with_spills(widened, usual, options)
+  for edit layout in apart {
+    for index in bulky {
+      layout[index] = Cell {
+        ..layout[index],
+        offset: band_offset(items, index, options),
+        width: items[index].width,
+        is_too_wide: false,
+      }
     }
   }
 
   cells = arrange(items, options).cells
-  expect not is_shorter(model(widened, options), cells)
-  expect cells == if is_shorter(apart, together) { apart } else { together }
-  cells != together
+  var chosen = together[0]
+  for layout in together + apart {
+    expect not is_shorter(layout, cells)
+    if is_shorter(layout, chosen) { chosen = layout }
+  }
+
+  expect cells == chosen
+  not together.has(cells)
 }
 
 // Short items, with a few of about half the width, and a few of any width up to too wide.
