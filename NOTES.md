@@ -40,5 +40,5 @@ These hold in all three settings for sections, and with any indent. A repeated t
 - Spare width is left at the right. Columns aren't stretched.
 - No items make no screens.
 - The median and the widest tenth are taken over the whole listing, without the items that have a row to themselves even with spilling off. In blocks, that leaves out every title, and any entry that's too wide for the whole indent. They aren't taken again once the bulky items have their rows. Of two middle widths, the median is the smaller. Items of one width are among the widest tenth only if all of them are.
-- Spills are kept or dropped for the listing as a whole, by whether they save a row and add no screen.
+- Spills are kept or dropped for the listing as a whole. They're kept whenever that's shorter than the listing that I'd otherwise get, also around the bulky items' own rows.
 - An item never spills across a column that would have no item of its own.

@@ -88,16 +88,18 @@ Offsets are still measured from the left edge of the whole space, so the loop ab
 - Flowing sections ignore the indent, in both directions.
 
 ### Spilling
+Spills are kept whenever they make the whole listing *shorter*: it has no more rows, no more screens, and fewer of one or the other.
+
 A title never spills, since it would stand over another section's entries. A long one widens its column, or gets its own row as below.
 
 Reading down, an item that spills always shares its row with another item, even if that costs rows. Alone, it would look like a band of its own, and a person couldn't tell whether the columns run on past it. Reading across, a spill may be alone in its row.
 
 ### Long items with a row to themselves
-An item spills to the right, so one that comes late has little to spill across. With spilling on, in either direction, one more layout is therefore considered.
+An item spills to the right, so one that comes late has little to spill across. With spilling on, in either direction, another layout is therefore considered.
 
-An item is *bulky* if it's over twice the median width and among the widest tenth, and is also wider than half of the whole space, whatever the indent. Exactly half isn't enough. In this layout, every bulky item has a row to itself, as does a title whose first entry it is. It isn't flagged, and its cell has column 0, span 1 and the item's own width, at offset 0 or at its section's indent. The other items go around those rows as they do around an item that's too wide, and the long entries among them still spill if that saves a row and adds no screen.
+An item is *bulky* if it's over twice the median width and among the widest tenth, and is also wider than half of the whole space, whatever the indent. Exactly half isn't enough. In this layout, every bulky item has a row to itself, as does a title whose first entry it is. It isn't flagged, and its cell has column 0, span 1 and the item's own width, at offset 0 or at its section's indent. The other items go around those rows as they do around an item that's too wide.
 
-This layout is used only if it's *shorter*: it has no more rows, no more screens, and fewer of one or the other. So 99 names of width 6 and then one of 70 take 11 rows at a width of 80, and not 50. The rule doesn't always find the shortest layout. Reading down, a late item of half the width or less still gains little: if that last name's width is 40, they take 17 rows.
+This layout is tried with nothing spilling, and then with the other long entries spilling. Each is used only if it's shorter than the best so far. So 99 names of width 6 and then one of 70 take 11 rows at a width of 80, and not 50. The rule doesn't always find the shortest layout. Reading down, a late item of half the width or less still gains little: if that last name's width is 40, they take 17 rows.
 
 ## What you get
 `layout.screens` lists the items in each row of each screen, from left to right, and any title that the screen repeats. `layout.cells` has a cell for each item, in your order:
@@ -139,9 +141,11 @@ With spilling off:
 - Every span is 1, and each column is exactly as wide as its widest item. Columns are exactly the gap apart.
 
 With spilling on, where a repeat counts as a row:
-- The layout is either the same as with spilling off, or shorter. If it's shorter, it has fewer rows, except that giving the bulky items their own rows may save just a screen.
+- The layout is either the same as with spilling off, or shorter.
+- Keeping the spills that the search found wouldn't be shorter, with the bulky items' own rows or without. Finding them is only tested.
 - Either all of the bulky items get their own rows, or no screen is cut into bands for any of them. If they do, so does a title whose first entry is bulky. Each such cell is a band of its own, with column 0, span 1 and its own width, at offset 0 or at its section's indent.
 - Giving the bulky items their own rows and spilling nothing wouldn't be shorter. That layout comes from the same code as with spilling off, and its bands are proved to be the best in the same way.
+- A title never spills. Reading down, an item that spills has another item in its row.
 - An item that spills is over twice the median width, and among the widest tenth. Items that have a row to themselves even with spilling off aren't counted, which in blocks includes every title, and any entry that's too wide for the whole indent.
 
 The fewest rows are proved only with spilling off, and only band by band. Ending a screen early would often save a row on a later one, and now and then a screen, but no screen ends early for that.
@@ -152,7 +156,7 @@ The package says `must not panic`, so a program that uses it proves much of this
 - With spilling off, which of the grids with the fewest rows is used, and that its columns or rows are filled in turn. Every cell is compared with a slow model that tries all the grids, in each setting for sections, with an indent and without.
 - That flowing sections give the very same layout with any indent as with none.
 - That bands are numbered from 0 with none skipped, so that a repeat takes no number.
-- That the layout with the bulky items' own rows is used exactly when it's shorter than the one in which they spill, and that the other long items still spill in it. tests/choice.tests compares every cell with a model of that choice.
+- Which layout is used where neither of two is shorter than the other: it's the one that was tried first. tests/choice.tests compares every cell with a model of that choice.
 - That spilling finds a shorter layout at all. It's a heuristic, so it may miss one.
 - That an item never spills across a column that has no item of its own.
 - With spilling on, that columns and gaps are only as wide as they need to be.

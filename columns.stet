@@ -184,9 +184,9 @@ pub fn arrange(items: [Item], options: Options) -> Layout fails ScreenTooShort {
   claim if succeeds
       and options.spill
       and spill.find_usual(widths_in_columns(items, options)) is some(usual) {
-    not rules.is_shorter(fill_sheet(items, usual, options.width, options).cells, result.cells)
+    not rules.is_shorter(spilled_sheet(items, usual, options.width, options).cells, result.cells)
       and if bulky_limit(items, usual, options) is some(max_shared) {
-        not rules.is_shorter(fill_sheet(items, usual, max_shared, options).cells, result.cells)
+        not rules.is_shorter(spilled_sheet(items, usual, max_shared, options).cells, result.cells)
       }
   }
 
@@ -199,11 +199,7 @@ pub fn arrange(items: [Item], options: Options) -> Layout fails ScreenTooShort {
   claim if succeeds { result.screens.size == rules.screens_taken(result.cells) }
   claim if succeeds { plain_sheet(items, options.width, options) returns _ }
   claim if succeeds and plain_sheet(items, options.width, options) returns plain {
-    result.cells == plain.cells
-      or (options.spill and rules.saves_a_row(result.cells, plain.cells))
-      or (options.spill
-        and rules.is_shorter(result.cells, plain.cells)
-        and rules.are_bulky_apart(result.cells, items, options))
+    result.cells == plain.cells or (options.spill and rules.is_shorter(result.cells, plain.cells))
   }
 
   if options.height == 1 {
@@ -220,15 +216,7 @@ pub fn arrange(items: [Item], options: Options) -> Layout fails ScreenTooShort {
   }
 
   if options.spill and spill.find_usual(widths_in_columns(items, options)) is some(usual) {
-    try_spilling(edit sheet, items, usual)
-
-    // Late in a listing, a long item has little to spill across, so its own row may do better.
-    if bulky_limit(items, usual, options) is some(max_shared) {
-      var apart = plain_sheet(items, max_shared, options)
-      try_spilling(edit apart, items, usual)
-      proof lemmas.bulky_apart(apart.cells, items, max_shared, options)
-      if apart.is_shorter_than(sheet) { sheet = apart }
-    }
+    try_spilling(edit sheet, items, usual, options)
   }
 
   // Without these, the proof needs a long search.
@@ -325,6 +313,43 @@ pub proof fn one_row_if_all_fit(items: [Item], options: Options) {
   }
 }
 
+// Replaces the listing without spills by each of the others in turn, if that's shorter.
+//
+// A screen that gains from a spill changes what the next one starts with, which could cost more
+// than it saved. So the listings are compared as wholes.
+fn try_spilling(edit sheet: Sheet, items: [Item], usual: Usual, options: Options) {
+  spec widths = rules.shared_widths(items, items.size, options)
+  proved require every width in widths {
+    rules.is_rare_and_long(width, widths) == (width > usual.widest)
+  }
+
+  proved require options.height != 1
+    or every index in 0..items.size { not heads_entry(items, index) }
+  proved require sheet.is_finished(items) and sheet.options == Options { ..options, spill: false }
+  claim sheet.is_finished(items) and sheet.options == old sheet.options
+  claim sheet == old sheet or rules.is_shorter(sheet.cells, old sheet.cells)
+  claim sheet == old sheet or rules.cells_spill_over(usual.widest, sheet.cells, items, options)
+  claim sheet == old sheet
+    or sheet.max_shared == options.width
+    or rules.are_bulky_apart(sheet.cells, items, options)
+  claim not rules.is_shorter(spilled_sheet(items, usual, options.width, options).cells, sheet.cells)
+  claim if bulky_limit(items, usual, options) is some(max_shared) {
+    not rules.is_shorter(plain_sheet(items, max_shared, options).cells, sheet.cells)
+      and not rules.is_shorter(spilled_sheet(items, usual, max_shared, options).cells, sheet.cells)
+  }
+
+  sheet.keep_shorter(spilled_sheet(items, usual, options.width, options))
+
+  // Late in a listing, a long item has little to spill across, so its own row may do better.
+  if bulky_limit(items, usual, options) is some(max_shared) {
+    sheet.keep_shorter(plain_sheet(items, max_shared, options))
+    sheet.keep_shorter(spilled_sheet(items, usual, max_shared, options))
+    proof if sheet.max_shared == max_shared {
+      lemmas.bulky_apart(sheet.cells, items, max_shared, options)
+    }
+  }
+}
+
 // The listing in which nothing spills. If `max_shared` is the whole width, it's the one that the
 // caller would get with spilling off.
 fn plain_sheet(items: [Item], max_shared: Size, options: Options) -> Sheet {
@@ -335,17 +360,13 @@ fn plain_sheet(items: [Item], max_shared: Size, options: Options) -> Sheet {
   fill_sheet(items, none, max_shared, Options { ..options, spill: false })
 }
 
-// Lets the unusual items that share rows spill, if that saves a row and adds no screen.
-//
-// A screen that gains from a spill changes what the next one starts with, which could cost more
-// than it saved. So the listings are compared as wholes.
-fn try_spilling(edit sheet: Sheet, items: [Item], usual: Usual) {
-  proved require sheet.max_shared <= sheet.options.width
-  proved require sheet.options.height != 1
+// The listing in which the unusual entries that share rows spill, in each band that gains from it.
+fn spilled_sheet(items: [Item], usual: Usual, max_shared: Size, options: Options) -> Sheet {
+  proved require max_shared <= options.width
+  proved require options.height != 1
     or every index in 0..items.size { not heads_entry(items, index) }
 
-  spilled = fill_sheet(items, usual, sheet.max_shared, sheet.options)
-  if spilled.saves_a_row_over(sheet) { sheet = spilled }
+  fill_sheet(items, usual, max_shared, Options { ..options, spill: false })
 }
 
 // In either direction, the items of a row come in the order of their offsets.

@@ -19,8 +19,7 @@ pub fn fill_sheet(items: [Item], usual: Usual?, max_shared: Size, options: Optio
   proved require options.height != 1
     or every index in 0..items.size { not heads_entry(items, index) }
   claim result.options == options and result.max_shared == max_shared
-  claim result.cells.size == items.size and result.holds(items)
-  claim items.size == 0 or not result.is_at_new_screen()
+  claim result.is_finished(items)
   claim if usual is none { wastes_no_width(result.cells, items, options) }
   claim if usual is none { are_bands_best(result.cells, items, max_shared, options) }
   claim if usual is some(widths) {
@@ -31,6 +30,7 @@ pub fn fill_sheet(items: [Item], usual: Usual?, max_shared: Size, options: Optio
   var sheet = Sheet.new(max_shared, options), start = 0
   while start < items.size {
     invariant sheet.options == options and sheet.cells.size == start and sheet.holds(items)
+    invariant start == 0 or not sheet.is_at_new_screen()
 
     indent = titles.indent_at(items, start, first_block, options)
     if is_lone(items, start, first_block, max_shared, options) {

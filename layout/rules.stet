@@ -647,10 +647,6 @@ pub spec fn screens_taken(cells: [Cell]) -> Int {
   last.screen + 1
 }
 
-pub spec fn saves_a_row(cells: [Cell], other: [Cell]) -> Bool {
-  rows_taken(cells) < rows_taken(other) and screens_taken(cells) <= screens_taken(other)
-}
-
 // No more rows, no more screens, and fewer of one or the other.
 pub spec fn is_shorter(cells: [Cell], other: [Cell]) -> Bool {
   rows_taken(cells) <= rows_taken(other)

@@ -90,12 +90,21 @@ spec fn Sheet.is_past(self, cell: Cell) -> Bool {
 
 pub fn Sheet.new(max_shared: Size, options: Options) -> Sheet { Sheet { options, max_shared } }
 
-pub fn Sheet.saves_a_row_over(self, other: Sheet) -> Bool {
-  @total_rows < other.total_rows and @screen <= other.screen
+// Becomes the other sheet if that has no more rows, no more screens, and fewer of one or the other.
+pub fn Sheet.keep_shorter(edit self, take other: Sheet) {
+  proved require @is_counted() and other.is_counted() and @cells.size == other.cells.size
+  claim self == if rules.is_shorter((old other).cells, old @cells) { old other } else { old self }
+
+  if other.total_rows > @total_rows or other.screen > @screen { return }
+  if other.total_rows < @total_rows or other.screen < @screen { self = other }
 }
 
-pub fn Sheet.is_shorter_than(self, other: Sheet) -> Bool {
-  @saves_a_row_over(other) or (@total_rows == other.total_rows and @screen < other.screen)
+pub spec fn Sheet.is_counted(self) -> Bool {
+  @total_rows == rules.rows_taken(@cells) and @screen + 1 == max(rules.screens_taken(@cells), 1)
+}
+
+pub spec fn Sheet.is_finished(self, items: [Item]) -> Bool {
+  @cells.size == items.size and @holds(items) and @is_counted()
 }
 
 // Returns none if the height isn't limited.
