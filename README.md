@@ -92,7 +92,7 @@ Spills are kept whenever they make the whole listing *shorter*: it has no more r
 
 A title never spills, since it would stand over another section's entries. A long one widens its column, or gets its own row as below.
 
-Reading down, an item that spills always shares its row with another item, even if that costs rows. Alone, it would look like a band of its own, and a person couldn't tell whether the columns run on past it. Reading across, a spill may be alone in its row.
+Reading down, an item that spills always shares its row with another item, even if that costs rows. Alone, it would look like a band of its own, and a person couldn't tell whether the columns run on past it. So it may take fewer, wider columns to leave room for a neighbor. Reading across, a spill may be alone in its row.
 
 ### Long items with a row to themselves
 An item spills to the right, so one that comes late has little to spill across. With spilling on, in either direction, another layout is therefore considered.

@@ -6,7 +6,7 @@ import ./across
 import ./down
 import ./grid { Grid, Slot, Span }
 import ./lemmas
-import ./rules { are_placed, heads_entry, is_band, is_rare_and_long, slots_spill_over }
+import ./rules { are_placed, heads_entry, is_band, is_measured, is_rare_and_long, slots_spill_over }
 import ./titles
 
 // The usual widths of a listing's items. An entry that's wider than `widest` may spill.
@@ -79,7 +79,7 @@ pub fn improve(
         invariant slots_spill_over(usual.widest, best.slots, run)
         invariant is_band(best, run, max_rows, options) and best.slots.size >= plain_size
 
-        offer(edit best, run, down.slots(run, spans, size), options)
+        if better_grid_down(best, run, spans, size, options) is some(found) { best = found }
         if best.slots.size == run.size and best.rows <= size { break }
       }
       :across => {
@@ -89,7 +89,8 @@ pub fn improve(
           invariant slots_spill_over(usual.widest, best.slots, run)
           invariant is_band(best, run, max_rows, options) and best.slots.size >= plain_size
 
-          offer(edit best, run, across.slots(spans, size, rows), options)
+          slots = across.slots(spans, size, rows)
+          if better_grid(best, run, slots, options) is some(found) { best = found }
         }
       }
     }
@@ -162,70 +163,38 @@ fn spread(low: Size, high: Size) -> List<Size> {
   sizes
 }
 
-// Replaces `best` if these slots, or as many of them as fit, do better.
-fn offer(edit best: Grid, run: [Item], slots: [Slot], options: Options) {
-  claim best.slots.size >= old best.slots.size
-  proved require slots.size <= run.size and every i, slot in slots { slot.row <= i }
-  claim best == old best
-    or (best.slots.size <= slots.size
-      and every i, slot in best.slots { slot.span <= slots[i].span })
-
-  claim every max_rows: Size {
-    if is_band(old best, run, max_rows, options)
-        and are_placed(slots, run, max_rows, options.direction) {
-      is_band(best, run, max_rows, options)
-    }
+// Reading down, a spill that's alone in its row would look like a band of its own, below which the
+// columns start again. So a grid that has one is dealt again with shorter spans, or else refused.
+fn better_grid_down(best: Grid, run: [Item], spans: [Span], rows: Size, options: Options) -> Grid? {
+  proved require spans.size <= run.size and options.direction is :down
+  claim if result is some(found) {
+    is_band(found, run, rows, options)
+      and best.slots.size <= found.slots.size <= spans.size
+      and every i, slot in found.slots { slot.span <= spans[i] }
   }
 
-  if best.slots.size == run.size {
-    if slots.size < run.size or slots.any(slot => slot.row + 1 >= best.rows) { return }
-    if legible_grid(run, slots, options) is some(found) { best = found }
-    return
-  }
+  first = try better_grid(best, run, down.slots(run, spans, rows), options)
+  if not has_lone_spill(first.slots, first.rows) { return first }
 
-  // Most tries can't take even one more item, so that's tested before bisecting.
-  var low = best.slots.size + titles.rows_needed(run, best.slots.size), high = slots.size
-  if low > high or grid.measure(run, slots[..low], options) is none { return }
-  while low < high {
-    middle = (low + high + 1) / 2
-    if grid.measure(run, slots[..middle], options) is none {
-      high = middle - 1
-    } else {
-      low = middle
-    }
-  }
-
-  if legible_grid(run, slots[..titles.break_before(run, low)], options) is some(found) {
-    best = found
-  }
+  shorter = leave_neighbors(spans, first.slots)
+  second = try better_grid(best, run, down.slots(run, shorter, rows), options)
+  if has_lone_spill(second.slots, second.rows) { none } else { second }
 }
 
-// Refuses a grid that a reader couldn't follow. A column that has no item of its own would have no
-// width, and so look like the next. Reading down, a spill that's alone in its row would look like a
-// band of its own, below which the columns start again.
-fn legible_grid(run: [Item], slots: [Slot], options: Options) -> Grid? {
-  proved require slots.size <= run.size and every i, slot in slots { slot.row <= i }
-  claim if result is some(found) {
-    found.slots.size == slots.size and every i, slot in found.slots { slot.span <= slots[i].span }
+// Cuts each span in the first column short of the last column that reaches its row.
+fn leave_neighbors(spans: [Span], slots: [Slot]) -> List<Span> {
+  proved require slots.size <= spans.size
+  claim result.size == spans.size and every i, span in result { span <= spans[i] }
+
+  var shorter = copy spans
+  last = slots.last() else return shorter
+  for index, slot in slots {
+    if slot.column > 0 { break }
+    last_column = if slot.row <= last.row { last.column } else { last.column - 1 }
+    shorter[index] = min(spans[index], max(last_column, 1))
   }
 
-  claim every max_rows: Size {
-    if result is some(found)
-        and are_placed(slots, run, max_rows, options.direction)
-        and not heads_entry(run, slots.size - 1) {
-      is_band(found, run, max_rows, options)
-    }
-  }
-
-  measured = try grid.measure(run, slots, options)
-  var has_own_item = List.filled(measured.edges.size - 1, false)
-  for slot in measured.slots {
-    if slot.span == 1 { has_own_item[slot.column] = true }
-  }
-
-  if has_own_item.has(false) { return none }
-  if options.direction is :down and has_lone_spill(measured.slots, measured.rows) { return none }
-  measured
+  shorter
 }
 
 fn has_lone_spill(slots: [Slot], rows: Size) -> Bool {
@@ -247,4 +216,69 @@ fn has_lone_spill(slots: [Slot], rows: Size) -> Bool {
   }
 
   slots.any(slot => slot.span > 1 and counts[slot.row] < 2)
+}
+
+// Returns a grid of these slots, or of as many of them as fit, if that does better than `best`.
+fn better_grid(best: Grid, run: [Item], slots: [Slot], options: Options) -> Grid? {
+  proved require slots.size <= run.size and every i, slot in slots { slot.row <= i }
+  claim if result is some(found) {
+    best.slots.size <= found.slots.size <= slots.size
+      and is_measured(found, run, options)
+      and every i, slot in found.slots { slot.span <= slots[i].span }
+  }
+
+  claim every max_rows: Size {
+    if result is some(found)
+        and are_placed(slots, run, max_rows, options.direction)
+        and (options.direction is :across or rules.slot_spills_share_rows(found.slots)) {
+      is_band(found, run, max_rows, options)
+    }
+  }
+
+  if best.slots.size == run.size {
+    if slots.size < run.size or slots.any(slot => slot.row + 1 >= best.rows) { return none }
+    return legible_grid(run, slots, options)
+  }
+
+  // Most tries can't take even one more item, so that's tested before bisecting.
+  var low = best.slots.size + titles.rows_needed(run, best.slots.size), high = slots.size
+  if low > high or grid.measure(run, slots[..low], options) is none { return none }
+  while low < high {
+    middle = (low + high + 1) / 2
+    if grid.measure(run, slots[..middle], options) is none {
+      high = middle - 1
+    } else {
+      low = middle
+    }
+  }
+
+  legible_grid(run, slots[..titles.break_before(run, low)], options)
+}
+
+// Refuses a grid in which some column has no item of its own. That column would have no width, so a
+// reader couldn't tell it from the next.
+fn legible_grid(run: [Item], slots: [Slot], options: Options) -> Grid? {
+  proved require slots.size <= run.size and every i, slot in slots { slot.row <= i }
+  claim if result is some(found) {
+    is_measured(found, run, options)
+      and found.slots.size == slots.size
+      and every i, slot in found.slots { slot.span <= slots[i].span }
+  }
+
+  claim every max_rows: Size {
+    if result is some(found)
+        and are_placed(slots, run, max_rows, options.direction)
+        and not heads_entry(run, slots.size - 1)
+        and (options.direction is :across or rules.slot_spills_share_rows(found.slots)) {
+      is_band(found, run, max_rows, options)
+    }
+  }
+
+  measured = try grid.measure(run, slots, options)
+  var has_own_item = List.filled(measured.edges.size - 1, false)
+  for slot in measured.slots {
+    if slot.span == 1 { has_own_item[slot.column] = true }
+  }
+
+  if has_own_item.has(false) { none } else { measured }
 }

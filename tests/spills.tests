@@ -1,6 +1,7 @@
 // Which spills are allowed, and when they're kept.
 
 import columns { Cell, Options, arrange, entry }
+import ./pictures { picture }
 import ./sections { listing, rows }
 
 const spilling = Options { width: 14, spill: true }
@@ -40,6 +41,13 @@ test "reading down, a spill isn't alone in a row of an indented block" {
 test "reading down, a spill isn't alone in the last row, even if it isn't bulky" {
   found = rows(arrange(listing("2 9 3 3 3"), Options { ..spilling, width: 18 }))
   expect found == ["[0 3] [1 4] [2]"] or found == ["[0 2 3] [1 4]"]
+}
+
+test "reading down, a spill takes fewer columns if that gives it a neighbor" {
+  expect picture("aa raspberry fig nut yam", Options { ..spilling, width: 18 }) == [
+    "aa  fig    nut",
+    "raspberry  yam",
+  ]
 }
 
 test "reading down, one neighbor is enough for a spill" {
