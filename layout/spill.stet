@@ -140,6 +140,9 @@ fn spans_for(items: [Item], usual: Usual, column_width: Size, options: Options) 
   claim result.size == items.size
   claim every i, span in result { span == 1 or may_spill(items[i], usual) }
 
+  // A try passes over every cell that's spanned, so their count mustn't grow with the unit.
+  claim result.sum() <= 33 * items.size
+
   // There can't be more columns than items, so a narrower guess would only make empty ones.
   pitch = max(column_width + options.gap, (options.width + options.gap).ceil_div(items.size))
   prove pitch >= 1 and pitch * items.size >= options.width + options.gap
