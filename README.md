@@ -112,7 +112,7 @@ This layout is tried with nothing spilling, and then with the other long entries
 | `is_too_wide` | It's wider than the whole space, and has a row to itself. Cut it to the cell's `width`, or let it overflow. |
 | `band` | Which stack of rows it's in. A new screen, or an item with a row to itself, starts a new band with new columns. Read one band to its end before the next. |
 
-A million file names take 0.1 to 0.3 s at a width of 200, and up to about 6 s with spilling, which takes up to twice as long if any item is bulky. Blocks, repeats and an indent take about as long, also as one section on screens of two rows, or as very many small sections. Reading across, or with spilling, the time can grow as the count of items times the count that fit in one row. So 80,000 items can take 10 s or more if tens of thousands fit in a row, as those of no width do with no gap.
+A million file names take 0.1 to 0.3 s at a width of 200, and up to about 6 s with spilling, which takes up to twice as long if any item is bulky. Blocks, repeats and an indent take about as long, also as one section on screens of two rows, or as very many small sections. Reading across, or with spilling, the time can grow as the count of items times the count that fit in one row. So 80,000 items can take 10 s or more if tens of thousands fit in a row, as those of no width do with no gap. The unit that you measure in hardly affects the time.
 
 ## What's proved
 The claims are on `arrange` and the five lemmas below it, in columns.stet. Their terms are defined in layout/rules.stet.
@@ -160,4 +160,4 @@ The package says `must not panic`, so a program that uses it proves much of this
 - That spilling finds a shorter layout at all. It's a heuristic, so it may miss one.
 - That an item never spills across a column that has no item of its own.
 - With spilling on, that columns and gaps are only as wide as they need to be.
-- Speed. test/orders.stet limits the time for 300,000 items with spilling off, with their widths in eight orders. test/large.stet arranges as many with spilling on too, with and without bulky items, but sets no time limit of its own. test/sections.stet limits the time for a million items in blocks, as one section on screens of two rows, and as very many small sections, with an indent and without.
+- Speed. test/orders.stet limits the time for 300,000 items with spilling off, with their widths in eight orders. test/large.stet arranges as many with spilling on too, with and without bulky items, but sets no time limit of its own. test/sections.stet limits the time for a million items in blocks, as one section on screens of two rows, and as very many small sections, with an indent and without. test/units.stet limits how much longer a listing takes in a finer unit, with spilling on.

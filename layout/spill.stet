@@ -124,14 +124,24 @@ fn most_items(run: [Item], rows: Size, options: Options) -> Size {
 fn least_rows(items: [Item], options: Options) -> Size {
   proved require options.width >= 1 and every item in items { item.width <= options.width }
 
+  Size((area_of(items, options) - 1) / (options.width + options.gap) + 1)
+}
+
+// The items' widths added up, each with a gap.
+fn area_of(items: [Item], options: Options) -> i128 {
+  proved require every item in items { item.width <= options.width }
+  claim result == items.sum(item => item.width + options.gap)
+  claim 0 <= result <= items.size * (options.width + options.gap)
+
   var area: i128 = 0
   for index, item in items {
     invariant 0 <= area <= index * (options.width + options.gap)
+    invariant area == items[..index].sum(each => each.width + options.gap)
 
     area += item.width + options.gap
   }
 
-  Size((area - 1) / (options.width + options.gap) + 1)
+  area
 }
 
 fn spans_for(items: [Item], usual: Usual, column_width: Size, options: Options) -> List<Span> {
@@ -144,11 +154,28 @@ fn spans_for(items: [Item], usual: Usual, column_width: Size, options: Options) 
   claim result.sum() <= 33 * items.size
 
   // There can't be more columns than items, so a narrower guess would only make empty ones.
-  pitch = max(column_width + options.gap, (options.width + options.gap).ceil_div(items.size))
+  by_count = (options.width + options.gap).ceil_div(items.size)
+
+  // If most items are blank and there's no gap, a guess can be as narrow as the unit allows. So
+  // none is under a 32nd of the average item.
+  area = area_of(items, options)
+  by_area = Int((area - 1) / (32 * items.size) + 1)
+  pitch = max(column_width + options.gap, max(by_count, by_area))
   prove pitch >= 1 and pitch * items.size >= options.width + options.gap
-  items.map(item => {
-    if may_spill(item, usual) { Span((item.width + options.gap).ceil_div(pitch)) } else { 1 }
-  })
+  prove area <= pitch * 32 * items.size
+
+  var spans = List<Span>()
+  for index, item in items {
+    invariant spans.size == index
+    invariant every i, span in spans { span == 1 or may_spill(items[i], usual) }
+    invariant (spans.sum() - index) * pitch <= items[..index].sum(each => each.width + options.gap)
+
+    span = if may_spill(item, usual) { Span((item.width + options.gap).ceil_div(pitch)) } else { 1 }
+    prove (span - 1) * pitch <= item.width + options.gap
+    spans.push(span)
+  }
+
+  spans
 }
 
 // Numbers from `low` to `high`, with both ends. Each try takes a pass over the items, so from 32 on
