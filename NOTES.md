@@ -1,7 +1,7 @@
 # Notes
 
 ## Open questions about the spec
-- What should become of an entry that fits the whole space, but not the width that the indent leaves? The ticket on indents doesn't say. Setting it in by the whole indent would break rule 2, and flagging it would break rule 4. So it has a row to itself, isn't flagged, and is set in as far as it can be, which ends it at the right edge. At a width of 10 and an indent of 3, an entry of 9 has offset 1.
+None.
 
 ## Rules that must always hold
 These hold in all three settings for sections, and with any indent. A repeated title counts as a row.

@@ -94,6 +94,11 @@ A title never spills, since it would stand over another section's entries. A lon
 
 Reading down, an item that spills always shares its row with another item, even if that costs rows. Alone, it would look like a band of its own, and a person couldn't tell whether the columns run on past it. So it may take fewer, wider columns to leave room for a neighbor. Reading across, a spill may be alone in its row.
 
+Spilling is a guess, so with it on:
+- A wider space or a taller screen can lengthen a listing.
+- One section's widths can change what spills in another, since the median and the widest tenth are taken over the whole listing.
+- A spill may take more columns than it needs.
+
 ### Long items with a row to themselves
 An item spills to the right, so one that comes late has little to spill across. With spilling on, in either direction, another layout is therefore considered.
 
