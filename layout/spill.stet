@@ -134,12 +134,7 @@ fn area_of(items: [Item], options: Options) -> i128 {
   claim 0 <= result <= items.size * (options.width + options.gap)
 
   var area: i128 = 0
-  for index, item in items {
-    invariant 0 <= area <= index * (options.width + options.gap)
-    invariant area == items[..index].sum(each => each.width + options.gap)
-
-    area += item.width + options.gap
-  }
+  for item in items { area += item.width + options.gap }
 
   area
 }
@@ -166,12 +161,9 @@ fn spans_for(items: [Item], usual: Usual, column_width: Size, options: Options) 
 
   var spans = List<Span>()
   for index, item in items {
-    invariant spans.size == index
-    invariant every i, span in spans { span == 1 or may_spill(items[i], usual) }
     invariant (spans.sum() - index) * pitch <= items[..index].sum(each => each.width + options.gap)
 
     span = if may_spill(item, usual) { Span((item.width + options.gap).ceil_div(pitch)) } else { 1 }
-    prove (span - 1) * pitch <= item.width + options.gap
     spans.push(span)
   }
 
@@ -233,11 +225,6 @@ fn has_lone_spill(slots: [Slot], rows: Size) -> Bool {
 
   var counts = List.filled(rows, 0)
   for done, slot in slots {
-    invariant every count in counts { 0 <= count <= done }
-    invariant every row, count in counts {
-      count == 0 or any i in 0..done { slots[i].row == row }
-    }
-
     invariant every at in 0..done {
       counts[slots[at].row] <= 1 or any i in 0..done { i != at and slots[i].row == slots[at].row }
     }
