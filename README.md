@@ -117,7 +117,7 @@ This layout is tried with nothing spilling, and then with the other long entries
 | `is_too_wide` | It's wider than the whole space, and has a row to itself. Cut it to the cell's `width`, or let it overflow. |
 | `band` | Which stack of rows it's in. A new screen, or an item with a row to itself, starts a new band with new columns. Read one band to its end before the next. |
 
-A million file names take 0.1 to 0.3 s at a width of 200, and up to about 6 s with spilling, which takes up to twice as long if any item is bulky. Blocks, repeats and an indent take about as long, also as one section on screens of two rows, or as very many small sections. Reading across, or with spilling, the time can grow as the count of items times the count that fit in one row. So 80,000 items can take 10 s or more if tens of thousands fit in a row, as those of no width do with no gap. The unit that you measure in hardly affects the time.
+A million file names take 0.1 to 0.3 s at a width of 200, and up to about 6 s with spilling, which takes up to twice as long if any item is bulky, or if screens are many thousands of rows tall. Blocks, repeats and an indent take about as long, also as one section on screens of two rows, or as very many small sections. Reading across, or with spilling, the time can grow as the count of items times the count that fit in one row. So 80,000 items can take 10 s or more if tens of thousands fit in a row, as those of no width do with no gap. The unit that you measure in hardly affects the time.
 
 ## What's proved
 The claims are on `arrange` and the five lemmas below it, in columns.stet. Their terms are defined in layout/rules.stet.
