@@ -1,5 +1,7 @@
+// Grids, screens and flowing titles, with spilling off.
+
 import columns { Options, ScreenTooShort, arrange, entry, title }
-import ./pictures { picture }
+import ./helpers { picture }
 
 test "no items take no cells and no screens" {
   layout = arrange([], Options { width: 80 })
@@ -123,72 +125,6 @@ test "the title of an empty section has nothing to stay with" {
 test "a screen of one row can't hold a title and its entry" {
   items = [entry(1), title(1), entry(1)]
   expect arrange(items, Options { width: 80, height: 1 }) fails ScreenTooShort { title: 1 }
-}
-
-test "reading down, a very long item spills, and the columns go on around it" {
-  words = "aa watermelon bb cc dd ee ff gg hh ii"
-  expect picture(words, Options { width: 14 }).size == 5
-  expect picture(words, Options { width: 14, spill: true }) == [
-    "aa  cc  ee  gg",
-    "watermelon  hh",
-    "bb  dd  ff  ii",
-  ]
-}
-
-test "reading across, a very long item spills, and its row goes on after it" {
-  words = "aa bb cc dd watermelon ee ff gg hh ii"
-  expect picture(words, Options { width: 14, direction: :across, spill: true }) == [
-    "aa  bb  cc  dd",
-    "watermelon  ee",
-    "ff  gg  hh  ii",
-  ]
-}
-
-test "a spill can save a screen" {
-  words = "aa watermelon bb cc dd ee ff gg hh ii jj kk ll mm"
-  expect picture(words, Options { width: 14, height: 2 }).count(line => line == "~") == 2
-  expect picture(words, Options { width: 14, height: 2, spill: true }) == [
-    "aa  bb  cc  dd",
-    "watermelon  ee",
-    "~",
-    "ff  hh  jj  ll",
-    "gg  ii  kk  mm",
-  ]
-}
-
-test "nothing spills unless it saves a row" {
-  expect picture("a watermelon b c", Options { width: 13, spill: true }) == [
-    "a           b",
-    "watermelon  c",
-  ]
-}
-
-test "an item spills if it's over twice the median width, and not if it's just twice" {
-  options = Options { width: 11, gap: 1, direction: :across, spill: true }
-  expect picture("aa bb cc dd lemon ee ff gg hh ii", options) == [
-    "aa bb cc dd",
-    "lemon ee ff",
-    "gg hh ii",
-  ]
-
-  expect picture("aa bb cc dd lime ee ff gg hh ii", options) == [
-    "aa bb   cc",
-    "dd lime ee",
-    "ff gg   hh",
-    "ii",
-  ]
-}
-
-test "long items don't spill if they're over a tenth of the listing" {
-  options = Options { width: 11, gap: 1, direction: :across, spill: true }
-  words = "aa bb cc dd lemon ee ff mango gg hh"
-  expect picture(words, options) == picture(words, Options { ..options, spill: false })
-  expect picture(words + " ii jj kk ll", options) == [
-    "aa bb cc dd",
-    "lemon ee ff",
-    "mango gg hh",
-    "ii jj kk ll",
-  ]
 }
 
 // "a | cherry damson | b" would take two rows.

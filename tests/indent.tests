@@ -1,17 +1,9 @@
 // A section's entries, set in under its title.
 
-import columns { Cell, Direction, Layout, Options, arrange, entry, title }
-import ./pictures { picture }
-import ./sections { listing, rows }
+import columns { Cell, Direction, Options, arrange, entry, title }
+import ./helpers { flagged, heights, listing, offsets, picture, rows, two_sections }
 
 const indented = Options { width: 10, sections: :blocks, indent: 3 }
-const two_sections = listing("T6 5 7 6 4 3 T5 6 6 8")
-
-fn offsets(layout: Layout) -> List<Size> { layout.cells.map(cell => cell.offset) }
-
-fn flagged(layout: Layout) -> List<Int> {
-  List.filled_by(layout.cells.size, index => index).filter(index => layout.cells[index].is_too_wide)
-}
 
 test "entries are arranged in the width that the indent leaves, even if that costs a row" {
   options = Options { width: 24, sections: each(:blocks, :repeated_titles) }
@@ -73,7 +65,7 @@ test "a bulky entry's own row is indented" {
   expect layout.cells[13] is Cell { column: 0, span: 1, width: 11, is_too_wide: false, .. }
 
   plain = arrange(items, options)
-  expect plain.screens.map(screen => screen.rows.size) == [8]
+  expect heights(plain) == [8]
   expect offsets(plain)[1..] == List.filled(7, Size(4)) + List.filled(6, Size(7))
 }
 

@@ -1,7 +1,7 @@
 // With spilling on, a rare, very long item that's over half the width may get a row to itself.
 
-import columns { Cell, Item, Layout, Options, arrange, entry, title }
-import ./pictures { picture }
+import columns { Item, Options, arrange, entry, title }
+import ./helpers { heights, own_row_cell, picture }
 
 const wide = Options { width: 80, spill: true }
 const narrow = Options { width: 10, spill: true }
@@ -11,16 +11,10 @@ fn names(long_at: Size, long_width: Size) -> List<Item> {
   List.filled_by(100, index => entry(if index == long_at { long_width } else { 6 }))
 }
 
-fn heights(layout: Layout) -> List<Size> { layout.screens.map(screen => screen.rows.size) }
-
-fn lone_cell(band: Size, row: Size, width: Size) -> Cell {
-  Cell { screen: 0, band, row, column: 0, span: 1, offset: 0, width, is_too_wide: false }
-}
-
 test "a long name at the end gets a row to itself" {
   layout = arrange(names(99, 70), Options { ..wide, height: each(none, 24) })
   expect heights(layout) == [11]
-  expect layout.cells[99] == lone_cell(band: 1, row: 10, width: 70)
+  expect layout.cells[99] == own_row_cell(band: 1, row: 10, width: 70)
   for index, cell in layout.cells[..99] {
     expect (cell.band, cell.row, cell.column) == (0, index % 10, index / 10)
     expect (cell.span, cell.offset, cell.width) == (1, 8 * cell.column, 6)
@@ -36,7 +30,7 @@ test "a long name in the middle cuts the listing into bands" {
   layout = arrange(names(65, 70), wide)
   expect heights(layout) == [12]
   expect layout.cells[..65].all(cell => cell.band == 0 and cell.row <= 6)
-  expect layout.cells[65] == lone_cell(band: 1, row: 7, width: 70)
+  expect layout.cells[65] == own_row_cell(band: 1, row: 7, width: 70)
   expect layout.cells[66..].all(cell => cell.band == 2 and cell.row >= 8)
 }
 
@@ -49,7 +43,7 @@ test "a long name still spills where a row to itself is no shorter" {
 test "a long name has to be over half the width, and not just half" {
   layout = arrange(names(99, 41), Options { ..wide, width: each(80, 81) })
   expect heights(layout) == [11]
-  expect layout.cells[99] == lone_cell(band: 1, row: 10, width: 41)
+  expect layout.cells[99] == own_row_cell(band: 1, row: 10, width: 41)
   expect heights(arrange(names(99, 40), wide)) == [17]
 }
 
@@ -64,8 +58,8 @@ test "a long entry's title gets a row too, which can save a screen and no row" {
   layout = arrange(items, Options { ..narrow, height: 4 })
   expect heights(layout) == [4]
   expect layout.cells[..8].all(cell => cell.row <= 1)
-  expect layout.cells[8] == lone_cell(band: 1, row: 2, width: 1)
-  expect layout.cells[9] == lone_cell(band: 2, row: 3, width: 10)
+  expect layout.cells[8] == own_row_cell(band: 1, row: 2, width: 1)
+  expect layout.cells[9] == own_row_cell(band: 2, row: 3, width: 10)
 }
 
 test "a title and its long entry stay in one band if nothing would be saved" {

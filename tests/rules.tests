@@ -1,5 +1,5 @@
-// Tests the rules in NOTES.md on finished layouts, by what a reader would see. Spilling has no
-// model, so these are what cover it.
+// Tests the rules in NOTES.md on finished layouts, by what a reader would see, with spilling off
+// and on. spills.tests has examples of spilling, and choice.tests models when spills are kept.
 
 import columns { Direction, Item, Layout, Options, Sections, arrange, entry, title }
 import random

@@ -1,33 +1,13 @@
 // Sections as blocks, and their titles repeated on later screens.
 
-import columns { Cell, Item, Layout, Options, ScreenTooShort, Sections, arrange, entry, title }
-import ./pictures { picture }
+import columns { Layout, Options, ScreenTooShort, Sections, arrange, entry, title }
+import ./helpers { listing, offsets, own_row_cell, picture, rows, two_sections }
 
 const blocks = Options { width: 10, sections: :blocks }
 const repeated = Options { width: 10, sections: :repeated_titles }
 
-// A word is an item's width, with a T in front for a title.
-pub fn listing(words: Str) -> List<Item> {
-  words.words().map(word => Item {
-    width: word.trim_prefix("T").to_int() else panic("not a width"),
-    is_title: word.starts_with("T"),
-  })
-}
-
-// Each screen as its rows, and each row as the positions of its items.
-pub fn rows(layout: Layout) -> List<Text> {
-  layout.screens.map(screen => {
-    screen.rows.map(row => "[" + row.map(index => "{index}").join(" ") + "]").join(" ")
-  })
-}
-
 fn repeats(layout: Layout) -> List<Size?> { layout.screens.map(screen => screen.repeated_title) }
 
-fn title_cell(band: Size, row: Size, width: Size) -> Cell {
-  Cell { screen: 0, band, row, column: 0, span: 1, offset: 0, width, is_too_wide: false }
-}
-
-const two_sections = listing("T6 5 7 6 4 3 T5 6 6 8")
 const long_section = [title(4)] + List.filled(20, entry(1))
 
 test "sections flow unless blocks are asked for" {
@@ -39,9 +19,9 @@ test "sections flow unless blocks are asked for" {
 test "in blocks, a title is a band, and each section has its own columns" {
   layout = arrange(two_sections, Options { width: 24, sections: each(:blocks, :repeated_titles) })
   expect rows(layout) == ["[0] [1 3 5] [2 4] [6] [7 8 9]"]
-  expect layout.cells.map(cell => cell.offset) == [0, 0, 0, 9, 9, 17, 0, 0, 8, 16]
-  expect layout.cells[0] == title_cell(band: 0, row: 0, width: 6)
-  expect layout.cells[6] == title_cell(band: 2, row: 3, width: 5)
+  expect offsets(layout) == [0, 0, 0, 9, 9, 17, 0, 0, 8, 16]
+  expect layout.cells[0] == own_row_cell(band: 0, row: 0, width: 6)
+  expect layout.cells[6] == own_row_cell(band: 2, row: 3, width: 5)
 }
 
 test "a block goes on over the next screen" {
@@ -90,7 +70,7 @@ test "a repeat takes a screen's first row, and has no cell or band" {
     == ["[0] [1 3 5 7] [2 4 6 8]", "[0] [9 11 13 15] [10 12 14 16]", "[0] [17 18 19 20]"]
 
   expect repeats(layout) == [none, 0, 0]
-  expect layout.cells.size == 21 and layout.cells[0] == title_cell(band: 0, row: 0, width: 4)
+  expect layout.cells.size == 21 and layout.cells[0] == own_row_cell(band: 0, row: 0, width: 4)
   expect (layout.cells[9].band, layout.cells[9].row) == (2, 1)
   expect (layout.cells[17].band, layout.cells[17].row) == (3, 1)
 }

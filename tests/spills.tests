@@ -1,26 +1,81 @@
-// Which spills are allowed, and when they're kept.
+// What a spill looks like, which spills are allowed, and when they're kept.
 
-import columns { Cell, Options, arrange, entry }
-import ./pictures { picture }
-import ./sections { listing, rows }
+import columns { Options, arrange, entry }
+import ./helpers { listing, offsets, own_row_cell, picture, rows }
 
 const spilling = Options { width: 14, spill: true }
 const wide_third = listing("2 2 14") + List.filled(14, entry(2))
 
+test "reading down, a very long item spills, and the columns go on around it" {
+  words = "aa watermelon bb cc dd ee ff gg hh ii"
+  expect picture(words, Options { width: 14 }).size == 5
+  expect picture(words, Options { width: 14, spill: true }) == [
+    "aa  cc  ee  gg",
+    "watermelon  hh",
+    "bb  dd  ff  ii",
+  ]
+}
+
+test "reading across, a very long item spills, and its row goes on after it" {
+  words = "aa bb cc dd watermelon ee ff gg hh ii"
+  expect picture(words, Options { width: 14, direction: :across, spill: true }) == [
+    "aa  bb  cc  dd",
+    "watermelon  ee",
+    "ff  gg  hh  ii",
+  ]
+}
+
+test "a spill can save a screen" {
+  words = "aa watermelon bb cc dd ee ff gg hh ii jj kk ll mm"
+  expect picture(words, Options { width: 14, height: 2 }).count(line => line == "~") == 2
+  expect picture(words, Options { width: 14, height: 2, spill: true }) == [
+    "aa  bb  cc  dd",
+    "watermelon  ee",
+    "~",
+    "ff  hh  jj  ll",
+    "gg  ii  kk  mm",
+  ]
+}
+
+test "nothing spills unless it saves a row or a screen" {
+  expect picture("a watermelon b c", Options { width: 13, spill: true }) == [
+    "a           b",
+    "watermelon  c",
+  ]
+}
+
+test "an item spills if it's over twice the median width, and not if it's just twice" {
+  options = Options { width: 11, gap: 1, direction: :across, spill: true }
+  expect picture("aa bb cc dd lemon ee ff gg hh ii", options) == [
+    "aa bb cc dd",
+    "lemon ee ff",
+    "gg hh ii",
+  ]
+
+  expect picture("aa bb cc dd lime ee ff gg hh ii", options) == [
+    "aa bb   cc",
+    "dd lime ee",
+    "ff gg   hh",
+    "ii",
+  ]
+}
+
+test "long items don't spill if they're over a tenth of the listing" {
+  options = Options { width: 11, gap: 1, direction: :across, spill: true }
+  words = "aa bb cc dd lemon ee ff mango gg hh"
+  expect picture(words, options) == picture(words, Options { ..options, spill: false })
+  expect picture(words + " ii jj kk ll", options) == [
+    "aa bb cc dd",
+    "lemon ee ff",
+    "mango gg hh",
+    "ii jj kk ll",
+  ]
+}
+
 test "reading down, an item that would spill across a whole row is a band of its own instead" {
   layout = arrange(wide_third, spilling)
   expect rows(layout) == ["[0 1] [2] [3 7 11 15] [4 8 12 16] [5 9 13] [6 10 14]"]
-  expect layout.cells[2] == Cell {
-    screen: 0,
-    band: 1,
-    row: 1,
-    column: 0,
-    span: 1,
-    offset: 0,
-    width: 14,
-    is_too_wide: false,
-  }
-
+  expect layout.cells[2] == own_row_cell(band: 1, row: 1, width: 14)
   expect layout.cells.count(cell => cell.band == 1) == 1
 }
 
@@ -61,7 +116,7 @@ test "a long title widens its column, and doesn't spill over another section's e
   layout = arrange(items, Options { ..spilling, width: 20 })
   expect layout == arrange(items, Options { width: 20 })
   expect rows(layout) == ["[0 5] [1 6] [2 7] [3] [4]"]
-  expect layout.cells.map(cell => cell.offset) == [0, 0, 0, 0, 0, 12, 12, 12]
+  expect offsets(layout) == [0, 0, 0, 0, 0, 12, 12, 12]
 }
 
 test "a title can still be bulky" {
