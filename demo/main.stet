@@ -31,6 +31,8 @@ const menu = """
   thyme
   """
 
+const repeat_mark = " (more)"
+
 fn print_menu(heading: Str, options: Options) {
   labels = menu.lines()
 
@@ -50,7 +52,10 @@ fn print_menu(heading: Str, options: Options) {
         line += if cell.is_too_wide { label[..cell.width - 1] + ">" } else { label }
       }
 
-      if number == 0 and screen.repeated_title is not none { line += " (more)" }
+      // The package only leaves room for the title itself. So a mark that you add to a repeat has
+      // to be measured, as here, or counted in the title's width.
+      is_repeat = number == 0 and screen.repeated_title is not none
+      if is_repeat and line.size + repeat_mark.size <= options.width { line += repeat_mark }
       Console.print(line)
     }
   }

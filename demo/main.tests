@@ -21,3 +21,15 @@ test "a block has its own columns, and a repeated title is marked" {
 test "entries are set in under their title" {
   expect printed().contains("Nuts:\n  almond  cashew  hazelnut  pecan  walnut\nHerbs:\n  basil")
 }
+
+test "a repeat is marked only if the mark fits" {
+  width = each(12, 13)
+  var stdout = FakeStdout.new()
+  with Console = edit stdout {
+    print_menu("Narrow", Options { width, height: 5, sections: :repeated_titles })
+  }
+
+  text = stdout.out.utf8_lossy()
+  expect text.lines().all(line => line.size <= width)
+  expect text.lines().has("Fruit: (more)") == (width == 13)
+}
