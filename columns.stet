@@ -10,6 +10,7 @@ must terminate
 must be proved
 
 import ./layout/flow { bulky_limit, fill_sheet, widths_in_columns }
+import ./layout/invariants
 import ./layout/lemmas
 import ./layout/rules { are_titles_kept, has_room, heads_entry, is_run, is_shortest, precedes }
 import ./layout/sheet { Sheet }
@@ -328,7 +329,8 @@ fn try_spilling(edit sheet: Sheet, items: [Item], usual: Usual, options: Options
   proved require sheet.is_finished(items) and sheet.options == Options { ..options, spill: false }
   claim sheet.is_finished(items) and sheet.options == old sheet.options
   claim sheet == old sheet or rules.is_shorter(sheet.cells, old sheet.cells)
-  claim sheet == old sheet or rules.cells_spill_over(usual.widest, sheet.cells, items, options)
+  claim sheet == old sheet
+    or invariants.only_long_cells_spill(usual.widest, sheet.cells, items, options)
   claim sheet == old sheet
     or sheet.max_shared == options.width
     or rules.are_bulky_apart(sheet.cells, items, options)
@@ -371,14 +373,14 @@ fn spilled_sheet(items: [Item], usual: Usual, max_shared: Size, options: Options
 
 // In either direction, the items of a row come in the order of their offsets.
 fn screens_of(cells: [Cell], items: [Item]) -> List<Screen> {
-  proved require cells.size == items.size and rules.skips_nothing(cells)
+  proved require cells.size == items.size and invariants.skips_nothing(cells)
   proved require every j in 0..cells.size {
     every i in 0..j { cells[i].screen <= cells[j].screen }
   }
 
-  proved require rules.can_fill_free_rows(cells, items)
+  proved require invariants.can_fill_free_rows(cells, items)
 
-  claim rules.shows_repeats(result) and rules.repeats_in_free_rows(result, cells, items)
+  claim rules.shows_repeats(result) and invariants.repeats_in_free_rows(result, cells, items)
   claim rules.lists_every_cell(result, cells) and rules.lists_only_cells(result, cells)
   claim rules.has_no_blanks(result) and result.size == rules.screens_taken(cells)
   claim rules.row_count(result) == rules.rows_taken(cells)
@@ -391,7 +393,7 @@ fn screens_of(cells: [Cell], items: [Item]) -> List<Screen> {
       every i in 0..index { not items[i].is_title }
     }
 
-    invariant rules.repeats_in_free_rows(screens, cells[..index], items)
+    invariant invariants.repeats_in_free_rows(screens, cells[..index], items)
     invariant rules.lists_every_cell(screens, cells[..index])
     invariant rules.lists_only_cells(screens, cells[..index])
     invariant rules.has_no_blanks(screens) and screens.size == rules.screens_taken(cells[..index])

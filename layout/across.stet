@@ -2,9 +2,8 @@
 
 import ../columns { Item, Options }
 import ./grid { Fit, Slot, Span }
-import ./rules {
-  are_plain, column_width, fits_across, slot_precedes, slots_skip_no_row, total_width,
-}
+import ./invariants { are_plain, slot_precedes, slots_skip_no_row }
+import ./rules { column_width, fits_across, total_width }
 
 // Fits as many of the first items as it can, in the most columns that hold that many. More columns
 // never take more rows.

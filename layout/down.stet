@@ -2,7 +2,8 @@
 
 import ../columns { Item, Options }
 import ./grid { Fit, Slot, Span }
-import ./rules { are_placed, are_plain, fits_down, heads_entry, slots_skip_no_row, widest }
+import ./invariants { are_placed, are_plain, slots_skip_no_row }
+import ./rules { fits_down, heads_entry, widest }
 import ./titles
 
 const max_columns = 1 << 56  // The most that a Size can count.
@@ -145,7 +146,7 @@ pub fn slots(items: [Item], spans: [Span], rows: Size) -> List<Slot> {
   }
 
   claim if is_plain {
-    are_plain(result) and rules.are_dealt_down(result, items, rows)
+    are_plain(result) and invariants.are_dealt_down(result, items, rows)
   }
 
   var placed = List<Slot>(), row = 0, column = 0
@@ -155,7 +156,7 @@ pub fn slots(items: [Item], spans: [Span], rows: Size) -> List<Slot> {
     invariant if is_plain {
       are_plain(placed)
         and column <= max(index - 1, 0)
-        and rules.are_dealt_down(placed, items, rows)
+        and invariants.are_dealt_down(placed, items, rows)
         and (index == 0
           or (column == placed[index - 1].column and row == placed[index - 1].row + 1))
         and every at, free in first_free_column {

@@ -4,10 +4,10 @@ import ../columns { Item, Options }
 import ./across
 import ./down
 import ./grid { Grid, Slot, Span }
+import ./invariants { is_band, is_tight, only_long_cells_spill }
 import ./lemmas
 import ./rules {
-  are_bands_best, can_share_rows, cells_spill_over, fits, heads_entry, is_band, is_run, is_tight,
-  stands_alone, wastes_no_width,
+  are_bands_best, can_share_rows, fits, heads_entry, is_run, stands_alone, wastes_no_width,
 }
 import ./sheet as sheets { Sheet }
 import ./spill { Usual }
@@ -23,7 +23,7 @@ pub fn fill_sheet(items: [Item], usual: Usual?, max_shared: Size, options: Optio
   claim if usual is none { wastes_no_width(result.cells, items, options) }
   claim if usual is none { are_bands_best(result.cells, items, max_shared, options) }
   claim if usual is some(widths) {
-    cells_spill_over(widths.widest, result.cells, items, options)
+    only_long_cells_spill(widths.widest, result.cells, items, options)
   }
 
   first_block = titles.first_block(items, options)
@@ -59,7 +59,7 @@ fn is_lone(
   max_shared: Size,
   options: Options,
 ) -> Bool {
-  proved require index < items.size and rules.is_first_block(first_block, items, options)
+  proved require index < items.size and invariants.is_first_block(first_block, items, options)
   claim result == stands_alone(items, index, max_shared, options)
 
   room = options.width - titles.indent_at(items, index, first_block, options)
@@ -113,13 +113,13 @@ fn add_run(edit sheet: Sheet, items: [Item], end: Size, indent: Size, usual: Usu
   proved require sheet.options.height != 1
     or every index in 0..items.size { not heads_entry(items, index) }
   proved require if usual is some(widths) {
-    cells_spill_over(widths.widest, sheet.cells, items, sheet.options)
+    only_long_cells_spill(widths.widest, sheet.cells, items, sheet.options)
   }
 
   claim sheet.options == old sheet.options and sheet.max_shared == old sheet.max_shared
   claim sheet.cells.size == end and sheet.holds(items)
   claim if usual is some(widths) {
-    cells_spill_over(widths.widest, sheet.cells, items, sheet.options)
+    only_long_cells_spill(widths.widest, sheet.cells, items, sheet.options)
   }
 
   claim sheet.may_break(items) and not sheet.is_at_new_screen()
@@ -218,9 +218,9 @@ spec fn are_best(
   1 <= slots.size <= run.size - start
     and (max_rows < run.size - start or slots.size == run.size - start)
     and not heads_entry(run, start + slots.size - 1)
-    and rules.are_placed(slots, run[start..], max_rows, options.direction)
-    and rules.are_plain(slots)
-    and rules.slots_fit(slots, run[start..], 0, options)
+    and invariants.are_placed(slots, run[start..], max_rows, options.direction)
+    and invariants.are_plain(slots)
+    and invariants.slots_fit(slots, run[start..], 0, options)
     and every rows in 1..=max_rows {
       every end in start + slots.size..=run.size {
         if fits(run, start, end, rows, options) {

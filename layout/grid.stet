@@ -1,8 +1,8 @@
 // Sizes the columns of a band, once each of its items has a row and a column.
 
 import ../columns { Item, Options }
+import ./invariants { are_plain, is_measured, is_tight, plain_edge, slots_fit }
 import ./lemmas
-import ./rules { are_plain, is_measured, is_tight, plain_edge, slots_fit }
 
 pub type Span = Size where it >= 1
 

@@ -1,11 +1,13 @@
-// Facts about the terms in rules.stet, which the proofs use. They're never compiled.
+// Facts about the terms in rules.stet and invariants.stet, which the proofs use. They're never
+// compiled.
 
 import ../columns { Cell, Item, Options, Screen }
 import ./across
 import ./grid { Grid, Slot }
+import ./invariants { plain_edge, slots_fit, widest_in }
 import ./rules {
   are_bands_best, column_width, fits, fits_across, fits_down, heads_entry, is_best_band,
-  is_row_taken, plain_edge, rows_taken, slots_fit, total_width, wastes_no_width, widest, widest_in,
+  is_row_taken, rows_taken, total_width, wastes_no_width, widest,
 }
 
 // What fits in a run doesn't depend on the items around it.
@@ -208,7 +210,7 @@ pub proof fn join_titles(before: [Cell], band: [Cell], items: [Item], options: O
 }
 
 pub proof fn join_rows(before: [Cell], band: [Cell], screen: Int, top: Int) {
-  require rules.skips_nothing(before)
+  require invariants.skips_nothing(before)
   require screen == rules.screens_taken(before)
     or (screen + 1 == rules.screens_taken(before) and is_row_taken(before, screen, top - 1))
   require every cell in band { cell.screen == screen }
@@ -216,7 +218,7 @@ pub proof fn join_rows(before: [Cell], band: [Cell], screen: Int, top: Int) {
     cell.row == top or any i in 0..j { band[i].row + 1 == cell.row }
   }
 
-  claim rules.skips_nothing(before + band)
+  claim invariants.skips_nothing(before + band)
 }
 
 // A band that opens a screen starts below any repeat, and no other cell of it opens one.
@@ -263,7 +265,7 @@ pub proof fn spills_of_grid(band: [Cell], slots: [Slot], screen: Int, top: Int) 
     cell.screen == screen and cell.row == top + slots[i].row and cell.span == slots[i].span
   }
 
-  claim if rules.slot_spills_share_rows(slots) { rules.spills_share_rows(band) }
+  claim if invariants.slot_spills_share_rows(slots) { rules.spills_share_rows(band) }
 }
 
 pub proof fn join_spills(before: [Cell], band: [Cell]) {
@@ -297,13 +299,13 @@ pub proof fn at_its_left_edge(cells: [Cell], items: [Item], index: Int, options:
 
 pub proof fn free_rows_have_titles(cells: [Cell], items: [Item], options: Options) {
   require rules.leaves_rows_for_repeats(cells, items, options)
-  claim rules.can_fill_free_rows(cells, items)
+  claim invariants.can_fill_free_rows(cells, items)
 }
 
 // If the repeats go in the rows that a sheet left for them, they're just the ones that are needed.
 pub proof fn repeats_fill_rows(screens: [Screen], cells: [Cell], items: [Item], options: Options) {
   require rules.leaves_rows_for_repeats(cells, items, Options { ..options, spill: false })
-  require rules.repeats_in_free_rows(screens, cells, items)
+  require invariants.repeats_in_free_rows(screens, cells, items)
 
   claim rules.leaves_rows_for_repeats(cells, items, options)
   claim rules.repeats_as_needed(screens, cells, items, options)
@@ -320,7 +322,7 @@ pub proof fn section_has_first_entry(items: [Item], index: Int) {
 
 // The cells of a tight grid waste no width.
 pub proof fn tight_cells(band: [Cell], grid: Grid, items: [Item], indent: Size, options: Options) {
-  require band.size == grid.slots.size and rules.is_measured(grid, items, options)
+  require band.size == grid.slots.size and invariants.is_measured(grid, items, options)
   require every i, cell in band {
     slot = grid.slots[i]
     cell.band == band[0].band
@@ -330,7 +332,7 @@ pub proof fn tight_cells(band: [Cell], grid: Grid, items: [Item], indent: Size, 
       and cell.offset + cell.width + options.gap == indent + grid.edges[slot.column + slot.span]
   }
 
-  claim if rules.is_tight(grid, items, options.gap) { wastes_no_width(band, items, options) }
+  claim if invariants.is_tight(grid, items, options.gap) { wastes_no_width(band, items, options) }
 }
 
 pub proof fn join_tight_cells(before: [Cell], band: [Cell], items: [Item], options: Options) {
@@ -363,7 +365,7 @@ pub proof fn one_more_band(
 pub proof fn one_band_is_shortest(cells: [Cell], items: [Item], options: Options) {
   require cells.size == items.size and options.height is none and rules.is_run(items, options)
   require rules.leaves_rows_for_repeats(cells, items, options)
-  require rules.skips_nothing(cells) and every cell in cells { cell.screen == 0 }
+  require invariants.skips_nothing(cells) and every cell in cells { cell.screen == 0 }
   require rules.breaks_as_needed(cells, items, options.width, options)
     and are_bands_best(cells, items, options.width, options)
   claim rules.is_shortest(cells, items, options)
@@ -435,7 +437,8 @@ pub proof fn dealt_down_fit(
   options: Options,
 ) {
   require 0 <= start < slots.size and slots[start].row == 0
-  require rules.are_placed(slots, items, rows, :down) and rules.are_dealt_down(slots, items, rows)
+  require invariants.are_placed(slots, items, rows, :down)
+    and invariants.are_dealt_down(slots, items, rows)
   require not heads_entry(items, slots.size - 1)
   require fits_down(items, start, slots.size, rows, room, options.gap)
   require room + plain_edge(slots, items, slots[start].column, options.gap) <= options.width
@@ -532,7 +535,7 @@ proof fn side_by_side_across(items: [Item], count: Int, gap: Int) {
 // If one row could hold all the items, the first band is that row.
 pub proof fn one_row_is_best(cells: [Cell], items: [Item], options: Options) {
   require cells.size == items.size >= 1
-    and rules.skips_nothing(cells)
+    and invariants.skips_nothing(cells)
     and rules.leaves_rows_for_repeats(cells, items, options)
     and are_bands_best(cells, items, options.width, options)
   require every j in 0..cells.size {

@@ -1,16 +1,131 @@
-// The terms that the claims are written in. They're never compiled, and share nothing with the
-// code.
+// The terms that the package's promises, in columns.stet, are written in. They're never compiled,
+// and share nothing with the code.
 
-import ../columns { Cell, Direction, Item, Options, Screen }
-import ./grid { Grid, Slot }
+import ../columns { Cell, Item, Options, Screen }
+
+// --- Room and order ---
+
+// The cell is within the width. It has room for its item, or else is flagged and has all there is.
+pub spec fn has_room(cell: Cell, item: Item, options: Options) -> Bool {
+  cell.offset + cell.width <= options.width
+    and cell.is_too_wide == (item.width > options.width)
+    and min(item.width, options.width) <= cell.width
+}
+
+// Cell `a` is read before cell `b`. If they share a row, there's a gap between them and neither is
+// flagged.
+pub spec fn precedes(a: Cell, b: Cell, options: Options) -> Bool {
+  if a.screen != b.screen { return a.screen < b.screen and a.band < b.band }
+  if a.band != b.band { return a.band < b.band and a.row < b.row }
+  if a.is_too_wide or b.is_too_wide { return false }
+  if a.row == b.row {
+    return a.column + a.span <= b.column and a.offset + a.width + options.gap <= b.offset
+  }
+
+  match options.direction {
+    :across => a.row < b.row
+    :down => if a.column == b.column {
+      a.offset == b.offset and a.row < b.row
+    } else {
+      a.column < b.column and a.offset <= b.offset
+    }
+  }
+}
+
+// In a band, cells that start in the same column start at the same offset, and those that end in
+// the same column end at the same offset.
+pub spec fn are_aligned(cells: [Cell]) -> Bool {
+  every a in cells {
+    every b in cells {
+      if a.band == b.band {
+        (if a.column == b.column { a.offset == b.offset })
+          and if a.column + a.span == b.column + b.span { a.offset + a.width == b.offset + b.width }
+      }
+    }
+  }
+}
+
+// Each cell takes one column, and some item in that column fills it. Each column but the first is
+// exactly the gap from the one before it.
+pub spec fn wastes_no_width(cells: [Cell], items: [Item], options: Options) -> Bool {
+  opaque
+
+  cells.size <= items.size and every cell in cells {
+    cell.span == 1
+      and (any i, other in cells {
+        other.band == cell.band
+          and other.column == cell.column
+          and cell.width == min(items[i].width, options.width)
+      })
+      and if cell.column > 0 {
+        any left in cells {
+          left.band == cell.band
+            and left.column + 1 == cell.column
+            and left.offset + left.width + options.gap == cell.offset
+        }
+      }
+  }
+}
+
+// --- Titles and sections ---
 
 pub spec fn heads_entry(items: [Item], index: Int) -> Bool {
   0 <= index and index + 1 < items.size and items[index].is_title and not items[index + 1].is_title
 }
 
+pub spec fn has_title_before(items: [Item], end: Int) -> Bool {
+  opaque
+
+  any index in 0..min(end, items.size) { items[index].is_title }
+}
+
+// The item is an entry that has a section.
+pub spec fn has_section(items: [Item], index: Int) -> Bool {
+  0 <= index < items.size and not items[index].is_title and has_title_before(items, index)
+}
+
+// `at` is the position of the nearest title before this item.
+pub spec fn is_title_of(items: [Item], at: Int, index: Int) -> Bool {
+  0 <= at < index <= items.size
+    and items[at].is_title
+    and every i in at + 1..index { not items[i].is_title }
+}
+
 pub spec fn can_titles_share_rows(options: Options) -> Bool {
   options.sections is :flowing and options.direction is :down
 }
+
+pub spec fn is_right_below(below: Cell, above: Cell, inset: Int) -> Bool {
+  below.screen == above.screen
+    and below.row == above.row + 1
+    and below.offset == above.offset + inset
+}
+
+pub spec fn are_titles_kept(cells: [Cell], items: [Item], options: Options) -> Bool {
+  every index in 1..cells.size {
+    if heads_entry(items, index - 1) {
+      is_right_below(cells[index], cells[index - 1], left_edge(items, index, options))
+    }
+  }
+}
+
+// Each title is a band of its own, so nothing shares its row. It's at the left edge, in one column
+// that's no wider than it needs.
+pub spec fn are_titles_apart(cells: [Cell], items: [Item], width: Int) -> Bool {
+  opaque
+
+  cells.size == items.size and every index, cell in cells {
+    if items[index].is_title {
+      cell.column == 0
+        and cell.span == 1
+        and cell.offset == 0
+        and cell.width == min(items[index].width, width)
+        and every i, other in cells { i == index or other.band != cell.band }
+    }
+  }
+}
+
+// --- Indents ---
 
 // The item is an entry of a section, in blocks.
 pub spec fn is_indented(items: [Item], index: Int, options: Options) -> Bool {
@@ -32,6 +147,22 @@ pub spec fn left_edge(items: [Item], index: Int, options: Options) -> Int {
   max(min(options.indent, options.width - items[index].width), 0)
 }
 
+// Each band starts in column 0, which is at its items' left edge, and no cell is left of that.
+pub spec fn keeps_indents(cells: [Cell], items: [Item], options: Options) -> Bool {
+  opaque
+
+  every index, cell in cells {
+    edge = left_edge(items, index, options)
+    if cell.column == 0 {
+      cell.offset == edge
+    } else {
+      cell.offset >= edge and index > 0 and cells[index - 1].band == cell.band
+    }
+  }
+}
+
+// --- Rows to themselves, and where bands end ---
+
 // The item is wider than `max_shared`, the most that an item may take of a row that it shares, or
 // than its indent leaves. Or it's a title that can't share a row, or whose entry has to start one.
 pub spec fn stands_alone(items: [Item], index: Int, max_shared: Size, options: Options) -> Bool {
@@ -51,6 +182,63 @@ pub spec fn can_share_rows(
 ) -> Bool {
   every index in start..end { not stands_alone(items, index, max_shared, options) }
 }
+
+// These items can all go in grids.
+pub spec fn is_run(items: [Item], options: Options) -> Bool {
+  every item in items {
+    item.width <= options.width and (can_titles_share_rows(options) or not item.is_title)
+  }
+}
+
+// An item that stands alone is at its left edge, in one column that's no wider than it needs.
+pub spec fn are_lone_cells_plain(
+  cells: [Cell],
+  items: [Item],
+  max_shared: Size,
+  options: Options,
+) -> Bool {
+  opaque
+
+  every index, cell in cells {
+    if stands_alone(items, index, max_shared, options) {
+      cell.column == 0
+        and cell.span == 1
+        and cell.offset == left_edge(items, index, options)
+        and cell.width == min(items[index].width, options.width)
+    }
+  }
+}
+
+// The screen of the cell before `index` has too few rows left for that item, and a title's entry.
+pub spec fn is_screen_full(cells: [Cell], items: [Item], index: Int, options: Options) -> Bool {
+  needed = if heads_entry(items, index) { 2 } else { 1 }
+  1 <= index <= cells.size and options.height is some(height) and any i in 0..index {
+    cells[i].screen == cells[index - 1].screen and cells[i].row + needed >= height
+  }
+}
+
+// An item that stands alone is a band of its own, and only a full screen ends beside it. Other
+// items stay in one band until their screen ends.
+pub spec fn breaks_as_needed(
+  cells: [Cell],
+  items: [Item],
+  max_shared: Size,
+  options: Options,
+) -> Bool {
+  opaque
+
+  every index in 1..cells.size {
+    (a, b) = (cells[index - 1], cells[index])
+    if stands_alone(items, index - 1, max_shared, options)
+        or stands_alone(items, index, max_shared, options) {
+      a.band != b.band and (a.screen == b.screen or is_screen_full(cells, items, index, options))
+    } else {
+      a.band == b.band or a.screen != b.screen
+    }
+  }
+}
+
+// --- What fits in a grid ---
 
 // The widest of the items in `start..end`.
 pub spec fn widest(items: [Item], start: Int, end: Int) -> Int {
@@ -104,357 +292,6 @@ pub spec fn fits_across(
     and total_width(items, count, columns, used) + (used - 1) * options.gap <= options.width
 }
 
-// Slot `a` is read before slot `b`, and doesn't run into it.
-pub spec fn slot_precedes(a: Slot, b: Slot, direction: Direction) -> Bool {
-  (if a.row == b.row { a.column + a.span <= b.column }) and match direction {
-    :down => a.column < b.column or (a.column == b.column and a.row < b.row)
-    :across => a.row <= b.row
-  }
-}
-
-// No slot goes in a row until the row above it has one.
-pub spec fn slots_skip_no_row(slots: [Slot]) -> Bool {
-  every j, slot in slots {
-    slot.row <= j and (slot.row == 0 or any i in 0..j { slots[i].row + 1 == slot.row })
-  }
-}
-
-// The slots are for the first items. They start at the top left, go in order, stay within the rows,
-// skip none and put each title directly above its entry, if that has a slot.
-pub spec fn are_placed(slots: [Slot], items: [Item], max_rows: Int, direction: Direction) -> Bool {
-  slots.size <= items.size
-    and (slots.size == 0 or (slots[0].row == 0 and slots[0].column == 0))
-    and (every slot in slots { slot.row < max_rows })
-    and slots_skip_no_row(slots)
-    and (every j in 0..slots.size {
-      every i in 0..j { slot_precedes(slots[i], slots[j], direction) }
-    })
-    and every i in 1..slots.size {
-      if heads_entry(items, i - 1) {
-        slots[i].row == slots[i - 1].row + 1 and slots[i].column == slots[i - 1].column
-      }
-    }
-}
-
-// Each slot has room for its item and a gap, and the columns go from left to right within the
-// width.
-pub spec fn is_measured(grid: Grid, items: [Item], options: Options) -> Bool {
-  edges = grid.edges
-  grid.slots.size <= items.size
-    and edges.size >= 1
-    and edges[0] == 0
-    and (grid.rows == 0 or any slot in grid.slots { slot.row + 1 == grid.rows })
-    and (every edge in edges { 0 <= edge <= options.width + options.gap })
-    and (every j in 0..edges.size {
-      every i in 0..j { edges[i] <= edges[j] }
-    })
-    and every i, slot in grid.slots {
-      slot.row < grid.rows
-        and slot.column + slot.span < edges.size
-        and edges[slot.column] + items[i].width + options.gap <= edges[slot.column + slot.span]
-    }
-}
-
-// Nothing spills, and no column is left empty.
-pub spec fn are_plain(slots: [Slot]) -> Bool {
-  every slot in slots {
-    slot.span == 1 and (slot.column == 0 or any left in slots { left.column + 1 == slot.column })
-  }
-}
-
-// The widest of the items whose slots start in this column.
-pub spec fn widest_in(slots: [Slot], items: [Item], column: Int) -> Int {
-  claim result >= 0
-  claim if slots.size <= items.size {
-    (every i, slot in slots { slot.column != column or items[i].width <= result })
-      and (result == 0
-        or any i, slot in slots { slot.column == column and items[i].width == result })
-  }
-
-  if slots.size == 0 or slots.size > items.size { return 0 }
-  last = slots.size - 1
-  above = widest_in(slots[..last], items, column)
-  if slots[last].column == column { max(above, items[last].width) } else { above }
-}
-
-// Where a column starts, if those before it are each as wide as their widest item.
-pub spec fn plain_edge(slots: [Slot], items: [Item], column: Int, gap: Int) -> Int {
-  if column <= 0 { return 0 }
-  plain_edge(slots, items, column - 1, gap) + widest_in(slots, items, column - 1) + gap
-}
-
-// The slots from `start` on end within the width, if nothing spills.
-pub spec fn slots_fit(slots: [Slot], items: [Item], start: Int, options: Options) -> Bool {
-  every i, slot in slots {
-    i < start
-      or plain_edge(slots, items, slot.column + 1, options.gap) <= options.width + options.gap
-  }
-}
-
-// Each slot is below the one before, unless the column is too full for it and a title's entry.
-pub spec fn are_dealt_down(slots: [Slot], items: [Item], rows: Int) -> Bool {
-  every i in 1..slots.size {
-    (above, slot) = (slots[i - 1], slots[i])
-    if above.row + (if heads_entry(items, i) { 2 } else { 1 }) < rows {
-      slot.row == above.row + 1 and slot.column == above.column
-    } else {
-      slot.row == 0 and slot.column == above.column + 1
-    }
-  }
-}
-
-// Nothing spills, and each column has an item that fills it.
-pub spec fn is_tight(grid: Grid, items: [Item], gap: Int) -> Bool {
-  opaque
-
-  grid.slots.size <= items.size and are_plain(grid.slots) and every slot in grid.slots {
-    slot.column + 1 < grid.edges.size and any i, other in grid.slots {
-      other.column == slot.column
-        and grid.edges[slot.column] + items[i].width + gap == grid.edges[slot.column + 1]
-    }
-  }
-}
-
-// Each slot that spans several columns has another slot in its row.
-pub spec fn slot_spills_share_rows(slots: [Slot]) -> Bool {
-  opaque
-
-  every index, slot in slots {
-    slot.span == 1 or any i, other in slots { i != index and other.row == slot.row }
-  }
-}
-
-// The grid can go on a screen as a band: it's placed and measured, and doesn't end between a title
-// and its entry. Reading down, no spill is alone in its row.
-pub spec fn is_band(grid: Grid, items: [Item], max_rows: Int, options: Options) -> Bool {
-  are_placed(grid.slots, items, max_rows, options.direction)
-    and is_measured(grid, items, options)
-    and grid.rows <= max_rows
-    and not heads_entry(items, grid.slots.size - 1)
-    and (options.direction is :across or slot_spills_share_rows(grid.slots))
-}
-
-// These items can all go in grids.
-pub spec fn is_run(items: [Item], options: Options) -> Bool {
-  every item in items {
-    item.width <= options.width and (can_titles_share_rows(options) or not item.is_title)
-  }
-}
-
-// The cell is within the width. It has room for its item, or else is flagged and has all there is.
-pub spec fn has_room(cell: Cell, item: Item, options: Options) -> Bool {
-  cell.offset + cell.width <= options.width
-    and cell.is_too_wide == (item.width > options.width)
-    and min(item.width, options.width) <= cell.width
-}
-
-// Cell `a` is read before cell `b`. If they share a row, there's a gap between them and neither is
-// flagged.
-pub spec fn precedes(a: Cell, b: Cell, options: Options) -> Bool {
-  if a.screen != b.screen { return a.screen < b.screen and a.band < b.band }
-  if a.band != b.band { return a.band < b.band and a.row < b.row }
-  if a.is_too_wide or b.is_too_wide { return false }
-  if a.row == b.row {
-    return a.column + a.span <= b.column and a.offset + a.width + options.gap <= b.offset
-  }
-
-  match options.direction {
-    :across => a.row < b.row
-    :down => if a.column == b.column {
-      a.offset == b.offset and a.row < b.row
-    } else {
-      a.column < b.column and a.offset <= b.offset
-    }
-  }
-}
-
-pub spec fn opens_screen(cells: [Cell], index: Int) -> Bool {
-  0 <= index < cells.size and (index == 0 or cells[index - 1].screen != cells[index].screen)
-}
-
-pub spec fn has_title_before(items: [Item], end: Int) -> Bool {
-  opaque
-
-  any index in 0..min(end, items.size) { items[index].is_title }
-}
-
-// In blocks, an item has a title before it just if it's after `first_block`. No other item is.
-pub spec fn is_first_block(first_block: Int, items: [Item], options: Options) -> Bool {
-  opaque
-
-  every index in 0..items.size {
-    (index > first_block) == (options.sections is not :flowing and has_title_before(items, index))
-  }
-}
-
-// The item is an entry that has a section.
-pub spec fn has_section(items: [Item], index: Int) -> Bool {
-  0 <= index < items.size and not items[index].is_title and has_title_before(items, index)
-}
-
-// The item's row if it opens a screen, which is below any repeat of its title.
-pub spec fn first_row(items: [Item], index: Int, options: Options) -> Int {
-  if options.sections is :repeated_titles and has_section(items, index) { 1 } else { 0 }
-}
-
-// A screen's first cell is in row 0, or in row 1 just if a title has to be repeated above it.
-pub spec fn leaves_rows_for_repeats(cells: [Cell], items: [Item], options: Options) -> Bool {
-  opaque
-
-  every index, cell in cells {
-    if opens_screen(cells, index) { cell.row == first_row(items, index, options) }
-  }
-}
-
-// If a screen's first cell isn't in row 0, it's in row 1 and has a title that could go above it.
-pub spec fn can_fill_free_rows(cells: [Cell], items: [Item]) -> Bool {
-  opaque
-
-  every index, cell in cells {
-    if opens_screen(cells, index) and cell.row > 0 { cell.row == 1 and has_section(items, index) }
-  }
-}
-
-// No cell goes on a screen until the one before it has a cell. After a screen's first cell, none
-// starts a row until the one above has a cell.
-pub spec fn skips_nothing(cells: [Cell]) -> Bool {
-  opaque
-
-  every j, cell in cells {
-    (if j == 0 { cell.screen == 0 } else { cell.screen <= cells[j - 1].screen + 1 })
-      and (opens_screen(cells, j) or any i in 0..j {
-        cells[i].screen == cell.screen and cells[i].row <= cell.row <= cells[i].row + 1
-      })
-  }
-}
-
-// In a band, cells that start in the same column start at the same offset, and those that end in
-// the same column end at the same offset.
-pub spec fn are_aligned(cells: [Cell]) -> Bool {
-  every a in cells {
-    every b in cells {
-      if a.band == b.band {
-        (if a.column == b.column { a.offset == b.offset })
-          and if a.column + a.span == b.column + b.span { a.offset + a.width == b.offset + b.width }
-      }
-    }
-  }
-}
-
-// Each band starts in column 0, which is at its items' left edge, and no cell is left of that.
-pub spec fn keeps_indents(cells: [Cell], items: [Item], options: Options) -> Bool {
-  opaque
-
-  every index, cell in cells {
-    edge = left_edge(items, index, options)
-    if cell.column == 0 {
-      cell.offset == edge
-    } else {
-      cell.offset >= edge and index > 0 and cells[index - 1].band == cell.band
-    }
-  }
-}
-
-// Each cell takes one column, and some item in that column fills it. Each column but the first is
-// exactly the gap from the one before it.
-pub spec fn wastes_no_width(cells: [Cell], items: [Item], options: Options) -> Bool {
-  opaque
-
-  cells.size <= items.size and every cell in cells {
-    cell.span == 1
-      and (any i, other in cells {
-        other.band == cell.band
-          and other.column == cell.column
-          and cell.width == min(items[i].width, options.width)
-      })
-      and if cell.column > 0 {
-        any left in cells {
-          left.band == cell.band
-            and left.column + 1 == cell.column
-            and left.offset + left.width + options.gap == cell.offset
-        }
-      }
-  }
-}
-
-// The screen of the cell before `index` has too few rows left for that item, and a title's entry.
-pub spec fn is_screen_full(cells: [Cell], items: [Item], index: Int, options: Options) -> Bool {
-  needed = if heads_entry(items, index) { 2 } else { 1 }
-  1 <= index <= cells.size and options.height is some(height) and any i in 0..index {
-    cells[i].screen == cells[index - 1].screen and cells[i].row + needed >= height
-  }
-}
-
-// An item that stands alone is a band of its own, and only a full screen ends beside it. Other
-// items stay in one band until their screen ends.
-pub spec fn breaks_as_needed(
-  cells: [Cell],
-  items: [Item],
-  max_shared: Size,
-  options: Options,
-) -> Bool {
-  opaque
-
-  every index in 1..cells.size {
-    (a, b) = (cells[index - 1], cells[index])
-    if stands_alone(items, index - 1, max_shared, options)
-        or stands_alone(items, index, max_shared, options) {
-      a.band != b.band and (a.screen == b.screen or is_screen_full(cells, items, index, options))
-    } else {
-      a.band == b.band or a.screen != b.screen
-    }
-  }
-}
-
-// An item that stands alone is at its left edge, in one column that's no wider than it needs.
-pub spec fn are_lone_cells_plain(
-  cells: [Cell],
-  items: [Item],
-  max_shared: Size,
-  options: Options,
-) -> Bool {
-  opaque
-
-  every index, cell in cells {
-    if stands_alone(items, index, max_shared, options) {
-      cell.column == 0
-        and cell.span == 1
-        and cell.offset == left_edge(items, index, options)
-        and cell.width == min(items[index].width, options.width)
-    }
-  }
-}
-
-// Each title is a band of its own, so nothing shares its row. It's at the left edge, in one column
-// that's no wider than it needs.
-pub spec fn are_titles_apart(cells: [Cell], items: [Item], width: Int) -> Bool {
-  opaque
-
-  cells.size == items.size and every index, cell in cells {
-    if items[index].is_title {
-      cell.column == 0
-        and cell.span == 1
-        and cell.offset == 0
-        and cell.width == min(items[index].width, width)
-        and every i, other in cells { i == index or other.band != cell.band }
-    }
-  }
-}
-
-pub spec fn is_right_below(below: Cell, above: Cell, inset: Int) -> Bool {
-  below.screen == above.screen
-    and below.row == above.row + 1
-    and below.offset == above.offset + inset
-}
-
-pub spec fn are_titles_kept(cells: [Cell], items: [Item], options: Options) -> Bool {
-  every index in 1..cells.size {
-    if heads_entry(items, index - 1) {
-      is_right_below(cells[index], cells[index - 1], left_edge(items, index, options))
-    }
-  }
-}
-
 // Whether the items in `start..end` fit in this many rows, in any grid that's read in the options'
 // direction.
 pub spec fn fits(items: [Item], start: Int, end: Int, rows: Int, options: Options) -> Bool {
@@ -465,6 +302,8 @@ pub spec fn fits(items: [Item], start: Int, end: Int, rows: Int, options: Option
     }
   }
 }
+
+// --- The fewest rows ---
 
 // No grid of all the items fits in fewer rows than the cells take.
 pub spec fn is_shortest(cells: [Cell], items: [Item], options: Options) -> Bool {
@@ -526,6 +365,12 @@ pub spec fn are_bands_best(
   }
 }
 
+// --- Screens ---
+
+pub spec fn opens_screen(cells: [Cell], index: Int) -> Bool {
+  0 <= index < cells.size and (index == 0 or cells[index - 1].screen != cells[index].screen)
+}
+
 // Each item is listed in the row and the screen that its cell names.
 pub spec fn lists_every_cell(screens: [Screen], cells: [Cell]) -> Bool {
   every index, cell in cells {
@@ -550,11 +395,39 @@ pub spec fn lists_only_cells(screens: [Screen], cells: [Cell]) -> Bool {
   }
 }
 
-// `at` is the position of the nearest title before this item.
-pub spec fn is_title_of(items: [Item], at: Int, index: Int) -> Bool {
-  0 <= at < index <= items.size
-    and items[at].is_title
-    and every i in at + 1..index { not items[i].is_title }
+// Drawing each row's items in turn never has to go back, and leaves the gap between them.
+pub spec fn goes_left_to_right(screens: [Screen], cells: [Cell], gap: Int) -> Bool {
+  every screen in screens {
+    every row in screen.rows {
+      every at in 1..row.size {
+        cells.get(row[at - 1]) is some(left)
+          and cells.get(row[at]) is some(right)
+          and left.offset + left.width + gap <= right.offset
+      }
+    }
+  }
+}
+
+pub spec fn has_no_blanks(screens: [Screen]) -> Bool {
+  every screen in screens {
+    screen.rows.size >= 1 and every row in screen.rows { row.size >= 1 }
+  }
+}
+
+// --- Repeated titles ---
+
+// The item's row if it opens a screen, which is below any repeat of its title.
+pub spec fn first_row(items: [Item], index: Int, options: Options) -> Int {
+  if options.sections is :repeated_titles and has_section(items, index) { 1 } else { 0 }
+}
+
+// A screen's first cell is in row 0, or in row 1 just if a title has to be repeated above it.
+pub spec fn leaves_rows_for_repeats(cells: [Cell], items: [Item], options: Options) -> Bool {
+  opaque
+
+  every index, cell in cells {
+    if opens_screen(cells, index) { cell.row == first_row(items, index, options) }
+  }
 }
 
 // A screen repeats a title just if titles are repeated and its first item is an entry that has a
@@ -579,19 +452,6 @@ pub spec fn repeats_as_needed(
   }
 }
 
-// A screen repeats the title of its first item just if that item isn't in row 0, and then no item
-// is.
-pub spec fn repeats_in_free_rows(screens: [Screen], cells: [Cell], items: [Item]) -> Bool {
-  every index, cell in cells {
-    cell.screen < screens.size
-      and if screens[cell.screen].repeated_title is some(at) {
-        cell.row > 0 and (not opens_screen(cells, index) or is_title_of(items, at, index))
-      } else {
-        cell.row == 0 or not opens_screen(cells, index)
-      }
-  }
-}
-
 // A repeat is the whole of row 0, and isn't alone on its screen.
 pub spec fn shows_repeats(screens: [Screen]) -> Bool {
   every screen in screens {
@@ -613,18 +473,7 @@ pub spec fn is_under_title(screen: Screen, row: Int, at: Int, items: [Item]) -> 
   }
 }
 
-// Drawing each row's items in turn never has to go back, and leaves the gap between them.
-pub spec fn goes_left_to_right(screens: [Screen], cells: [Cell], gap: Int) -> Bool {
-  every screen in screens {
-    every row in screen.rows {
-      every at in 1..row.size {
-        cells.get(row[at - 1]) is some(left)
-          and cells.get(row[at]) is some(right)
-          and left.offset + left.width + gap <= right.offset
-      }
-    }
-  }
-}
+// --- The length of a listing ---
 
 pub spec fn row_count(screens: [Screen]) -> Int { screens.sum(screen => screen.rows.size) }
 
@@ -654,11 +503,7 @@ pub spec fn is_shorter(cells: [Cell], other: [Cell]) -> Bool {
     and (rows_taken(cells) < rows_taken(other) or screens_taken(cells) < screens_taken(other))
 }
 
-pub spec fn has_no_blanks(screens: [Screen]) -> Bool {
-  every screen in screens {
-    screen.rows.size >= 1 and every row in screen.rows { row.size >= 1 }
-  }
-}
+// --- Spills and bulky items ---
 
 // The widths of those of the first `count` items that can share rows.
 pub spec fn shared_widths(items: [Item], count: Int, options: Options) -> [Size] {
@@ -676,6 +521,26 @@ pub spec fn shared_widths(items: [Item], count: Int, options: Options) -> [Size]
 pub spec fn is_rare_and_long(width: Int, widths: [Size]) -> Bool {
   2 * widths.count(other => 2 * other < width) >= widths.size
     and widths.count(other => other >= width) <= widths.size.ceil_div(10)
+}
+
+pub spec fn only_rare_and_long_spill(cells: [Cell], items: [Item], options: Options) -> Bool {
+  cells.size == items.size and every index, cell in cells {
+    cell.span == 1
+      or (cell.span > 1
+        and not stands_alone(items, index, options.width, options)
+        and is_rare_and_long(items[index].width, shared_widths(items, items.size, options)))
+  }
+}
+
+// Each item that spills has another item in its row.
+pub spec fn spills_share_rows(cells: [Cell]) -> Bool {
+  opaque
+
+  every index, cell in cells {
+    cell.span == 1 or any i, other in cells {
+      i != index and other.screen == cell.screen and other.row == cell.row
+    }
+  }
 }
 
 // The item is rare and very long, and wider than half of the whole space.
@@ -710,42 +575,5 @@ pub spec fn are_bulky_apart(cells: [Cell], items: [Item], options: Options) -> B
     sets_bulky_apart(max_shared, items, options)
       and breaks_as_needed(cells, items, max_shared, options)
       and are_lone_cells_plain(cells, items, max_shared, options)
-  }
-}
-
-pub spec fn only_rare_and_long_spill(cells: [Cell], items: [Item], options: Options) -> Bool {
-  cells.size == items.size and every index, cell in cells {
-    cell.span == 1
-      or (cell.span > 1
-        and not stands_alone(items, index, options.width, options)
-        and is_rare_and_long(items[index].width, shared_widths(items, items.size, options)))
-  }
-}
-
-// Each item that spills has another item in its row.
-pub spec fn spills_share_rows(cells: [Cell]) -> Bool {
-  opaque
-
-  every index, cell in cells {
-    cell.span == 1 or any i, other in cells {
-      i != index and other.screen == cell.screen and other.row == cell.row
-    }
-  }
-}
-
-// A title takes one column, and so does an entry that's no wider than `limit`.
-pub spec fn slots_spill_over(limit: Int, slots: [Slot], items: [Item]) -> Bool {
-  slots.size <= items.size and every i, slot in slots {
-    slot.span == 1 or (items[i].width > limit and not items[i].is_title)
-  }
-}
-
-pub spec fn cells_spill_over(limit: Int, cells: [Cell], items: [Item], options: Options) -> Bool {
-  cells.size <= items.size and every i, cell in cells {
-    cell.span == 1
-      or (cell.span > 1
-        and items[i].width > limit
-        and not items[i].is_title
-        and not stands_alone(items, i, options.width, options))
   }
 }

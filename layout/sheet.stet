@@ -4,10 +4,11 @@
 
 import ../columns { Cell, Item, Options }
 import ./grid { Grid, Slot }
+import ./invariants { is_band, is_tight, only_long_cells_spill, skips_nothing }
 import ./lemmas
 import ./rules {
-  are_aligned, are_bands_best, are_titles_kept, cells_spill_over, has_room, heads_entry, is_band,
-  is_best_band, is_tight, precedes, skips_nothing, stands_alone, wastes_no_width,
+  are_aligned, are_bands_best, are_titles_kept, has_room, heads_entry, is_best_band, precedes,
+  stands_alone, wastes_no_width,
 }
 import ./titles
 
@@ -155,8 +156,8 @@ pub fn Sheet.add_lone(edit self, items: [Item], indent: Size) {
   }
 
   claim every limit: Size {
-    if cells_spill_over(limit, old @cells, items, @options) {
-      cells_spill_over(limit, @cells, items, @options)
+    if only_long_cells_spill(limit, old @cells, items, @options) {
+      only_long_cells_spill(limit, @cells, items, @options)
     }
   }
 
@@ -219,9 +220,9 @@ pub fn Sheet.add_grid(edit self, items: [Item], grid: Grid, indent: Size, max_ro
   }
 
   claim every limit: Size {
-    if cells_spill_over(limit, old @cells, items, @options)
-        and rules.slots_spill_over(limit, grid.slots, items[old @cells.size..]) {
-      cells_spill_over(limit, @cells, items, @options)
+    if only_long_cells_spill(limit, old @cells, items, @options)
+        and invariants.only_long_slots_spill(limit, grid.slots, items[old @cells.size..]) {
+      only_long_cells_spill(limit, @cells, items, @options)
     }
   }
 

@@ -5,8 +5,9 @@ import ../columns { Item, Options }
 import ./across
 import ./down
 import ./grid { Grid, Slot, Span }
+import ./invariants { are_placed, is_band, is_measured, only_long_slots_spill }
 import ./lemmas
-import ./rules { are_placed, heads_entry, is_band, is_measured, is_rare_and_long, slots_spill_over }
+import ./rules { heads_entry, is_rare_and_long }
 import ./titles
 
 // The usual widths of a listing's items. An entry that's wider than `widest` may spill.
@@ -49,9 +50,10 @@ pub fn improve(
   options: Options,
 ) -> Grid {
   proved require is_band(plain, run, max_rows, options) and plain.slots.size >= 1
-  proved require rules.is_run(run, options) and slots_spill_over(usual.widest, plain.slots, run)
+  proved require rules.is_run(run, options)
+    and only_long_slots_spill(usual.widest, plain.slots, run)
   claim is_band(result, run, max_rows, options) and result.slots.size >= (old plain).slots.size
-  claim slots_spill_over(usual.widest, result.slots, run)
+  claim only_long_slots_spill(usual.widest, result.slots, run)
 
   rows = if plain.slots.size == run.size { plain.rows - 1 } else { max_rows }
   items = run[..most_items(run, rows, options)]
@@ -69,14 +71,14 @@ pub fn improve(
   spec plain_size = plain.slots.size
   var best = plain
   for guess in guesses {
-    invariant slots_spill_over(usual.widest, best.slots, run)
+    invariant only_long_slots_spill(usual.widest, best.slots, run)
     invariant is_band(best, run, max_rows, options) and best.slots.size >= plain_size
 
     spans = spans_for(items, usual, guess, options)
     match options.direction {
       :down => for size in spread(fewest_rows, rows) {
         // Without these, the proof needs a long search.
-        invariant slots_spill_over(usual.widest, best.slots, run)
+        invariant only_long_slots_spill(usual.widest, best.slots, run)
         invariant is_band(best, run, max_rows, options) and best.slots.size >= plain_size
 
         if better_grid_down(best, run, spans, size, options) is some(found) { best = found }
@@ -86,7 +88,7 @@ pub fn improve(
         all_spans = spans.sum(span => i128(span))
         most_columns = Size(min(all_spans / max(fewest_rows - 1, 1), items.size))
         for size in spread(plain.slots.size.ceil_div(rows), most_columns) {
-          invariant slots_spill_over(usual.widest, best.slots, run)
+          invariant only_long_slots_spill(usual.widest, best.slots, run)
           invariant is_band(best, run, max_rows, options) and best.slots.size >= plain_size
 
           slots = across.slots(spans, size, rows)
@@ -221,7 +223,7 @@ fn leave_neighbors(spans: [Span], slots: [Slot]) -> List<Span> {
 
 fn has_lone_spill(slots: [Slot], rows: Size) -> Bool {
   proved require every slot in slots { slot.row < rows }
-  claim result or rules.slot_spills_share_rows(slots)
+  claim result or invariants.slot_spills_share_rows(slots)
 
   var counts = List.filled(rows, 0)
   for done, slot in slots {
@@ -247,7 +249,7 @@ fn better_grid(best: Grid, run: [Item], slots: [Slot], options: Options) -> Grid
   claim every max_rows: Size {
     if result is some(found)
         and are_placed(slots, run, max_rows, options.direction)
-        and (options.direction is :across or rules.slot_spills_share_rows(found.slots)) {
+        and (options.direction is :across or invariants.slot_spills_share_rows(found.slots)) {
       is_band(found, run, max_rows, options)
     }
   }
@@ -286,7 +288,7 @@ fn legible_grid(run: [Item], slots: [Slot], options: Options) -> Grid? {
     if result is some(found)
         and are_placed(slots, run, max_rows, options.direction)
         and not heads_entry(run, slots.size - 1)
-        and (options.direction is :across or rules.slot_spills_share_rows(found.slots)) {
+        and (options.direction is :across or invariants.slot_spills_share_rows(found.slots)) {
       is_band(found, run, max_rows, options)
     }
   }

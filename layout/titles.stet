@@ -1,6 +1,7 @@
 // The rules for section titles.
 
 import ../columns { Item, Options }
+import ./invariants
 import ./rules
 
 // Whether this item is a title that has to be directly above the next item. A title that's followed
@@ -21,7 +22,7 @@ pub fn break_before(items: [Item], end: Size) -> Size {
 
 // The position of the title that starts the first block, or the count of items if there's none.
 pub fn first_block(items: [Item], options: Options) -> Size {
-  claim rules.is_first_block(result, items, options)
+  claim invariants.is_first_block(result, items, options)
 
   if options.sections is :flowing { return items.size }
   items.find_where(item => item.is_title) else items.size
@@ -29,7 +30,7 @@ pub fn first_block(items: [Item], options: Options) -> Size {
 
 // The part of the width that the indent takes from this item. It can't take more than there is.
 pub fn indent_at(items: [Item], index: Size, first_block: Size, options: Options) -> Size {
-  proved require index < items.size and rules.is_first_block(first_block, items, options)
+  proved require index < items.size and invariants.is_first_block(first_block, items, options)
   claim result == options.width - rules.width_left(items, index, options)
 
   is_in_block = index > first_block and not items[index].is_title
