@@ -3,6 +3,7 @@
 import ../columns { Item, Options }
 import ./grid { Fit, Slot, Span }
 import ./invariants { are_plain, slot_precedes, slots_skip_no_row }
+import ./lemmas
 import ./rules { column_width, fits_across, total_width }
 
 // Fits as many of the first items as it can, in the most columns that hold that many. More columns
@@ -21,12 +22,12 @@ pub fn search(items: [Item], max_rows: Size, options: Options) -> Fit {
       not fits_across(items, count, columns, max_rows, options)
     }
   } by {
-    first_row_limits(items, in_first_row, columns, max_rows, options)
+    lemmas.first_row_limits(items, in_first_row, columns, max_rows, options)
   }
 
   prove in_first_row == 0 or fits_across(items, in_first_row, in_first_row, max_rows, options) by {
     if in_first_row > 0 {
-      one_row(items, in_first_row, items.size, in_first_row, in_first_row)
+      lemmas.one_row_across(items, in_first_row, items.size, in_first_row, in_first_row)
     }
   }
 
@@ -81,13 +82,13 @@ fn reach(items: [Item], columns: Size, max_rows: Size, options: Options) -> Size
         - (widths.size - 1) * options.gap
 
     prove index % columns == column
-    proof one_more_item(items, index, columns, min(index + 1, columns))
+    proof lemmas.one_more_item_across(items, index, columns, min(index + 1, columns))
     prove every count in index + 1..=items.size {
       if fits_across(items, count, columns, max_rows, options) {
         fits_across(items, index + 1, columns, max_rows, options)
       }
     } by {
-      fewer_items_fit(items, index + 1, count, columns, max_rows, options)
+      lemmas.fewer_items_fit(items, index + 1, count, columns, max_rows, options)
     }
 
     if row == max_rows { return index }
@@ -109,92 +110,6 @@ fn reach(items: [Item], columns: Size, max_rows: Size, options: Options) -> Size
   }
 
   items.size
-}
-
-// An item adds to the total only what it adds to its own column.
-pub proof fn one_more_item(items: [Item], count: Int, columns: Int, used: Int) {
-  require 0 <= count < items.size and columns >= 1
-
-  spec column = count % columns
-  claim total_width(items, count + 1, columns, used)
-    == total_width(items, count, columns, used)
-      + if column < used {
-        max(items[count].width - column_width(items, count, columns, column), 0)
-      } else {
-        0
-      }
-
-  if used > 0 { one_more_item(items, count, columns, used - 1) }
-}
-
-proof fn fewer_items_fit(
-  items: [Item],
-  fewer: Int,
-  count: Int,
-  columns: Int,
-  rows: Int,
-  options: Options,
-) {
-  require 0 <= fewer <= count <= items.size and columns >= 1
-  claim if fits_across(items, count, columns, rows, options) {
-    fits_across(items, fewer, columns, rows, options)
-  }
-
-  if fewer < count {
-    one_more_item(items, count - 1, columns, min(count, columns))
-    fewer_items_fit(items, fewer, count - 1, columns, rows, options)
-  }
-}
-
-// While the items make one row, it doesn't matter how many more columns there are.
-pub proof fn one_row(items: [Item], count: Int, columns: Int, other: Int, used: Int) {
-  require 0 <= count <= items.size
-    and count <= columns
-    and count <= other
-    and columns >= 1
-    and other >= 1
-  claim total_width(items, count, columns, used) == total_width(items, count, other, used)
-
-  if used > 0 {
-    one_row(items, count, columns, other, used - 1)
-    one_row_column(items, count, columns, other, used - 1)
-  }
-}
-
-proof fn one_row_column(items: [Item], count: Int, columns: Int, other: Int, column: Int) {
-  require 0 <= count <= items.size
-    and count <= columns
-    and count <= other
-    and columns >= 1
-    and other >= 1
-  claim column_width(items, count, columns, column) == column_width(items, count, other, column)
-
-  if count > 0 { one_row_column(items, count - 1, columns, other, column) }
-}
-
-// More columns than the first row has room for hold no more items than that row does.
-proof fn first_row_limits(
-  items: [Item],
-  in_first_row: Int,
-  columns: Int,
-  rows: Int,
-  options: Options,
-) {
-  require 0 <= in_first_row < columns <= items.size
-  require not fits_across(items, in_first_row + 1, items.size, 1, options)
-  claim every count in in_first_row + 1..=items.size {
-    not fits_across(items, count, columns, rows, options)
-  } by {
-    one_row(items, in_first_row + 1, items.size, columns, in_first_row + 1)
-    fewer_items_fit(items, in_first_row + 1, count, columns, rows, options)
-  }
-}
-
-pub proof fn no_wider_than_items(items: [Item], count: Int, width: Int) {
-  require width >= 0 and every item in items { item.width <= width }
-  claim column_width(items, count, 1, 0) <= width
-
-  if count > 0 { no_wider_than_items(items, count - 1, width) }
 }
 
 // Fills rows of this many columns, with a slot for each span until the rows run out. A span that's

@@ -117,19 +117,6 @@ fn reach(items: [Item], blocks: Blocks, start: Size, rows: Size, options: Option
   items.size
 }
 
-// Columns of one row can't hold a title above its entry.
-pub proof fn one_row_has_no_titles(items: [Item], start: Int, end: Int, room: Int, gap: Int) {
-  claim if fits_down(items, start, end, 1, room, gap) {
-    every index in start..end { not heads_entry(items, index) }
-  }
-
-  decreases end - start
-
-  if start < end {
-    one_row_has_no_titles(items, start + 1, end, room - widest(items, start, start + 1) - gap, gap)
-  }
-}
-
 // Fills columns of this many rows, with a slot for each span. It passes over a cell that an item
 // to the left spills across, and over one where a title's entry couldn't go below it.
 //

@@ -250,7 +250,7 @@ fn slots_down(
     prove rules.fits_down(run, start, run.size, run.size - start, options.width, options.gap)
   }
 
-  proof down.one_row_has_no_titles(run, start, fit.end, options.width, options.gap)
+  proof lemmas.one_row_has_no_titles(run, start, fit.end, options.width, options.gap)
   proof lemmas.fits_down_in_run(
     run, start, run.size, start, fit.end, fit.line_size, options.width, options.gap,
   )
@@ -269,7 +269,7 @@ fn slots_across(run: [Item], start: Size, max_rows: Size, options: Options) -> L
 
   prove rules.fits_across(items, 1, 1, max_rows, options)
   prove if max_rows >= items.size { fit.end == items.size } by {
-    across.no_wider_than_items(items, items.size, options.width)
+    lemmas.no_wider_than_items(items, items.size, options.width)
     prove rules.fits_across(items, items.size, 1, max_rows, options)
   }
 
