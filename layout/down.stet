@@ -9,18 +9,24 @@ import ./titles
 const max_columns = 1 << 56  // The most that a Size can count.
 
 // The items from some position up to `end`, and the width of the widest.
-pub data Block { end: Int, width: Size }
+pub data Stretch { end: Int, width: Size }
 
-// The block that starts at each position. None is empty, so following them comes to an end.
-pub type Blocks = List<Block> where every index, block in it { block.end > index }
+// The stretch that starts at each position. None is empty, so following them comes to an end.
+pub type Stretches = List<Stretch> where every index, stretch in it { stretch.end > index }
 
 // Fits as many items as it can from `start` on, in the fewest rows that hold that many.
 //
 // It tries every count of rows. Bisecting would miss some, since items that fit in four rows
 // needn't fit in five. So would going by the count of columns, since 6 + 4 items may fit where
 // 5 + 5 don't.
-pub fn search(items: [Item], blocks: Blocks, start: Size, max_rows: Size, options: Options) -> Fit {
-  proved require start <= items.size and max_rows >= 1 and are_blocks(items, blocks)
+pub fn search(
+  items: [Item],
+  stretches: Stretches,
+  start: Size,
+  max_rows: Size,
+  options: Options,
+) -> Fit {
+  proved require start <= items.size and max_rows >= 1 and are_stretches(items, stretches)
   claim start <= result.end <= items.size and 1 <= result.line_size <= max_rows
   claim result.end == start or not heads_entry(items, result.end - 1)
   claim fits_down(items, start, result.end, result.line_size, options.width, options.gap)
@@ -36,7 +42,7 @@ pub fn search(items: [Item], blocks: Blocks, start: Size, max_rows: Size, option
   for rows in 1..max_rows + 1 {
     invariant start <= best.end <= items.size and 1 <= best.line_size <= min(rows, max_rows)
 
-    reached = reach(items, blocks, start, rows, options)
+    reached = reach(items, stretches, start, rows, options)
     if reached > best.end { best = Fit { end: reached, line_size: rows } }
     if reached == items.size { break }
   }
@@ -44,37 +50,39 @@ pub fn search(items: [Item], blocks: Blocks, start: Size, max_rows: Size, option
   best
 }
 
-// A block is one item, and the two blocks after it if those are the same size. So the sizes are 1,
-// 3, 7 and so on, and a column of n items can be crossed in about log n steps, whatever its widths.
-pub fn find_blocks(items: [Item]) -> Blocks {
-  claim are_blocks(items, result)
+// A stretch is one item, and the two stretches after it if those are the same size. So the sizes
+// are 1, 3, 7 and so on, and a column of n items can be crossed in about log n steps, whatever its
+// widths.
+pub fn find_stretches(items: [Item]) -> Stretches {
+  claim are_stretches(items, result)
 
-  var blocks = List.filled(items.size, Block { end: items.size, width: 0 })
+  var stretches = List.filled(items.size, Stretch { end: items.size, width: 0 })
   for index in reverse 0..items.size {
-    var block = Block { end: index + 1, width: items[index].width }
-    if blocks.get(block.end) is some(near)
-        and blocks.get(near.end) is some(far)
-        and near.end - block.end == far.end - near.end {
-      block = Block { end: far.end, width: max(block.width, max(near.width, far.width)) }
+    var stretch = Stretch { end: index + 1, width: items[index].width }
+    if stretches.get(stretch.end) is some(near)
+        and stretches.get(near.end) is some(far)
+        and near.end - stretch.end == far.end - near.end {
+      stretch = Stretch { end: far.end, width: max(stretch.width, max(near.width, far.width)) }
     }
 
-    blocks[index] = block
+    stretches[index] = stretch
   }
 
-  blocks
+  stretches
 }
 
-spec fn is_block(items: [Item], start: Int, block: Block) -> Bool {
-  start < block.end <= items.size and block.width == widest(items, start, block.end)
+spec fn is_stretch(items: [Item], start: Int, stretch: Stretch) -> Bool {
+  start < stretch.end <= items.size and stretch.width == widest(items, start, stretch.end)
 }
 
-pub spec fn are_blocks(items: [Item], blocks: [Block]) -> Bool {
-  blocks.size == items.size and every index, block in blocks { is_block(items, index, block) }
+pub spec fn are_stretches(items: [Item], stretches: [Stretch]) -> Bool {
+  stretches.size == items.size
+    and every index, stretch in stretches { is_stretch(items, index, stretch) }
 }
 
 // Returns the position of the first item that doesn't fit, in columns of this many rows.
-fn reach(items: [Item], blocks: Blocks, start: Size, rows: Size, options: Options) -> Size {
-  proved require start <= items.size and rows >= 1 and are_blocks(items, blocks)
+fn reach(items: [Item], stretches: Stretches, start: Size, rows: Size, options: Options) -> Size {
+  proved require start <= items.size and rows >= 1 and are_stretches(items, stretches)
   claim start <= result <= items.size and (result == start or not heads_entry(items, result - 1))
   claim fits_down(items, start, result, rows, options.width, options.gap)
   claim every end in result + 1..=items.size {
@@ -98,10 +106,10 @@ fn reach(items: [Item], blocks: Blocks, start: Size, rows: Size, options: Option
       invariant width == widest(items, top, at)
       decreases foot - at
 
-      block = blocks[at]
-      if block.end <= foot and block.width <= room {
-        width = max(width, block.width)
-        at = block.end
+      stretch = stretches[at]
+      if stretch.end <= foot and stretch.width <= room {
+        width = max(width, stretch.width)
+        at = stretch.end
       } else if items[at].width <= room {
         width = max(width, items[at].width)
         at += 1

@@ -136,7 +136,7 @@ fn add_run(edit sheet: Sheet, items: [Item], end: Size, indent: Size, usual: Usu
   first = sheet.cells.size
   run = items[first..end]
   proof lemmas.run_has_one_indent(items, first, end, sheet.max_shared, sheet.options)
-  blocks = down.find_blocks(run)
+  stretches = down.find_stretches(run)
   var start = 0
   while start < run.size {
     invariant sheet.cells.size == first + start and 0 <= start <= run.size
@@ -146,7 +146,7 @@ fn add_run(edit sheet: Sheet, items: [Item], end: Size, indent: Size, usual: Usu
 
     sheet.make_room(items)
     max_rows = sheet.rows_left() else (run.size - start)
-    var band = plain_grid(run, blocks, start, max_rows, options)
+    var band = plain_grid(run, stretches, start, max_rows, options)
     if usual is some(widths) {
       band = spill.improve(run[start..], band, max_rows, widths, options)
     }
@@ -181,12 +181,12 @@ fn add_run(edit sheet: Sheet, items: [Item], end: Size, indent: Size, usual: Usu
 // The grid without spills that holds the most items from `start` on, in the fewest rows.
 fn plain_grid(
   run: [Item],
-  blocks: down.Blocks,
+  stretches: down.Stretches,
   start: Size,
   max_rows: Size,
   options: Options,
 ) -> Grid {
-  proved require start < run.size and is_run(run, options) and down.are_blocks(run, blocks)
+  proved require start < run.size and is_run(run, options) and down.are_stretches(run, stretches)
   proved require max_rows >= if heads_entry(run, start) { 2 } else { 1 }
   claim is_band(result, run[start..], max_rows, options) and result.slots.size >= 1
   claim is_tight(result, run[start..], options.gap)
@@ -200,7 +200,7 @@ fn plain_grid(
   }
 
   slots = match options.direction {
-    :down => slots_down(run, blocks, start, max_rows, options)
+    :down => slots_down(run, stretches, start, max_rows, options)
     :across => slots_across(run, start, max_rows, options)
   }
 
@@ -232,17 +232,17 @@ spec fn are_best(
 
 fn slots_down(
   run: [Item],
-  blocks: down.Blocks,
+  stretches: down.Stretches,
   start: Size,
   max_rows: Size,
   options: Options,
 ) -> List<Slot> {
   spec needed = if heads_entry(run, start) { 2 } else { 1 }
-  proved require start < run.size and is_run(run, options) and down.are_blocks(run, blocks)
+  proved require start < run.size and is_run(run, options) and down.are_stretches(run, stretches)
   proved require options.direction is :down and max_rows >= needed
   claim are_best(result, run, start, max_rows, options)
 
-  fit = down.search(run, blocks, start, max_rows, options)
+  fit = down.search(run, stretches, start, max_rows, options)
   slots = down.slots(run[start..], List.filled(fit.end - start, Span(1)), fit.line_size)
 
   prove rules.fits_down(run, start, start + needed, needed, options.width, options.gap)
