@@ -324,8 +324,7 @@ fn try_spilling(edit sheet: Sheet, items: [Item], usual: Usual, options: Options
     rules.is_rare_and_long(width, widths) == (width > usual.widest)
   }
 
-  proved require options.height != 1
-    or every index in 0..items.size { not heads_entry(items, index) }
+  proved require invariants.is_tall_enough(items, options)
   proved require sheet.is_finished(items) and sheet.options == Options { ..options, spill: false }
   claim sheet.is_finished(items) and sheet.options == old sheet.options
   claim sheet == old sheet or rules.is_shorter(sheet.cells, old sheet.cells)
@@ -356,8 +355,7 @@ fn try_spilling(edit sheet: Sheet, items: [Item], usual: Usual, options: Options
 // caller would get with spilling off.
 fn plain_sheet(items: [Item], max_shared: Size, options: Options) -> Sheet {
   proved require max_shared <= options.width
-  proved require options.height != 1
-    or every index in 0..items.size { not heads_entry(items, index) }
+  proved require invariants.is_tall_enough(items, options)
 
   fill_sheet(items, none, max_shared, Options { ..options, spill: false })
 }
@@ -365,8 +363,7 @@ fn plain_sheet(items: [Item], max_shared: Size, options: Options) -> Sheet {
 // The listing in which the unusual entries that share rows spill, in each band that gains from it.
 fn spilled_sheet(items: [Item], usual: Usual, max_shared: Size, options: Options) -> Sheet {
   proved require max_shared <= options.width
-  proved require options.height != 1
-    or every index in 0..items.size { not heads_entry(items, index) }
+  proved require invariants.is_tall_enough(items, options)
 
   fill_sheet(items, usual, max_shared, Options { ..options, spill: false })
 }

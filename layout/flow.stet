@@ -16,8 +16,7 @@ import ./titles
 // An item that's wider than `max_shared` gets a row to itself. Nothing spills if `usual` is none.
 pub fn fill_sheet(items: [Item], usual: Usual?, max_shared: Size, options: Options) -> Sheet {
   proved require max_shared <= options.width
-  proved require options.height != 1
-    or every index in 0..items.size { not heads_entry(items, index) }
+  proved require invariants.is_tall_enough(items, options)
   claim result.options == options and result.max_shared == max_shared
   claim result.is_finished(items)
   claim if usual is none { wastes_no_width(result.cells, items, options) }
@@ -110,8 +109,7 @@ fn add_run(edit sheet: Sheet, items: [Item], end: Size, indent: Size, usual: Usu
     == sheet.options.width - rules.width_left(items, sheet.cells.size, sheet.options)
   proved require can_share_rows(items, sheet.cells.size, end, sheet.max_shared, sheet.options)
   proved require end == items.size or stands_alone(items, end, sheet.max_shared, sheet.options)
-  proved require sheet.options.height != 1
-    or every index in 0..items.size { not heads_entry(items, index) }
+  proved require invariants.is_tall_enough(items, sheet.options)
   proved require if usual is some(widths) {
     only_long_cells_spill(widths.widest, sheet.cells, items, sheet.options)
   }

@@ -150,6 +150,11 @@ pub spec fn is_band(grid: Grid, items: [Item], max_rows: Int, options: Options) 
 
 // --- Sheets and screens, as they're filled ---
 
+// A screen has room for a title above its entry, if any title has one. `arrange` fails otherwise.
+pub spec fn is_tall_enough(items: [Item], options: Options) -> Bool {
+  options.height != 1 or every index in 0..items.size { not heads_entry(items, index) }
+}
+
 // In blocks, an item has a title before it just if it's after `first_block`. No other item is.
 pub spec fn is_first_block(first_block: Int, items: [Item], options: Options) -> Bool {
   opaque

@@ -127,8 +127,7 @@ pub fn Sheet.next_screen(edit self, items: [Item]) {
 // Goes on to the next screen, unless the next item can start on this one.
 pub fn Sheet.make_room(edit self, items: [Item]) {
   proved require @holds(items) and @cells.size < items.size
-  proved require @options.height != 1
-    or every index in 0..items.size { not heads_entry(items, index) }
+  proved require invariants.is_tall_enough(items, @options)
   proved require @may_break(items)
   claim @may_break(items)
   claim @holds(items) and @cells == old @cells and @options == old @options
@@ -144,8 +143,7 @@ pub fn Sheet.make_room(edit self, items: [Item]) {
 // Gives the next item a row to itself. It's set in by as much of the indent as it has room for.
 pub fn Sheet.add_lone(edit self, items: [Item], indent: Size) {
   proved require @holds(items) and @cells.size < items.size
-  proved require @options.height != 1
-    or every index in 0..items.size { not heads_entry(items, index) }
+  proved require invariants.is_tall_enough(items, @options)
   proved require @may_break(items) and stands_alone(items, @cells.size, @max_shared, @options)
   proved require indent == @options.width - rules.width_left(items, @cells.size, @options)
   claim @may_break(items) and not @is_at_new_screen()
