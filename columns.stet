@@ -135,7 +135,7 @@ pub fn arrange(items: [Item], options: Options) -> Layout fails ScreenTooShort {
   // Bands and screens end only where they have to. With spilling on, either all of the bulky items
   // have their own rows or none does.
   claim if succeeds {
-    rules.breaks_as_needed(result.cells, items, options.width, options)
+    rules.breaks_as_needed(result.cells, items, none, options)
       or (options.spill and rules.are_bulky_apart(result.cells, items, options))
   }
 
@@ -167,7 +167,7 @@ pub fn arrange(items: [Item], options: Options) -> Layout fails ScreenTooShort {
   // With spilling off, no width and no row is wasted.
   claim if succeeds and not options.spill { rules.wastes_no_width(result.cells, items, options) }
   claim if succeeds and not options.spill {
-    rules.are_bands_best(result.cells, items, options.width, options)
+    rules.are_bands_best(result.cells, items, none, options)
   }
 
   claim if succeeds and not options.spill and options.height is none and is_run(items, options) {
@@ -176,9 +176,9 @@ pub fn arrange(items: [Item], options: Options) -> Layout fails ScreenTooShort {
 
   // With spilling on, it would never be shorter to just give the bulky items their own rows.
   claim if succeeds and options.spill and rules.has_bulky(items, options) {
-    any max_shared: Size {
-      rules.sets_bulky_apart(max_shared, items, options)
-        and not rules.is_shorter(plain_sheet(items, max_shared, options).cells, result.cells)
+    any bulky_over: Size {
+      rules.sets_bulky_apart(bulky_over, items, options)
+        and not rules.is_shorter(plain_sheet(items, bulky_over, options).cells, result.cells)
     }
   }
 
@@ -186,9 +186,9 @@ pub fn arrange(items: [Item], options: Options) -> Layout fails ScreenTooShort {
   claim if succeeds
       and options.spill
       and spill.find_usual(widths_in_columns(items, options)) is some(usual) {
-    not rules.is_shorter(spilled_sheet(items, usual, options.width, options).cells, result.cells)
-      and if bulky_limit(items, usual, options) is some(max_shared) {
-        not rules.is_shorter(spilled_sheet(items, usual, max_shared, options).cells, result.cells)
+    not rules.is_shorter(spilled_sheet(items, usual, none, options).cells, result.cells)
+      and if bulky_limit(items, usual, options) is some(bulky_over) {
+        not rules.is_shorter(spilled_sheet(items, usual, bulky_over, options).cells, result.cells)
       }
   }
 
@@ -199,8 +199,8 @@ pub fn arrange(items: [Item], options: Options) -> Layout fails ScreenTooShort {
   }
 
   claim if succeeds { result.screens.size == rules.screens_taken(result.cells) }
-  claim if succeeds { plain_sheet(items, options.width, options) returns _ }
-  claim if succeeds and plain_sheet(items, options.width, options) returns plain {
+  claim if succeeds { plain_sheet(items, none, options) returns _ }
+  claim if succeeds and plain_sheet(items, none, options) returns plain {
     result.cells == plain.cells or (options.spill and rules.is_shorter(result.cells, plain.cells))
   }
 
@@ -210,7 +210,7 @@ pub fn arrange(items: [Item], options: Options) -> Layout fails ScreenTooShort {
     }
   }
 
-  var sheet = plain_sheet(items, options.width, options)
+  var sheet = plain_sheet(items, none, options)
   prove if not options.spill and options.height is none and is_run(items, options) {
     is_shortest(sheet.cells, items, options)
   } by {
@@ -226,7 +226,7 @@ pub fn arrange(items: [Item], options: Options) -> Layout fails ScreenTooShort {
   proof lemmas.indents_ignore_spilling(sheet.cells, items, options)
 
   screens = screens_of(sheet.cells, items)
-  proof lemmas.titles_apart(sheet.cells, items, sheet.max_shared, sheet.options)
+  proof lemmas.titles_apart(sheet.cells, items, sheet.bulky_over, sheet.options)
   proof lemmas.repeats_fill_rows(screens, sheet.cells, items, options)
   Layout { screens, cells: sheet.cells }
 }
@@ -310,7 +310,7 @@ pub proof fn one_row_if_all_fit(items: [Item], options: Options) {
 
   plain = Options { ..options, spill: false }
   lemmas.side_by_side_fit(items, plain)
-  if plain_sheet(items, options.width, options) returns sheet {
+  if plain_sheet(items, none, options) returns sheet {
     lemmas.one_row_is_best(sheet.cells, items, plain)
   }
 }
@@ -332,39 +332,37 @@ fn try_spilling(edit sheet: Sheet, items: [Item], usual: Usual, options: Options
   claim sheet == old sheet
     or invariants.only_long_cells_spill(usual.widest, sheet.cells, items, options)
   claim sheet == old sheet
-    or sheet.max_shared == options.width
+    or sheet.bulky_over is none
     or rules.are_bulky_apart(sheet.cells, items, options)
-  claim not rules.is_shorter(spilled_sheet(items, usual, options.width, options).cells, sheet.cells)
-  claim if bulky_limit(items, usual, options) is some(max_shared) {
-    not rules.is_shorter(plain_sheet(items, max_shared, options).cells, sheet.cells)
-      and not rules.is_shorter(spilled_sheet(items, usual, max_shared, options).cells, sheet.cells)
+  claim not rules.is_shorter(spilled_sheet(items, usual, none, options).cells, sheet.cells)
+  claim if bulky_limit(items, usual, options) is some(bulky_over) {
+    not rules.is_shorter(plain_sheet(items, bulky_over, options).cells, sheet.cells)
+      and not rules.is_shorter(spilled_sheet(items, usual, bulky_over, options).cells, sheet.cells)
   }
 
-  sheet.keep_shorter(spilled_sheet(items, usual, options.width, options))
+  sheet.keep_shorter(spilled_sheet(items, usual, none, options))
 
   // Late in a listing, a long item has little to spill across, so its own row may do better.
-  if bulky_limit(items, usual, options) is some(max_shared) {
-    sheet.keep_shorter(plain_sheet(items, max_shared, options))
-    sheet.keep_shorter(spilled_sheet(items, usual, max_shared, options))
-    proof if sheet.max_shared == max_shared {
-      lemmas.bulky_apart(sheet.cells, items, max_shared, options)
+  if bulky_limit(items, usual, options) is some(bulky_over) {
+    sheet.keep_shorter(plain_sheet(items, bulky_over, options))
+    sheet.keep_shorter(spilled_sheet(items, usual, bulky_over, options))
+    proof if sheet.bulky_over == bulky_over {
+      lemmas.bulky_apart(sheet.cells, items, bulky_over, options)
     }
   }
 }
 
-// The listing in which nothing spills. If `max_shared` is the whole width, it's the one that the
+// The listing in which nothing spills. If `bulky_over` is none, it's the one that the
 // caller would get with spilling off.
-fn plain_sheet(items: [Item], max_shared: Size, options: Options) -> Sheet {
-  proved require max_shared <= options.width
+fn plain_sheet(items: [Item], bulky_over: Size?, options: Options) -> Sheet {
   proved require invariants.is_tall_enough(items, options)
 
-  fill_sheet(items, none, max_shared, Options { ..options, spill: false })
+  fill_sheet(items, none, bulky_over, Options { ..options, spill: false })
 }
 
 // The listing in which the unusual entries that share rows spill, in each band that gains from it.
-fn spilled_sheet(items: [Item], usual: Usual, max_shared: Size, options: Options) -> Sheet {
-  proved require max_shared <= options.width
+fn spilled_sheet(items: [Item], usual: Usual, bulky_over: Size?, options: Options) -> Sheet {
   proved require invariants.is_tall_enough(items, options)
 
-  fill_sheet(items, usual, max_shared, Options { ..options, spill: false })
+  fill_sheet(items, usual, bulky_over, Options { ..options, spill: false })
 }

@@ -13,33 +13,32 @@ import ./sheet as sheets { Sheet }
 import ./spill { Usual }
 import ./titles
 
-// An item that's wider than `max_shared` gets a row to itself. Nothing spills if `usual` is none.
-pub fn fill_sheet(items: [Item], usual: Usual?, max_shared: Size, options: Options) -> Sheet {
-  proved require max_shared <= options.width
+// Bulky items get their own rows unless `bulky_over` is none. Nothing spills if `usual` is none.
+pub fn fill_sheet(items: [Item], usual: Usual?, bulky_over: Size?, options: Options) -> Sheet {
   proved require invariants.is_tall_enough(items, options)
-  claim result.options == options and result.max_shared == max_shared
+  claim result.options == options and result.bulky_over == bulky_over
   claim result.is_finished(items)
   claim if usual is none { wastes_no_width(result.cells, items, options) }
-  claim if usual is none { are_bands_best(result.cells, items, max_shared, options) }
+  claim if usual is none { are_bands_best(result.cells, items, bulky_over, options) }
   claim if usual is some(widths) {
     only_long_cells_spill(widths.widest, result.cells, items, options)
   }
 
   first_block = titles.first_block(items, options)
-  var sheet = Sheet.new(max_shared, options), start = 0
+  var sheet = Sheet.new(bulky_over, options), start = 0
   while start < items.size {
     invariant sheet.options == options and sheet.cells.size == start and sheet.holds(items)
     invariant start == 0 or not sheet.is_at_new_screen()
 
     indent = titles.indent_at(items, start, first_block, options)
-    if is_lone(items, start, first_block, max_shared, options) {
-      sheet.add_lone(items, indent)
+    if has_own_row(items, start, first_block, bulky_over, options) {
+      sheet.add_own_row(items, indent)
       start += 1
       continue
     }
 
     var end = start + 1
-    while end < items.size and not is_lone(items, end, first_block, max_shared, options) {
+    while end < items.size and not has_own_row(items, end, first_block, bulky_over, options) {
       end += 1
     }
 
@@ -51,19 +50,20 @@ pub fn fill_sheet(items: [Item], usual: Usual?, max_shared: Size, options: Optio
 }
 
 // Whether this item gets a row to itself.
-fn is_lone(
+fn has_own_row(
   items: [Item],
   index: Size,
   first_block: Size,
-  max_shared: Size,
+  bulky_over: Size?,
   options: Options,
 ) -> Bool {
   proved require index < items.size and invariants.is_first_block(first_block, items, options)
-  claim result == stands_alone(items, index, max_shared, options)
+  claim result == stands_alone(items, index, bulky_over, options)
 
   room = options.width - titles.indent_at(items, index, first_block, options)
-  items[index].width > min(max_shared, room)
-    or titles.needs_own_row(items, index, max_shared, options)
+  widest_shared = min(bulky_over else options.width, options.width)
+  items[index].width > min(widest_shared, room)
+    or titles.needs_own_row(items, index, widest_shared, options)
 }
 
 pub fn widths_in_columns(items: [Item], options: Options) -> List<Size> {
@@ -72,7 +72,7 @@ pub fn widths_in_columns(items: [Item], options: Options) -> List<Size> {
   first_block = titles.first_block(items, options)
   var widths = List<Size>()
   for index, item in items {
-    if not is_lone(items, index, first_block, options.width, options) { widths.push(item.width) }
+    if not has_own_row(items, index, first_block, none, options) { widths.push(item.width) }
   }
 
   widths
@@ -87,12 +87,12 @@ pub fn bulky_limit(items: [Item], usual: Usual, options: Options) -> Size? {
   }
 
   claim (result is not none) == rules.has_bulky(items, options)
-  claim if result is some(max_shared) { rules.sets_bulky_apart(max_shared, items, options) }
+  claim if result is some(limit) { rules.sets_bulky_apart(limit, items, options) }
 
   first_block = titles.first_block(items, options)
   limit = max(usual.widest, options.width / 2)
   for index, item in items {
-    if item.width > limit and not is_lone(items, index, first_block, options.width, options) {
+    if item.width > limit and not has_own_row(items, index, first_block, none, options) {
       return limit
     }
   }
@@ -107,14 +107,14 @@ fn add_run(edit sheet: Sheet, items: [Item], end: Size, indent: Size, usual: Usu
   proved require sheet.holds(items) and sheet.may_break(items)
   proved require indent
     == sheet.options.width - rules.width_left(items, sheet.cells.size, sheet.options)
-  proved require can_share_rows(items, sheet.cells.size, end, sheet.max_shared, sheet.options)
-  proved require end == items.size or stands_alone(items, end, sheet.max_shared, sheet.options)
+  proved require can_share_rows(items, sheet.cells.size, end, sheet.bulky_over, sheet.options)
+  proved require end == items.size or stands_alone(items, end, sheet.bulky_over, sheet.options)
   proved require invariants.is_tall_enough(items, sheet.options)
   proved require if usual is some(widths) {
     only_long_cells_spill(widths.widest, sheet.cells, items, sheet.options)
   }
 
-  claim sheet.options == old sheet.options and sheet.max_shared == old sheet.max_shared
+  claim sheet.options == old sheet.options and sheet.bulky_over == old sheet.bulky_over
   claim sheet.cells.size == end and sheet.holds(items)
   claim if usual is some(widths) {
     only_long_cells_spill(widths.widest, sheet.cells, items, sheet.options)
@@ -124,16 +124,16 @@ fn add_run(edit sheet: Sheet, items: [Item], end: Size, indent: Size, usual: Usu
   spec was_tight = usual is none and wastes_no_width(old sheet.cells, items, old sheet.options)
   claim if was_tight { wastes_no_width(sheet.cells, items, sheet.options) }
   spec were_best = usual is none
-    and are_bands_best(old sheet.cells, items, old sheet.max_shared, old sheet.options)
+    and are_bands_best(old sheet.cells, items, old sheet.bulky_over, old sheet.options)
   claim if were_best {
-    are_bands_best(sheet.cells, items, sheet.max_shared, sheet.options)
+    are_bands_best(sheet.cells, items, sheet.bulky_over, sheet.options)
   }
 
   // The grids are found as if the width that the indent leaves were the whole space.
   options = Options { ..sheet.options, width: sheet.options.width - indent }
   first = sheet.cells.size
   run = items[first..end]
-  proof lemmas.run_has_one_indent(items, first, end, sheet.max_shared, sheet.options)
+  proof lemmas.run_has_one_indent(items, first, end, sheet.bulky_over, sheet.options)
   stretches = down.find_stretches(run)
   var start = 0
   while start < run.size {
@@ -156,7 +156,7 @@ fn add_run(edit sheet: Sheet, items: [Item], end: Size, indent: Size, usual: Usu
         sheet.cells[first + start..],
         items,
         first + start,
-        sheet.max_shared,
+        sheet.bulky_over,
         sheet.options,
       )
     } by {

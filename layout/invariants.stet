@@ -189,7 +189,7 @@ pub spec fn only_long_cells_spill(
       or (cell.span > 1
         and items[i].width > limit
         and not items[i].is_title
-        and not stands_alone(items, i, options.width, options))
+        and not stands_alone(items, i, none, options))
   }
 }
 

@@ -163,24 +163,31 @@ pub spec fn keeps_indents(cells: [Cell], items: [Item], options: Options) -> Boo
 
 // --- Rows to themselves, and where bands end ---
 
-// The item is wider than `max_shared`, the most that an item may take of a row that it shares, or
-// than its indent leaves. Or it's a title that can't share a row, or whose entry has to start one.
-pub spec fn stands_alone(items: [Item], index: Int, max_shared: Size, options: Options) -> Bool {
+// The item is wider than the whole space, or it's bulky and those have their own rows. If they do,
+// `bulky_over` is the width that just they are over, and otherwise it's none.
+pub spec fn is_too_wide_to_share(item: Item, bulky_over: Size?, options: Options) -> Bool {
+  item.width > options.width or (bulky_over is some(limit) and item.width > limit)
+}
+
+// The item has a row to itself. It's too wide to share one, or wider than its indent leaves. Or
+// it's a title that can't share a row, or whose entry has to start one.
+pub spec fn stands_alone(items: [Item], index: Int, bulky_over: Size?, options: Options) -> Bool {
   0 <= index < items.size
-    and (items[index].width > max_shared
+    and (is_too_wide_to_share(items[index], bulky_over, options)
       or items[index].width > width_left(items, index, options)
       or (items[index].is_title and not can_titles_share_rows(options))
-      or (heads_entry(items, index) and items[index + 1].width > max_shared))
+      or (heads_entry(items, index)
+        and is_too_wide_to_share(items[index + 1], bulky_over, options)))
 }
 
 pub spec fn can_share_rows(
   items: [Item],
   start: Int,
   end: Int,
-  max_shared: Size,
+  bulky_over: Size?,
   options: Options,
 ) -> Bool {
-  every index in start..end { not stands_alone(items, index, max_shared, options) }
+  every index in start..end { not stands_alone(items, index, bulky_over, options) }
 }
 
 // These items can all go in grids.
@@ -191,16 +198,16 @@ pub spec fn is_run(items: [Item], options: Options) -> Bool {
 }
 
 // An item that stands alone is at its left edge, in one column that's no wider than it needs.
-pub spec fn are_lone_cells_plain(
+pub spec fn are_own_rows_plain(
   cells: [Cell],
   items: [Item],
-  max_shared: Size,
+  bulky_over: Size?,
   options: Options,
 ) -> Bool {
   opaque
 
   every index, cell in cells {
-    if stands_alone(items, index, max_shared, options) {
+    if stands_alone(items, index, bulky_over, options) {
       cell.column == 0
         and cell.span == 1
         and cell.offset == left_edge(items, index, options)
@@ -222,15 +229,15 @@ pub spec fn is_screen_full(cells: [Cell], items: [Item], index: Int, options: Op
 pub spec fn breaks_as_needed(
   cells: [Cell],
   items: [Item],
-  max_shared: Size,
+  bulky_over: Size?,
   options: Options,
 ) -> Bool {
   opaque
 
   every index in 1..cells.size {
     (a, b) = (cells[index - 1], cells[index])
-    if stands_alone(items, index - 1, max_shared, options)
-        or stands_alone(items, index, max_shared, options) {
+    if stands_alone(items, index - 1, bulky_over, options)
+        or stands_alone(items, index, bulky_over, options) {
       a.band != b.band and (a.screen == b.screen or is_screen_full(cells, items, index, options))
     } else {
       a.band == b.band or a.screen != b.screen
@@ -329,7 +336,7 @@ pub spec fn is_best_band(
   band: [Cell],
   items: [Item],
   start: Int,
-  max_shared: Size,
+  bulky_over: Size?,
   options: Options,
 ) -> Bool {
   opaque
@@ -340,7 +347,7 @@ pub spec fn is_best_band(
     every end in start + band.size..=items.size {
       if rows >= 1
           and (if options.height is some(height) { top + rows <= height })
-          and can_share_rows(items, start, end, max_shared, options)
+          and can_share_rows(items, start, end, bulky_over, options)
           and fits(items, start, end, rows, inside) {
         end == start + band.size and every cell in band { cell.row < top + rows }
       }
@@ -351,7 +358,7 @@ pub spec fn is_best_band(
 pub spec fn are_bands_best(
   cells: [Cell],
   items: [Item],
-  max_shared: Size,
+  bulky_over: Size?,
   options: Options,
 ) -> Bool {
   opaque
@@ -359,7 +366,7 @@ pub spec fn are_bands_best(
   every end in 1..=cells.size {
     every start in 0..end {
       if is_whole_band(cells, start, end) {
-        is_best_band(cells[start..end], items, start, max_shared, options)
+        is_best_band(cells[start..end], items, start, bulky_over, options)
       }
     }
   }
@@ -508,12 +515,12 @@ pub spec fn is_shorter(cells: [Cell], other: [Cell]) -> Bool {
 // The widths of those of the first `count` items that can share rows.
 pub spec fn shared_widths(items: [Item], count: Int, options: Options) -> [Size] {
   claim every index in 0..min(count, items.size) {
-    stands_alone(items, index, options.width, options) or result.has(items[index].width)
+    stands_alone(items, index, none, options) or result.has(items[index].width)
   }
 
   if count <= 0 { return [] }
   before = shared_widths(items, count - 1, options)
-  if count > items.size or stands_alone(items, count - 1, options.width, options) { return before }
+  if count > items.size or stands_alone(items, count - 1, none, options) { return before }
   before + [items[count - 1].width]
 }
 
@@ -527,7 +534,7 @@ pub spec fn only_rare_and_long_spill(cells: [Cell], items: [Item], options: Opti
   cells.size == items.size and every index, cell in cells {
     cell.span == 1
       or (cell.span > 1
-        and not stands_alone(items, index, options.width, options)
+        and not stands_alone(items, index, none, options)
         and is_rare_and_long(items[index].width, shared_widths(items, items.size, options)))
   }
 }
@@ -546,7 +553,7 @@ pub spec fn spills_share_rows(cells: [Cell]) -> Bool {
 // The item is rare and very long, and wider than half of the whole space.
 pub spec fn is_bulky(items: [Item], index: Int, options: Options) -> Bool {
   0 <= index < items.size
-    and not stands_alone(items, index, options.width, options)
+    and not stands_alone(items, index, none, options)
     and is_rare_and_long(items[index].width, shared_widths(items, items.size, options))
     and 2 * items[index].width > options.width
 }
@@ -557,13 +564,13 @@ pub spec fn has_bulky(items: [Item], options: Options) -> Bool {
   any index in 0..items.size { is_bulky(items, index, options) }
 }
 
-// Of the items that could share rows, just the bulky ones are wider than `max_shared`.
-pub spec fn sets_bulky_apart(max_shared: Size, items: [Item], options: Options) -> Bool {
+// Of the items that could share rows, just the bulky ones are wider than `limit`.
+pub spec fn sets_bulky_apart(limit: Size, items: [Item], options: Options) -> Bool {
   opaque
 
-  max_shared <= options.width and every index, item in items {
-    stands_alone(items, index, options.width, options)
-      or (item.width > max_shared) == is_bulky(items, index, options)
+  limit <= options.width and every index, item in items {
+    stands_alone(items, index, none, options)
+      or (item.width > limit) == is_bulky(items, index, options)
   }
 }
 
@@ -571,9 +578,9 @@ pub spec fn sets_bulky_apart(max_shared: Size, items: [Item], options: Options) 
 pub spec fn are_bulky_apart(cells: [Cell], items: [Item], options: Options) -> Bool {
   opaque
 
-  has_bulky(items, options) and any max_shared: Size {
-    sets_bulky_apart(max_shared, items, options)
-      and breaks_as_needed(cells, items, max_shared, options)
-      and are_lone_cells_plain(cells, items, max_shared, options)
+  has_bulky(items, options) and any limit: Size {
+    sets_bulky_apart(limit, items, options)
+      and breaks_as_needed(cells, items, limit, options)
+      and are_own_rows_plain(cells, items, limit, options)
   }
 }

@@ -14,8 +14,8 @@ import ./titles
 
 pub type Sheet {
   pub readonly options: Options,
-  // An item that's wider than this has a row to itself.
-  pub readonly max_shared: Size,
+  // If the bulky items have their own rows, the width that they're over.
+  pub readonly bulky_over: Size?,
   pub readonly cells: List<Cell> = [],
   // On all the screens together, with those of repeated titles.
   total_rows: Int = 0,
@@ -30,7 +30,6 @@ pub type Sheet {
 // the next band will start in the row below it.
 pub spec fn Sheet.holds(self, items: [Item]) -> Bool {
   @cells.size <= items.size
-    and @max_shared <= @options.width
     and @has_rows(0)
     and (@options.height is not none or @screen == 0)
     and (every index, cell in @cells { has_room(cell, items[index], @options) and @is_past(cell) })
@@ -45,8 +44,8 @@ pub spec fn Sheet.holds(self, items: [Item]) -> Bool {
     and rules.leaves_rows_for_repeats(@cells, items, @options)
     and @has_title_to_repeat
       == (@options.sections is :repeated_titles and rules.has_title_before(items, @cells.size))
-    and rules.breaks_as_needed(@cells, items, @max_shared, @options)
-    and rules.are_lone_cells_plain(@cells, items, @max_shared, @options)
+    and rules.breaks_as_needed(@cells, items, @bulky_over, @options)
+    and rules.are_own_rows_plain(@cells, items, @bulky_over, @options)
     and @total_rows == rules.rows_taken(@cells) + (if @is_at_new_screen() { @top } else { 0 })
     and rules.screens_taken(@cells) <= @band <= @cells.size
     and @top <= @cells.size
@@ -62,8 +61,8 @@ pub spec fn Sheet.holds(self, items: [Item]) -> Bool {
 pub spec fn Sheet.may_break(self, items: [Item]) -> Bool {
   next = @cells.size
   if next == 0 or next >= items.size { return true }
-  if stands_alone(items, next - 1, @max_shared, @options)
-      or stands_alone(items, next, @max_shared, @options) {
+  if stands_alone(items, next - 1, @bulky_over, @options)
+      or stands_alone(items, next, @bulky_over, @options) {
     not @is_at_new_screen() or rules.is_screen_full(@cells, items, next, @options)
   } else {
     @is_at_new_screen()
@@ -89,7 +88,7 @@ spec fn Sheet.is_past(self, cell: Cell) -> Bool {
     and if @options.height is some(height) { cell.row < height }
 }
 
-pub fn Sheet.new(max_shared: Size, options: Options) -> Sheet { Sheet { options, max_shared } }
+pub fn Sheet.new(bulky_over: Size?, options: Options) -> Sheet { Sheet { options, bulky_over } }
 
 // Becomes the other sheet if that has no more rows, no more screens, and fewer of one or the other.
 pub fn Sheet.keep_shorter(edit self, take other: Sheet) {
@@ -141,16 +140,16 @@ pub fn Sheet.make_room(edit self, items: [Item]) {
 }
 
 // Gives the next item a row to itself. It's set in by as much of the indent as it has room for.
-pub fn Sheet.add_lone(edit self, items: [Item], indent: Size) {
+pub fn Sheet.add_own_row(edit self, items: [Item], indent: Size) {
   proved require @holds(items) and @cells.size < items.size
   proved require invariants.is_tall_enough(items, @options)
-  proved require @may_break(items) and stands_alone(items, @cells.size, @max_shared, @options)
+  proved require @may_break(items) and stands_alone(items, @cells.size, @bulky_over, @options)
   proved require indent == @options.width - rules.width_left(items, @cells.size, @options)
   claim @may_break(items) and not @is_at_new_screen()
   claim @holds(items) and @cells.size == old @cells.size + 1 and @options == old @options
   claim if wastes_no_width(old @cells, items, @options) { wastes_no_width(@cells, items, @options) }
-  claim if are_bands_best(old @cells, items, @max_shared, @options) {
-    are_bands_best(@cells, items, @max_shared, @options)
+  claim if are_bands_best(old @cells, items, @bulky_over, @options) {
+    are_bands_best(@cells, items, @bulky_over, @options)
   }
 
   claim every limit: Size {
@@ -181,13 +180,13 @@ pub fn Sheet.add_lone(edit self, items: [Item], indent: Size) {
   spec band = [@cells[@cells.size - 1]]
   prove @cells == old @cells + band
   proof lemmas.join_rows(old @cells, band, @screen, top)
-  proof lemmas.join_breaks(old @cells, band, items, @max_shared, @options)
+  proof lemmas.join_breaks(old @cells, band, items, @bulky_over, @options)
   proof lemmas.join_tight_cells(old @cells, band, items, @options)
   proof lemmas.join_repeats(old @cells, band, items, @options)
   proof lemmas.join_indents(old @cells, band, items, @options)
   proof lemmas.join_spills(old @cells, band)
   proof lemmas.rows_of_band(old @cells, band, @screen, top)
-  proof lemmas.one_more_band(old @cells, band, items, @max_shared, @options)
+  proof lemmas.one_more_band(old @cells, band, items, @bulky_over, @options)
 }
 
 // Adds a grid of the next items, with its first column at the indent.
@@ -205,16 +204,16 @@ pub fn Sheet.add_grid(edit self, items: [Item], grid: Grid, indent: Size, max_ro
       items,
       @cells.size,
       @cells.size + grid.slots.size,
-      @max_shared,
+      @bulky_over,
       @options,
     )
   claim not @is_at_new_screen()
   claim @holds(items)
     and @cells.size == old @cells.size + grid.slots.size
     and @options == old @options
-  claim if are_bands_best(old @cells, items, @max_shared, @options)
-      and is_best_band(@cells[old @cells.size..], items, old @cells.size, @max_shared, @options) {
-    are_bands_best(@cells, items, @max_shared, @options)
+  claim if are_bands_best(old @cells, items, @bulky_over, @options)
+      and is_best_band(@cells[old @cells.size..], items, old @cells.size, @bulky_over, @options) {
+    are_bands_best(@cells, items, @bulky_over, @options)
   }
 
   claim every limit: Size {
@@ -235,7 +234,7 @@ pub fn Sheet.add_grid(edit self, items: [Item], grid: Grid, indent: Size, max_ro
     items,
     @cells.size,
     @cells.size + grid.slots.size,
-    @max_shared,
+    @bulky_over,
     @options,
   )
   added = grid.slots.map(slot => @cell_for(slot, grid.edges, indent))
@@ -258,12 +257,12 @@ pub fn Sheet.add_grid(edit self, items: [Item], grid: Grid, indent: Size, max_ro
   proof lemmas.join_indents(before, band, items, @options)
   proof lemmas.spills_of_grid(band, grid.slots, @screen, @top)
   proof lemmas.join_spills(before, band)
-  proof lemmas.join_breaks(before, band, items, @max_shared, @options)
+  proof lemmas.join_breaks(before, band, items, @bulky_over, @options)
   proof lemmas.rows_of_band(before, band, @screen, @top)
   prove lemmas.bottom(band, @top) == @top + grid.rows
   proof lemmas.tight_cells(band, grid, items[before.size..], indent, @options)
   proof lemmas.join_tight_cells(before, band, items, @options)
-  proof lemmas.one_more_band(before, band, items, @max_shared, @options)
+  proof lemmas.one_more_band(before, band, items, @bulky_over, @options)
 
   @cells.append(added)
   @end_band(grid.rows)

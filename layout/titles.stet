@@ -38,13 +38,13 @@ pub fn indent_at(items: [Item], index: Size, first_block: Size, options: Options
 }
 
 // Whether this item is a title that needs a row to itself. In blocks or reading across, they all
-// do. Otherwise it does if its entry is wider than `max_shared`, since that has to start a row.
-pub fn needs_own_row(items: [Item], index: Size, max_shared: Size, options: Options) -> Bool {
+// do. Otherwise it does if its entry is wider than `widest_shared`, since that has to start a row.
+pub fn needs_own_row(items: [Item], index: Size, widest_shared: Size, options: Options) -> Bool {
   proved require index < items.size
 
   if options.sections is not :flowing or options.direction is :across {
     return items[index].is_title
   }
 
-  has_entry(items, index) and items[index + 1].width > max_shared
+  has_entry(items, index) and items[index + 1].width > widest_shared
 }

@@ -27,7 +27,7 @@ fn is_shorter(cells: [Cell], other: [Cell]) -> Bool {
 
 // The layout in which nothing spills, and the one in which the long entries do.
 fn without_and_with_spills(items: [Item], usual: Usual?, options: Options) -> List<List<Cell>> {
-  [model(items, options), flow.fill_sheet(items, usual, options.width, options).cells]
+  [model(items, options), flow.fill_sheet(items, usual, none, options).cells]
 }
 
 // Returns whether the bulky items got their own rows.

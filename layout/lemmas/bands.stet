@@ -53,24 +53,24 @@ pub proof fn join_breaks(
   before: [Cell],
   band: [Cell],
   items: [Item],
-  max_shared: Size,
+  bulky_over: Size?,
   options: Options,
 ) {
   spec next = before.size
 
   require band.size >= 1 and every cell in band { cell.band == band[0].band }
-  require rules.breaks_as_needed(before, items, max_shared, options)
-  require band.size == 1 or rules.can_share_rows(items, next, next + band.size, max_shared, options)
+  require rules.breaks_as_needed(before, items, bulky_over, options)
+  require band.size == 1 or rules.can_share_rows(items, next, next + band.size, bulky_over, options)
   require next == 0 or before[next - 1].band != band[0].band
   require next == 0
-    or if rules.can_share_rows(items, next - 1, next + 1, max_shared, options) {
+    or if rules.can_share_rows(items, next - 1, next + 1, bulky_over, options) {
       before[next - 1].screen != band[0].screen
     } else {
       before[next - 1].screen == band[0].screen
         or rules.is_screen_full(before, items, next, options)
     }
 
-  claim rules.breaks_as_needed(before + band, items, max_shared, options)
+  claim rules.breaks_as_needed(before + band, items, bulky_over, options)
 }
 
 // A band that opens a screen starts below any repeat, and no other cell of it opens one.
@@ -138,16 +138,16 @@ pub proof fn one_more_band(
   before: [Cell],
   band: [Cell],
   items: [Item],
-  max_shared: Size,
+  bulky_over: Size?,
   options: Options,
 ) {
   require band.size >= 1 and every cell in band { cell.band == band[0].band }
   require every cell in before { cell.band != band[0].band }
 
   spec after = before + band
-  claim if are_bands_best(before, items, max_shared, options)
-      and is_best_band(band, items, before.size, max_shared, options) {
-    are_bands_best(after, items, max_shared, options)
+  claim if are_bands_best(before, items, bulky_over, options)
+      and is_best_band(band, items, before.size, bulky_over, options) {
+    are_bands_best(after, items, bulky_over, options)
   }
 }
 

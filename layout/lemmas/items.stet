@@ -40,7 +40,7 @@ pub proof fn side_by_side_fit(items: [Item], options: Options) {
   require items.size >= 1 and every item in items { not item.is_title }
   require items.sum(item => item.width + options.gap) <= options.width + options.gap
   claim fits(items, 0, items.size, 1, options)
-    and rules.can_share_rows(items, 0, items.size, options.width, options)
+    and rules.can_share_rows(items, 0, items.size, none, options)
 
   side_by_side_down(items, 0, options.width, options.gap)
   side_by_side_across(items, items.size, options.gap)
@@ -51,11 +51,11 @@ pub proof fn run_has_one_indent(
   items: [Item],
   start: Int,
   end: Int,
-  max_shared: Size,
+  bulky_over: Size?,
   options: Options,
 ) {
   require 0 <= start < end <= items.size
-  require rules.can_share_rows(items, start, end, max_shared, options)
+  require rules.can_share_rows(items, start, end, bulky_over, options)
 
   claim every index in start..end {
     rules.is_indented(items, index, options) == rules.is_indented(items, start, options)

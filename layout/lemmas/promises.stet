@@ -12,7 +12,7 @@ pub proof fn indents_ignore_spilling(cells: [Cell], items: [Item], options: Opti
 pub proof fn at_its_left_edge(cells: [Cell], items: [Item], index: Int, options: Options) {
   require 0 <= index < items.size and cells.size == items.size
   require rules.keeps_indents(cells, items, options)
-  require rules.breaks_as_needed(cells, items, options.width, options)
+  require rules.breaks_as_needed(cells, items, none, options)
     or rules.are_bulky_apart(cells, items, options)
   require every j in 0..cells.size {
     every i in 0..j { rules.precedes(cells[i], cells[j], options) }
@@ -26,9 +26,9 @@ pub proof fn at_its_left_edge(cells: [Cell], items: [Item], index: Int, options:
 }
 
 // In blocks, a title's neighbors are in other bands, and so the rest are too.
-pub proof fn titles_apart(cells: [Cell], items: [Item], max_shared: Size, options: Options) {
-  require cells.size == items.size and rules.breaks_as_needed(cells, items, max_shared, options)
-  require rules.are_lone_cells_plain(cells, items, max_shared, options)
+pub proof fn titles_apart(cells: [Cell], items: [Item], bulky_over: Size?, options: Options) {
+  require cells.size == items.size and rules.breaks_as_needed(cells, items, bulky_over, options)
+  require rules.are_own_rows_plain(cells, items, bulky_over, options)
   require every j in 0..cells.size {
     every i in 0..j { rules.precedes(cells[i], cells[j], options) }
   }
@@ -37,13 +37,13 @@ pub proof fn titles_apart(cells: [Cell], items: [Item], max_shared: Size, option
 }
 
 // Names the limit that `are_bulky_apart` asks for, given the cells of a sheet that has that limit.
-pub proof fn bulky_apart(cells: [Cell], items: [Item], max_shared: Size, options: Options) {
-  require rules.has_bulky(items, options) and rules.sets_bulky_apart(max_shared, items, options)
+pub proof fn bulky_apart(cells: [Cell], items: [Item], limit: Size, options: Options) {
+  require rules.has_bulky(items, options) and rules.sets_bulky_apart(limit, items, options)
 
   spec plain = Options { ..options, spill: false }
 
-  require rules.breaks_as_needed(cells, items, max_shared, plain)
-  require rules.are_lone_cells_plain(cells, items, max_shared, plain)
+  require rules.breaks_as_needed(cells, items, limit, plain)
+  require rules.are_own_rows_plain(cells, items, limit, plain)
 
   claim rules.are_bulky_apart(cells, items, options)
 }
@@ -118,14 +118,14 @@ pub proof fn one_band_is_shortest(cells: [Cell], items: [Item], options: Options
   require cells.size == items.size and options.height is none and rules.is_run(items, options)
   require rules.leaves_rows_for_repeats(cells, items, options)
   require invariants.skips_nothing(cells) and every cell in cells { cell.screen == 0 }
-  require rules.breaks_as_needed(cells, items, options.width, options)
-    and are_bands_best(cells, items, options.width, options)
+  require rules.breaks_as_needed(cells, items, none, options)
+    and are_bands_best(cells, items, none, options)
   claim rules.is_shortest(cells, items, options)
 
   if cells.size > 0 {
-    prove rules.can_share_rows(items, 0, items.size, options.width, options)
+    prove rules.can_share_rows(items, 0, items.size, none, options)
     prove rules.is_whole_band(cells, 0, cells.size)
-    prove is_best_band(cells[0..cells.size], items, 0, options.width, options)
+    prove is_best_band(cells[0..cells.size], items, 0, none, options)
   }
 }
 
@@ -134,17 +134,17 @@ pub proof fn one_row_is_best(cells: [Cell], items: [Item], options: Options) {
   require cells.size == items.size >= 1
     and invariants.skips_nothing(cells)
     and rules.leaves_rows_for_repeats(cells, items, options)
-    and are_bands_best(cells, items, options.width, options)
+    and are_bands_best(cells, items, none, options)
   require every j in 0..cells.size {
     every i in 0..j { rules.precedes(cells[i], cells[j], options) }
   }
 
   require fits(items, 0, items.size, 1, options)
-    and rules.can_share_rows(items, 0, items.size, options.width, options)
+    and rules.can_share_rows(items, 0, items.size, none, options)
   claim rows_taken(cells) == 1
 
   end = cells.find_where(cell => cell.band != cells[0].band) else cells.size
-  prove is_best_band(cells[0..end], items, 0, options.width, options)
+  prove is_best_band(cells[0..end], items, 0, none, options)
   prove end == cells.size and every cell in cells { cell.row == 0 and cell.screen == 0 }
   rows_of_band([], cells, 0, 0)
 }
