@@ -9,9 +9,10 @@ must not panic
 must terminate
 must be proved
 
-import ./layout/flow { bulky_limit, fill_sheet, widths_in_columns }
+import ./layout/flow { fill_sheet }
 import ./layout/invariants
 import ./layout/lemmas
+import ./layout/listing as listings { Listing }
 import ./layout/rules { are_titles_kept, has_room, heads_entry, is_run, is_shortest, precedes }
 import ./layout/screens { screens_of }
 import ./layout/sheet { Sheet }
@@ -176,20 +177,25 @@ pub fn arrange(items: [Item], options: Options) -> Layout fails ScreenTooShort {
 
   // With spilling on, it would never be shorter to just give the bulky items their own rows.
   claim if succeeds and options.spill and rules.has_bulky(items, options) {
-    any bulky_over: Size {
-      rules.sets_bulky_apart(bulky_over, items, options)
-        and not rules.is_shorter(plain_sheet(items, bulky_over, options).cells, result.cells)
+    any limit: Size {
+      apart = Listing.new(items, options).with_bulky_over(limit)
+      rules.sets_bulky_apart(limit, items, options)
+        and not rules.is_shorter(fill_sheet(apart, none).cells, result.cells)
     }
   }
 
   // Nor would it be shorter to keep the spills that were found, with those rows or without.
-  claim if succeeds
-      and options.spill
-      and spill.find_usual(widths_in_columns(items, options)) is some(usual) {
-    not rules.is_shorter(spilled_sheet(items, usual, none, options).cells, result.cells)
-      and if bulky_limit(items, usual, options) is some(bulky_over) {
-        not rules.is_shorter(spilled_sheet(items, usual, bulky_over, options).cells, result.cells)
-      }
+  claim if succeeds and options.spill {
+    listing = Listing.new(items, options)
+    if spill.find_usual(listing.shared_widths()) is some(usual) {
+      not rules.is_shorter(fill_sheet(listing, usual).cells, result.cells)
+        and if listing.bulky_limit(usual) is some(limit) {
+          not rules.is_shorter(
+            fill_sheet(listing.with_bulky_over(limit), usual).cells,
+            result.cells,
+          )
+        }
+    }
   }
 
   // `spilling_never_lengthens` follows from these.
@@ -199,8 +205,8 @@ pub fn arrange(items: [Item], options: Options) -> Layout fails ScreenTooShort {
   }
 
   claim if succeeds { result.screens.size == rules.screens_taken(result.cells) }
-  claim if succeeds { plain_sheet(items, none, options) returns _ }
-  claim if succeeds and plain_sheet(items, none, options) returns plain {
+  claim if succeeds { plain_sheet(items, options) returns _ }
+  claim if succeeds and plain_sheet(items, options) returns plain {
     result.cells == plain.cells or (options.spill and rules.is_shorter(result.cells, plain.cells))
   }
 
@@ -210,20 +216,23 @@ pub fn arrange(items: [Item], options: Options) -> Layout fails ScreenTooShort {
     }
   }
 
-  var sheet = plain_sheet(items, none, options)
+  var sheet = plain_sheet(items, options)
   prove if not options.spill and options.height is none and is_run(items, options) {
     is_shortest(sheet.cells, items, options)
   } by {
     lemmas.one_band_is_shortest(sheet.cells, items, options)
   }
 
-  if options.spill and spill.find_usual(widths_in_columns(items, options)) is some(usual) {
-    try_spilling(edit sheet, items, usual, options)
+  proof lemmas.rules_ignore_spill(sheet.cells, items, options)
+  if options.spill {
+    listing = Listing.new(items, options)
+    if spill.find_usual(listing.shared_widths()) is some(usual) {
+      try_spilling(edit sheet, listing, usual)
+    }
   }
 
-  // Without these, the proof needs a long search.
-  proof lemmas.free_rows_have_titles(sheet.cells, items, sheet.options)
-  proof lemmas.indents_ignore_spilling(sheet.cells, items, options)
+  // Without this, the proof needs a long search.
+  proof lemmas.free_rows_have_titles(sheet.cells, items, options)
 
   screens = screens_of(sheet.cells, items)
   proof lemmas.titles_apart(sheet.cells, items, sheet.bulky_over, sheet.options)
@@ -310,59 +319,53 @@ pub proof fn one_row_if_all_fit(items: [Item], options: Options) {
 
   plain = Options { ..options, spill: false }
   lemmas.side_by_side_fit(items, plain)
-  if plain_sheet(items, none, options) returns sheet {
-    lemmas.one_row_is_best(sheet.cells, items, plain)
-  }
+  if plain_sheet(items, options) returns sheet { lemmas.one_row_is_best(sheet.cells, items, plain) }
 }
 
 // Replaces the listing without spills by each of the others in turn, if that's shorter.
 //
 // A screen that gains from a spill changes what the next one starts with, which could cost more
 // than it saved. So the listings are compared as wholes.
-fn try_spilling(edit sheet: Sheet, items: [Item], usual: Usual, options: Options) {
+fn try_spilling(edit sheet: Sheet, listing: Listing, usual: Usual) {
+  spec items = listing.items
+  spec options = listing.options
   spec widths = rules.shared_widths(items, items.size, options)
   proved require every width in widths {
     rules.is_rare_and_long(width, widths) == (width > usual.widest)
   }
 
-  proved require invariants.is_tall_enough(items, options)
-  proved require sheet.is_finished(items) and sheet.options == Options { ..options, spill: false }
-  claim sheet.is_finished(items) and sheet.options == old sheet.options
+  proved require invariants.is_tall_enough(items, options) and listing.bulky_over is none
+  proved require sheet.is_finished(items)
+  claim sheet.is_finished(items) and (sheet == old sheet or sheet.options == options)
   claim sheet == old sheet or rules.is_shorter(sheet.cells, old sheet.cells)
   claim sheet == old sheet
     or invariants.only_long_cells_spill(usual.widest, sheet.cells, items, options)
   claim sheet == old sheet
     or sheet.bulky_over is none
     or rules.are_bulky_apart(sheet.cells, items, options)
-  claim not rules.is_shorter(spilled_sheet(items, usual, none, options).cells, sheet.cells)
-  claim if bulky_limit(items, usual, options) is some(bulky_over) {
-    not rules.is_shorter(plain_sheet(items, bulky_over, options).cells, sheet.cells)
-      and not rules.is_shorter(spilled_sheet(items, usual, bulky_over, options).cells, sheet.cells)
+  claim not rules.is_shorter(fill_sheet(listing, usual).cells, sheet.cells)
+  claim if listing.bulky_limit(usual) is some(limit) {
+    apart = listing.with_bulky_over(limit)
+    not rules.is_shorter(fill_sheet(apart, none).cells, sheet.cells)
+      and not rules.is_shorter(fill_sheet(apart, usual).cells, sheet.cells)
   }
 
-  sheet.keep_shorter(spilled_sheet(items, usual, none, options))
+  sheet.keep_shorter(fill_sheet(listing, usual))
 
   // Late in a listing, a long item has little to spill across, so its own row may do better.
-  if bulky_limit(items, usual, options) is some(bulky_over) {
-    sheet.keep_shorter(plain_sheet(items, bulky_over, options))
-    sheet.keep_shorter(spilled_sheet(items, usual, bulky_over, options))
-    proof if sheet.bulky_over == bulky_over {
-      lemmas.bulky_apart(sheet.cells, items, bulky_over, options)
-    }
+  if listing.bulky_limit(usual) is some(limit) {
+    apart = listing.with_bulky_over(limit)
+    sheet.keep_shorter(fill_sheet(apart, none))
+    sheet.keep_shorter(fill_sheet(apart, usual))
   }
 }
 
-// The listing in which nothing spills. If `bulky_over` is none, it's the one that the
-// caller would get with spilling off.
-fn plain_sheet(items: [Item], bulky_over: Size?, options: Options) -> Sheet {
+// The layout that the caller would get with spilling off.
+//
+// No code below reads `spill`, but a proof can't see that. It's turned off here so that both
+// settings start from the very same call, which is what `spilling_never_lengthens` rests on.
+fn plain_sheet(items: [Item], options: Options) -> Sheet {
   proved require invariants.is_tall_enough(items, options)
 
-  fill_sheet(items, none, bulky_over, Options { ..options, spill: false })
-}
-
-// The listing in which the unusual entries that share rows spill, in each band that gains from it.
-fn spilled_sheet(items: [Item], usual: Usual, bulky_over: Size?, options: Options) -> Sheet {
-  proved require invariants.is_tall_enough(items, options)
-
-  fill_sheet(items, usual, bulky_over, Options { ..options, spill: false })
+  fill_sheet(Listing.new(items, Options { ..options, spill: false }), none)
 }

@@ -6,98 +6,49 @@ import ./down
 import ./grid { Grid, Slot, Span }
 import ./invariants { is_band, is_tight, only_long_cells_spill }
 import ./lemmas
+import ./listing as listings { Listing }
 import ./rules {
   are_bands_best, can_share_rows, fits, heads_entry, is_run, stands_alone, wastes_no_width,
 }
 import ./sheet as sheets { Sheet }
 import ./spill { Usual }
-import ./titles
 
-// Bulky items get their own rows unless `bulky_over` is none. Nothing spills if `usual` is none.
-pub fn fill_sheet(items: [Item], usual: Usual?, bulky_over: Size?, options: Options) -> Sheet {
-  proved require invariants.is_tall_enough(items, options)
-  claim result.options == options and result.bulky_over == bulky_over
-  claim result.is_finished(items)
-  claim if usual is none { wastes_no_width(result.cells, items, options) }
-  claim if usual is none { are_bands_best(result.cells, items, bulky_over, options) }
-  claim if usual is some(widths) {
-    only_long_cells_spill(widths.widest, result.cells, items, options)
+// Lays out the whole listing. Entries that are wider than the usual ones spill, in each band that
+// gains from it. Nothing spills if `usual` is none.
+pub fn fill_sheet(listing: Listing, usual: Usual?) -> Sheet {
+  proved require invariants.is_tall_enough(listing.items, listing.options)
+  claim result.options == listing.options and result.bulky_over == listing.bulky_over
+  claim result.is_finished(listing.items)
+  claim if usual is none {
+    wastes_no_width(result.cells, listing.items, listing.options)
+      and are_bands_best(result.cells, listing.items, listing.bulky_over, listing.options)
   }
 
-  first_block = titles.first_block(items, options)
-  var sheet = Sheet.new(bulky_over, options), start = 0
+  claim if usual is some(widths) {
+    only_long_cells_spill(widths.widest, result.cells, listing.items, listing.options)
+  }
+
+  items = listing.items
+  var sheet = Sheet.new(listing.bulky_over, listing.options), start = 0
   while start < items.size {
-    invariant sheet.options == options and sheet.cells.size == start and sheet.holds(items)
+    invariant sheet.options == listing.options and sheet.cells.size == start and sheet.holds(items)
     invariant start == 0 or not sheet.is_at_new_screen()
 
-    indent = titles.indent_at(items, start, first_block, options)
-    if has_own_row(items, start, first_block, bulky_over, options) {
+    indent = listing.indent_at(start)
+    if listing.has_own_row(start) {
       sheet.add_own_row(items, indent)
       start += 1
       continue
     }
 
     var end = start + 1
-    while end < items.size and not has_own_row(items, end, first_block, bulky_over, options) {
-      end += 1
-    }
+    while end < items.size and not listing.has_own_row(end) { end += 1 }
 
     add_run(edit sheet, items, end, indent, usual)
     start = end
   }
 
   sheet
-}
-
-// Whether this item gets a row to itself.
-fn has_own_row(
-  items: [Item],
-  index: Size,
-  first_block: Size,
-  bulky_over: Size?,
-  options: Options,
-) -> Bool {
-  proved require index < items.size and invariants.is_first_block(first_block, items, options)
-  claim result == stands_alone(items, index, bulky_over, options)
-
-  room = options.width - titles.indent_at(items, index, first_block, options)
-  widest_shared = min(bulky_over else options.width, options.width)
-  items[index].width > min(widest_shared, room)
-    or titles.needs_own_row(items, index, widest_shared, options)
-}
-
-pub fn widths_in_columns(items: [Item], options: Options) -> List<Size> {
-  claim result == rules.shared_widths(items, items.size, options)
-
-  first_block = titles.first_block(items, options)
-  var widths = List<Size>()
-  for index, item in items {
-    if not has_own_row(items, index, first_block, none, options) { widths.push(item.width) }
-  }
-
-  widths
-}
-
-// An item is bulky if it's unusual, and wider than half of the whole space. Returns the width that
-// just those are over, or none if there are none.
-pub fn bulky_limit(items: [Item], usual: Usual, options: Options) -> Size? {
-  spec widths = rules.shared_widths(items, items.size, options)
-  proved require every width in widths {
-    rules.is_rare_and_long(width, widths) == (width > usual.widest)
-  }
-
-  claim (result is not none) == rules.has_bulky(items, options)
-  claim if result is some(limit) { rules.sets_bulky_apart(limit, items, options) }
-
-  first_block = titles.first_block(items, options)
-  limit = max(usual.widest, options.width / 2)
-  for index, item in items {
-    if item.width > limit and not has_own_row(items, index, first_block, none, options) {
-      return limit
-    }
-  }
-
-  none
 }
 
 // Adds the next items up to `end`, which may share rows, as one band on each screen that they

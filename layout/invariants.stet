@@ -155,12 +155,12 @@ pub spec fn is_tall_enough(items: [Item], options: Options) -> Bool {
   options.height != 1 or every index in 0..items.size { not heads_entry(items, index) }
 }
 
-// In blocks, an item has a title before it just if it's after `first_block`. No other item is.
-pub spec fn is_first_block(first_block: Int, items: [Item], options: Options) -> Bool {
+// In blocks, an item has a title before it just if it's after `first_title`. No other item is.
+pub spec fn are_indented_after(first_title: Int, items: [Item], options: Options) -> Bool {
   opaque
 
   every index in 0..items.size {
-    (index > first_block) == (options.sections is not :flowing and has_title_before(items, index))
+    (index > first_title) == (options.sections is not :flowing and has_title_before(items, index))
   }
 }
 

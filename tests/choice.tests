@@ -7,6 +7,7 @@
 import columns { Cell, Direction, Item, Options, Sections, arrange }
 import random
 import ../layout/flow
+import ../layout/listing { Listing }
 import ../layout/spill { Usual }
 import ./model { band_offset, is_alone, model }
 
@@ -27,7 +28,7 @@ fn is_shorter(cells: [Cell], other: [Cell]) -> Bool {
 
 // The layout in which nothing spills, and the one in which the long entries do.
 fn without_and_with_spills(items: [Item], usual: Usual?, options: Options) -> List<List<Cell>> {
-  [model(items, options), flow.fill_sheet(items, usual, none, options).cells]
+  [model(items, options), flow.fill_sheet(Listing.new(items, options), usual).cells]
 }
 
 // Returns whether the bulky items got their own rows.

@@ -2,9 +2,16 @@
 
 part of lemmas
 
-pub proof fn indents_ignore_spilling(cells: [Cell], items: [Item], options: Options) {
-  require rules.keeps_indents(cells, items, Options { ..options, spill: false })
+// The layout that's made with spilling off keeps the same rules if it's returned with spilling on.
+pub proof fn rules_ignore_spill(cells: [Cell], items: [Item], options: Options) {
+  spec off = Options { ..options, spill: false }
+
+  require rules.keeps_indents(cells, items, off) and rules.breaks_as_needed(cells, items, none, off)
+  require rules.leaves_rows_for_repeats(cells, items, off)
+
   claim rules.keeps_indents(cells, items, options)
+  claim rules.breaks_as_needed(cells, items, none, options)
+  claim rules.leaves_rows_for_repeats(cells, items, options)
 }
 
 // What a finished layout says of one item's place. If it's wider than its indent leaves, its
@@ -36,18 +43,6 @@ pub proof fn titles_apart(cells: [Cell], items: [Item], bulky_over: Size?, optio
   claim if options.sections is not :flowing { rules.are_titles_apart(cells, items, options.width) }
 }
 
-// Names the limit that `are_bulky_apart` asks for, given the cells of a sheet that has that limit.
-pub proof fn bulky_apart(cells: [Cell], items: [Item], limit: Size, options: Options) {
-  require rules.has_bulky(items, options) and rules.sets_bulky_apart(limit, items, options)
-
-  spec plain = Options { ..options, spill: false }
-
-  require rules.breaks_as_needed(cells, items, limit, plain)
-  require rules.are_own_rows_plain(cells, items, limit, plain)
-
-  claim rules.are_bulky_apart(cells, items, options)
-}
-
 pub proof fn free_rows_have_titles(cells: [Cell], items: [Item], options: Options) {
   require rules.leaves_rows_for_repeats(cells, items, options)
   claim invariants.can_fill_free_rows(cells, items)
@@ -55,10 +50,9 @@ pub proof fn free_rows_have_titles(cells: [Cell], items: [Item], options: Option
 
 // If the repeats go in the rows that a sheet left for them, they're just the ones that are needed.
 pub proof fn repeats_fill_rows(screens: [Screen], cells: [Cell], items: [Item], options: Options) {
-  require rules.leaves_rows_for_repeats(cells, items, Options { ..options, spill: false })
+  require rules.leaves_rows_for_repeats(cells, items, options)
   require invariants.repeats_in_free_rows(screens, cells, items)
 
-  claim rules.leaves_rows_for_repeats(cells, items, options)
   claim rules.repeats_as_needed(screens, cells, items, options)
 }
 
