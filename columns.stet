@@ -9,14 +9,13 @@ must not panic
 must terminate
 must be proved
 
+import ./layout/choice { plain_sheet, try_spilling }
 import ./layout/flow { fill_sheet }
-import ./layout/invariants
 import ./layout/lemmas
 import ./layout/listing as listings { Listing }
 import ./layout/rules { are_titles_kept, has_room, heads_entry, is_run, is_shortest, precedes }
 import ./layout/screens { screens_of }
-import ./layout/sheet { Sheet }
-import ./layout/spill { Usual }
+import ./layout/spill
 import ./layout/titles
 
 pub data Item { width: Size, is_title: Bool = false }
@@ -224,12 +223,7 @@ pub fn arrange(items: [Item], options: Options) -> Layout fails ScreenTooShort {
   }
 
   proof lemmas.rules_ignore_spill(sheet.cells, items, options)
-  if options.spill {
-    listing = Listing.new(items, options)
-    if spill.find_usual(listing.shared_widths()) is some(usual) {
-      try_spilling(edit sheet, listing, usual)
-    }
-  }
+  if options.spill { try_spilling(edit sheet, items, options) }
 
   // Without this, the proof needs a long search.
   proof lemmas.free_rows_have_titles(sheet.cells, items, options)
@@ -320,52 +314,4 @@ pub proof fn one_row_if_all_fit(items: [Item], options: Options) {
   plain = Options { ..options, spill: false }
   lemmas.side_by_side_fit(items, plain)
   if plain_sheet(items, options) returns sheet { lemmas.one_row_is_best(sheet.cells, items, plain) }
-}
-
-// Replaces the listing without spills by each of the others in turn, if that's shorter.
-//
-// A screen that gains from a spill changes what the next one starts with, which could cost more
-// than it saved. So the listings are compared as wholes.
-fn try_spilling(edit sheet: Sheet, listing: Listing, usual: Usual) {
-  spec items = listing.items
-  spec options = listing.options
-  spec widths = rules.shared_widths(items, items.size, options)
-  proved require every width in widths {
-    rules.is_rare_and_long(width, widths) == (width > usual.widest)
-  }
-
-  proved require invariants.is_tall_enough(items, options) and listing.bulky_over is none
-  proved require sheet.is_finished(items)
-  claim sheet.is_finished(items) and (sheet == old sheet or sheet.options == options)
-  claim sheet == old sheet or rules.is_shorter(sheet.cells, old sheet.cells)
-  claim sheet == old sheet
-    or invariants.only_long_cells_spill(usual.widest, sheet.cells, items, options)
-  claim sheet == old sheet
-    or sheet.bulky_over is none
-    or rules.are_bulky_apart(sheet.cells, items, options)
-  claim not rules.is_shorter(fill_sheet(listing, usual).cells, sheet.cells)
-  claim if listing.bulky_limit(usual) is some(limit) {
-    apart = listing.with_bulky_over(limit)
-    not rules.is_shorter(fill_sheet(apart, none).cells, sheet.cells)
-      and not rules.is_shorter(fill_sheet(apart, usual).cells, sheet.cells)
-  }
-
-  sheet.keep_shorter(fill_sheet(listing, usual))
-
-  // Late in a listing, a long item has little to spill across, so its own row may do better.
-  if listing.bulky_limit(usual) is some(limit) {
-    apart = listing.with_bulky_over(limit)
-    sheet.keep_shorter(fill_sheet(apart, none))
-    sheet.keep_shorter(fill_sheet(apart, usual))
-  }
-}
-
-// The layout that the caller would get with spilling off.
-//
-// No code below reads `spill`, but a proof can't see that. It's turned off here so that both
-// settings start from the very same call, which is what `spilling_never_lengthens` rests on.
-fn plain_sheet(items: [Item], options: Options) -> Sheet {
-  proved require invariants.is_tall_enough(items, options)
-
-  fill_sheet(Listing.new(items, Options { ..options, spill: false }), none)
 }
