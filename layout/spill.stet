@@ -5,10 +5,10 @@ import ../columns { Item, Options }
 import ./across
 import ./down
 import ./grid { Grid, Slot, Span }
-import ./invariants { are_placed, is_band, is_measured, only_long_slots_spill }
+import ./invariants { is_band, only_long_slots_spill }
 import ./lemmas
-import ./rules { heads_entry, is_rare_and_long }
-import ./titles
+import ./rules { is_rare_and_long }
+import ./verdict as verdicts { judge }
 
 // The usual widths of a listing's items. An entry that's wider than `widest` may spill.
 pub data Usual { median: Size, widest: Size }
@@ -81,7 +81,7 @@ pub fn improve(
         invariant only_long_slots_spill(usual.widest, best.slots, run)
         invariant is_band(best, run, max_rows, options) and best.slots.size >= plain_size
 
-        if better_grid_down(best, run, spans, size, options) is some(found) { best = found }
+        if try_down(best, run, spans, size, options) is some(found) { best = found }
         if best.slots.size == run.size and best.rows <= size { break }
       }
       :across => {
@@ -92,7 +92,7 @@ pub fn improve(
           invariant is_band(best, run, max_rows, options) and best.slots.size >= plain_size
 
           slots = across.slots(spans, size, rows)
-          if better_grid(best, run, slots, options) is some(found) { best = found }
+          if judge(best, run, slots, options) is :accepted(found) { best = found }
         }
       }
     }
@@ -187,9 +187,9 @@ fn spread(low: Size, high: Size) -> List<Size> {
   sizes
 }
 
-// Reading down, a spill that's alone in its row would look like a band of its own, below which the
-// columns start again. So a grid that has one is dealt again with shorter spans, or else refused.
-fn better_grid_down(best: Grid, run: [Item], spans: [Span], rows: Size, options: Options) -> Grid? {
+// Deals the spans down columns of this many rows. If that leaves a spill alone in its row, it deals
+// them once more, with room for a neighbor.
+fn try_down(best: Grid, run: [Item], spans: [Span], rows: Size, options: Options) -> Grid? {
   proved require spans.size <= run.size and options.direction is :down
   claim if result is some(found) {
     is_band(found, run, rows, options)
@@ -197,107 +197,32 @@ fn better_grid_down(best: Grid, run: [Item], spans: [Span], rows: Size, options:
       and every i, slot in found.slots { slot.span <= spans[i] }
   }
 
-  first = try better_grid(best, run, down.slots(run, spans, rows), options)
-  if not has_lone_spill(first.slots, first.rows) { return first }
+  var verdict = judge(best, run, down.slots(run, spans, rows), options)
+  if verdict is :needs_neighbors(refused) {
+    narrowed = leave_neighbors(spans, refused.slots)
+    verdict = judge(best, run, down.slots(run, narrowed, rows), options)
+  }
 
-  shorter = leave_neighbors(spans, first.slots)
-  second = try better_grid(best, run, down.slots(run, shorter, rows), options)
-  if has_lone_spill(second.slots, second.rows) { none } else { second }
+  if take verdict is :accepted(found) { found } else { none }
 }
 
-// Cuts each span in the first column short of the last column that reaches its row.
+// Narrows each span in the first column, so that it stops before the last column that reaches its
+// row.
+//
+// The other columns can be left alone, since a spill there has the first column's item to its left.
+// Only a title that moves on from the foot of the first column leaves a row without one. If a spill
+// is alone there, `judge` refuses the grid again.
 fn leave_neighbors(spans: [Span], slots: [Slot]) -> List<Span> {
   proved require slots.size <= spans.size
   claim result.size == spans.size and every i, span in result { span <= spans[i] }
 
-  var shorter = copy spans
-  last = slots.last() else return shorter
+  var narrowed = copy spans
+  last = slots.last() else return narrowed
   for index, slot in slots {
     if slot.column > 0 { break }
     last_column = if slot.row <= last.row { last.column } else { last.column - 1 }
-    shorter[index] = min(spans[index], max(last_column, 1))
+    narrowed[index] = min(spans[index], max(last_column, 1))
   }
 
-  shorter
-}
-
-fn has_lone_spill(slots: [Slot], rows: Size) -> Bool {
-  proved require every slot in slots { slot.row < rows }
-  claim result or invariants.slot_spills_share_rows(slots)
-
-  var counts = List.filled(rows, 0)
-  for done, slot in slots {
-    invariant every at in 0..done {
-      counts[slots[at].row] <= 1 or any i in 0..done { i != at and slots[i].row == slots[at].row }
-    }
-
-    counts[slot.row] += 1
-  }
-
-  slots.any(slot => slot.span > 1 and counts[slot.row] < 2)
-}
-
-// Returns a grid of these slots, or of as many of them as fit, if that does better than `best`.
-fn better_grid(best: Grid, run: [Item], slots: [Slot], options: Options) -> Grid? {
-  proved require slots.size <= run.size and every i, slot in slots { slot.row <= i }
-  claim if result is some(found) {
-    best.slots.size <= found.slots.size <= slots.size
-      and is_measured(found, run, options)
-      and every i, slot in found.slots { slot.span <= slots[i].span }
-  }
-
-  claim every max_rows: Size {
-    if result is some(found)
-        and are_placed(slots, run, max_rows, options.direction)
-        and (options.direction is :across or invariants.slot_spills_share_rows(found.slots)) {
-      is_band(found, run, max_rows, options)
-    }
-  }
-
-  if best.slots.size == run.size {
-    if slots.size < run.size or slots.any(slot => slot.row + 1 >= best.rows) { return none }
-    return legible_grid(run, slots, options)
-  }
-
-  // Most tries can't take even one more item, so that's tested before bisecting.
-  var low = best.slots.size + titles.rows_needed(run, best.slots.size), high = slots.size
-  if low > high or grid.measure(run, slots[..low], options) is none { return none }
-  while low < high {
-    middle = (low + high + 1) / 2
-    if grid.measure(run, slots[..middle], options) is none {
-      high = middle - 1
-    } else {
-      low = middle
-    }
-  }
-
-  legible_grid(run, slots[..titles.break_before(run, low)], options)
-}
-
-// Refuses a grid in which some column has no item of its own. That column would have no width, so a
-// reader couldn't tell it from the next.
-fn legible_grid(run: [Item], slots: [Slot], options: Options) -> Grid? {
-  proved require slots.size <= run.size and every i, slot in slots { slot.row <= i }
-  claim if result is some(found) {
-    is_measured(found, run, options)
-      and found.slots.size == slots.size
-      and every i, slot in found.slots { slot.span <= slots[i].span }
-  }
-
-  claim every max_rows: Size {
-    if result is some(found)
-        and are_placed(slots, run, max_rows, options.direction)
-        and not heads_entry(run, slots.size - 1)
-        and (options.direction is :across or invariants.slot_spills_share_rows(found.slots)) {
-      is_band(found, run, max_rows, options)
-    }
-  }
-
-  measured = try grid.measure(run, slots, options)
-  var has_own_item = List.filled(measured.edges.size - 1, false)
-  for slot in measured.slots {
-    if slot.span == 1 { has_own_item[slot.column] = true }
-  }
-
-  if has_own_item.has(false) { none } else { measured }
+  narrowed
 }
