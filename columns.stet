@@ -13,9 +13,9 @@ import ./layout/choice { plain_sheet, try_spilling }
 import ./layout/flow { fill_sheet }
 import ./layout/lemmas
 import ./layout/listing as listings { Listing }
+import ./layout/rarity
 import ./layout/rules { are_titles_kept, has_room, heads_entry, is_run, is_shortest, precedes }
 import ./layout/screens { screens_of }
-import ./layout/spill
 import ./layout/titles
 
 pub data Item { width: Size, is_title: Bool = false }
@@ -186,7 +186,7 @@ pub fn arrange(items: [Item], options: Options) -> Layout fails ScreenTooShort {
   // Nor would it be shorter to keep the spills that were found, with those rows or without.
   claim if succeeds and options.spill {
     listing = Listing.new(items, options)
-    if spill.find_usual(listing.shared_widths()) is some(usual) {
+    if rarity.find_usual(listing.shared_widths()) is some(usual) {
       not rules.is_shorter(fill_sheet(listing, usual).cells, result.cells)
         and if listing.bulky_limit(usual) is some(limit) {
           not rules.is_shorter(

@@ -5,9 +5,9 @@ import ../columns { Item, Options }
 import ./flow { fill_sheet }
 import ./invariants { is_tall_enough }
 import ./listing as listings { Listing }
+import ./rarity
 import ./rules { is_shorter }
 import ./sheet as sheets { Sheet }
-import ./spill
 
 // The layout that the caller would get with spilling off.
 //
@@ -36,7 +36,7 @@ pub fn try_spilling(edit sheet: Sheet, items: [Item], options: Options) {
     or rules.are_bulky_apart(sheet.cells, items, options)
 
   spec together = Listing.new(items, options)
-  claim if spill.find_usual(together.shared_widths()) is some(usual) {
+  claim if rarity.find_usual(together.shared_widths()) is some(usual) {
     not is_shorter(fill_sheet(together, usual).cells, sheet.cells)
       and if together.bulky_limit(usual) is some(limit) {
         apart = together.with_bulky_over(limit)
@@ -46,7 +46,7 @@ pub fn try_spilling(edit sheet: Sheet, items: [Item], options: Options) {
   }
 
   listing = Listing.new(items, options)
-  usual = spill.find_usual(listing.shared_widths()) else return
+  usual = rarity.find_usual(listing.shared_widths()) else return
   sheet.keep_shorter(fill_sheet(listing, usual))
 
   // Late in a listing, a long item has little to spill across, so its own row may do better.

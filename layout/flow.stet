@@ -7,11 +7,12 @@ import ./grid { Grid, Slot, Span }
 import ./invariants { is_band, is_tight, only_long_cells_spill }
 import ./lemmas
 import ./listing as listings { Listing }
+import ./rarity { Usual }
 import ./rules {
   are_bands_best, can_share_rows, fits, heads_entry, is_run, stands_alone, wastes_no_width,
 }
 import ./sheet as sheets { Sheet }
-import ./spill { Usual }
+import ./spill
 
 // Lays out the whole listing. Entries that are wider than the usual ones spill, in each band that
 // gains from it. Nothing spills if `usual` is none.

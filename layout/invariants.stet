@@ -2,7 +2,7 @@
 // them, these are never compiled, and share nothing with the code.
 
 import ../columns { Cell, Direction, Item, Options, Screen }
-import ./grid { Grid, Slot }
+import ./grid { Grid, Slot, Span }
 import ./rules {
   has_section, has_title_before, heads_entry, is_title_of, opens_screen, stands_alone,
 }
@@ -76,7 +76,7 @@ pub spec fn only_long_slots_spill(limit: Int, slots: [Slot], items: [Item]) -> B
   }
 }
 
-// --- How wide a grid's columns are ---
+// --- Grids whose columns are sized ---
 
 // Each slot has room for its item and a gap, and the columns go from left to right within the
 // width.
@@ -146,6 +146,20 @@ pub spec fn is_band(grid: Grid, items: [Item], max_rows: Int, options: Options) 
     and grid.rows <= max_rows
     and not heads_entry(items, grid.slots.size - 1)
     and (options.direction is :across or slot_spills_share_rows(grid.slots))
+}
+
+// The grid is a band that holds at least the items of `best`, none in more columns than its span.
+pub spec fn may_replace(
+  grid: Grid,
+  best: Grid,
+  items: [Item],
+  spans: [Span],
+  max_rows: Int,
+  options: Options,
+) -> Bool {
+  is_band(grid, items, max_rows, options)
+    and best.slots.size <= grid.slots.size <= spans.size
+    and every i, slot in grid.slots { slot.span <= spans[i] }
 }
 
 // --- Sheets and screens, as they're filled ---

@@ -2,8 +2,8 @@
 
 import ../columns { Item, Options }
 import ./invariants
+import ./rarity { Usual }
 import ./rules { stands_alone }
-import ./spill { Usual }
 import ./titles
 
 // The items of one layout, with all that decides which of them share rows.

@@ -5,40 +5,15 @@ import ../columns { Item, Options }
 import ./across
 import ./down
 import ./grid { Grid, Slot, Span }
-import ./invariants { is_band, only_long_slots_spill }
-import ./lemmas
-import ./rules { is_rare_and_long }
+import ./guesses
+import ./invariants { is_band, may_replace, only_long_slots_spill }
+import ./rarity { Usual, may_spill }
+import ./rules
 import ./verdict as verdicts { judge }
 
-// The usual widths of a listing's items. An entry that's wider than `widest` may spill.
-pub data Usual { median: Size, widest: Size }
-
-// An item is unusual if it's over twice the median width, and among the widest tenth. Returns none
-// if no item is.
-pub fn find_usual(take widths: List<Size>) -> Usual? {
-  claim if (old widths).size >= 2 {
-    every width in old widths {
-      is_rare_and_long(width, old widths) == (result is some(usual) and width > usual.widest)
-    }
-  }
-
-  claim result is none or (old widths).size >= 2
-
-  if widths.size < 2 { return none }
-  widths.sort()
-  median = widths[(widths.size - 1) / 2]
-  limit = max(2 * median, widths[widths.size - 1 - widths.size.ceil_div(10)])
-  prove every width in widths { is_rare_and_long(width, widths) == (width > limit) } by {
-    lemmas.ranks(widths, (widths.size - 1) / 2, width)
-    lemmas.ranks(widths, widths.size - 1 - widths.size.ceil_div(10), width)
-  }
-
-  count = widths.partition_point(width => width <= limit)
-  if count == widths.size { none } else { Usual { median, widest: widths[count - 1] } }
-}
-
-// A title never spills, since it would stand over the entries of other sections.
-fn may_spill(item: Item, usual: Usual) -> Bool { item.width > usual.widest and not item.is_title }
+// The grids that are worth trying. One with fewer items or more rows wouldn't beat the grid without
+// spills. Fewer rows than the most are only tried if they might hold the whole run.
+data Bounds { fewest_items: Size, fewest_rows: Size, most_rows: Size }
 
 // Returns a grid that holds more of the run than `plain` does, or all of it in fewer rows. If it
 // finds none, it returns `plain`.
@@ -56,146 +31,69 @@ pub fn improve(
   claim only_long_slots_spill(usual.widest, result.slots, run)
 
   rows = if plain.slots.size == run.size { plain.rows - 1 } else { max_rows }
-  items = run[..most_items(run, rows, options)]
+  items = run[..guesses.most_items(run, rows, options)]
   if items.size < plain.slots.size or not items.any(item => may_spill(item, usual)) { return plain }
 
   // Some item here has a width, so the rows that hold it aren't empty.
   prove rows >= 1 and options.width >= 1 and items.size >= 1
   prove every item in items { item.width <= options.width }
 
-  // Spans are chosen before the columns are sized, so they rest on a guess at a column's width.
-  var guesses: List<Size> = [usual.widest, (usual.widest + usual.median) / 2, usual.median]
-  guesses.dedup()
+  bounds = Bounds {
+    fewest_items: plain.slots.size,
+    fewest_rows: if items.size == run.size { guesses.least_rows(items, options) } else { rows },
+    most_rows: rows,
+  }
 
-  fewest_rows = if items.size == run.size { least_rows(items, options) } else { rows }
-  spec plain_size = plain.slots.size
   var best = plain
-  for guess in guesses {
+  for column_width in guesses.column_widths(usual) {
     invariant only_long_slots_spill(usual.widest, best.slots, run)
-    invariant is_band(best, run, max_rows, options) and best.slots.size >= plain_size
+    invariant is_band(best, run, max_rows, options) and best.slots.size >= bounds.fewest_items
 
-    spans = spans_for(items, usual, guess, options)
+    spans = guesses.spans_for(items, usual, column_width, options)
     match options.direction {
-      :down => for size in spread(fewest_rows, rows) {
-        // Without these, the proof needs a long search.
-        invariant only_long_slots_spill(usual.widest, best.slots, run)
-        invariant is_band(best, run, max_rows, options) and best.slots.size >= plain_size
-
-        if try_down(best, run, spans, size, options) is some(found) { best = found }
-        if best.slots.size == run.size and best.rows <= size { break }
-      }
-      :across => {
-        all_spans = spans.sum(span => i128(span))
-        most_columns = Size(min(all_spans / max(fewest_rows - 1, 1), items.size))
-        for size in spread(plain.slots.size.ceil_div(rows), most_columns) {
-          invariant only_long_slots_spill(usual.widest, best.slots, run)
-          invariant is_band(best, run, max_rows, options) and best.slots.size >= plain_size
-
-          slots = across.slots(spans, size, rows)
-          if judge(best, run, slots, options) is :accepted(found) { best = found }
-        }
-      }
+      :down => search_down(edit best, run, spans, bounds, options)
+      :across => search_across(edit best, run, spans, bounds, options)
     }
   }
 
   best
 }
 
-// The most items that these rows could hold, if no space were wasted.
-fn most_items(run: [Item], rows: Size, options: Options) -> Size {
-  claim result <= run.size
-  claim if rows == 0 {
-    every item in run[..result] { item.width == 0 }
+// Tries columns of more and more rows, and keeps each grid that's the best so far.
+fn search_down(edit best: Grid, run: [Item], spans: [Span], bounds: Bounds, options: Options) {
+  proved require spans.size <= run.size and options.direction is :down
+  claim best == old best or may_replace(best, old best, run, spans, bounds.most_rows, options)
+
+  for rows in guesses.spread(bounds.fewest_rows, bounds.most_rows) {
+    invariant best == old best or may_replace(best, old best, run, spans, bounds.most_rows, options)
+
+    if try_down(best, run, spans, rows, options) is some(found) { best = found }
+    if best.slots.size == run.size and best.rows <= rows { break }
   }
-
-  var room: i128 = rows * (options.width + options.gap)
-  for index, item in run {
-    invariant room >= 0
-      and if rows == 0 {
-        room == 0 and every i in 0..index { run[i].width == 0 }
-      }
-
-    room -= item.width + options.gap
-    if room < 0 { return index }
-  }
-
-  run.size
 }
 
-// The fewest rows that could hold these items, if no space were wasted.
-fn least_rows(items: [Item], options: Options) -> Size {
-  proved require options.width >= 1 and every item in items { item.width <= options.width }
+// Tries rows of more and more columns, and keeps each grid that's the best so far.
+fn search_across(edit best: Grid, run: [Item], spans: [Span], bounds: Bounds, options: Options) {
+  proved require spans.size <= run.size and options.direction is :across
+  proved require rules.is_run(run, options) and bounds.most_rows >= 1
+  claim best == old best or may_replace(best, old best, run, spans, bounds.most_rows, options)
 
-  Size((area_of(items, options) - 1) / (options.width + options.gap) + 1)
-}
+  all_spans = spans.sum(span => i128(span))
+  fewest_columns = bounds.fewest_items.ceil_div(bounds.most_rows)
+  most_columns = Size(min(all_spans / max(bounds.fewest_rows - 1, 1), spans.size))
+  for count in guesses.spread(fewest_columns, most_columns) {
+    invariant best == old best or may_replace(best, old best, run, spans, bounds.most_rows, options)
 
-// The items' widths added up, each with a gap.
-fn area_of(items: [Item], options: Options) -> i128 {
-  proved require every item in items { item.width <= options.width }
-  claim result == items.sum(item => item.width + options.gap)
-  claim 0 <= result <= items.size * (options.width + options.gap)
-
-  var area: i128 = 0
-  for item in items { area += item.width + options.gap }
-
-  area
-}
-
-fn spans_for(items: [Item], usual: Usual, column_width: Size, options: Options) -> List<Span> {
-  proved require items.size >= 1 and options.width >= 1
-  proved require every item in items { item.width <= options.width }
-  claim result.size == items.size
-  claim every i, span in result { span == 1 or may_spill(items[i], usual) }
-
-  // A try passes over every cell that's spanned, so their count mustn't grow with the unit.
-  claim result.sum() <= 33 * items.size
-
-  // There can't be more columns than items, so a narrower guess would only make empty ones.
-  by_count = (options.width + options.gap).ceil_div(items.size)
-
-  // If most items are blank and there's no gap, a guess can be as narrow as the unit allows. So
-  // none is under a 32nd of the average item.
-  area = area_of(items, options)
-  by_area = Int((area - 1) / (32 * items.size) + 1)
-  pitch = max(column_width + options.gap, max(by_count, by_area))
-  prove pitch >= 1 and pitch * items.size >= options.width + options.gap
-  prove area <= pitch * 32 * items.size
-
-  var spans = List<Span>()
-  for index, item in items {
-    invariant (spans.sum() - index) * pitch <= items[..index].sum(each => each.width + options.gap)
-
-    span = if may_spill(item, usual) { Span((item.width + options.gap).ceil_div(pitch)) } else { 1 }
-    spans.push(span)
+    slots = across.slots(spans, count, bounds.most_rows)
+    if judge(best, run, slots, options) is :accepted(found) { best = found }
   }
-
-  spans
-}
-
-// Numbers from `low` to `high`, with both ends. Each try takes a pass over the items, so from 32 on
-// they're about 3% apart.
-fn spread(low: Size, high: Size) -> List<Size> {
-  claim every size in result { size <= high }
-
-  var sizes = List<Size>(), size: Int = low
-  while size < high {
-    sizes.push(size)
-    size += 1 + size / 32
-  }
-
-  if low <= high { sizes.push(high) }
-  sizes
 }
 
 // Deals the spans down columns of this many rows. If that leaves a spill alone in its row, it deals
 // them once more, with room for a neighbor.
 fn try_down(best: Grid, run: [Item], spans: [Span], rows: Size, options: Options) -> Grid? {
   proved require spans.size <= run.size and options.direction is :down
-  claim if result is some(found) {
-    is_band(found, run, rows, options)
-      and best.slots.size <= found.slots.size <= spans.size
-      and every i, slot in found.slots { slot.span <= spans[i] }
-  }
+  claim if result is some(found) { may_replace(found, best, run, spans, rows, options) }
 
   var verdict = judge(best, run, down.slots(run, spans, rows), options)
   if verdict is :needs_neighbors(refused) {

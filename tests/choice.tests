@@ -8,7 +8,7 @@ import columns { Cell, Direction, Item, Options, Sections, arrange }
 import random
 import ../layout/flow
 import ../layout/listing { Listing }
-import ../layout/spill { Usual }
+import ../layout/rarity { Usual }
 import ./model { band_offset, is_alone, model }
 
 data Length { rows: Int, screens: Int }
@@ -43,7 +43,7 @@ fn compare(items: [Item], options: Options) -> Bool {
       and 2 * width > options.width
   })
 
-  usual = spill.find_usual(widths)
+  usual = rarity.find_usual(widths)
   together = without_and_with_spills(items, usual, options)
 
   var widened = copy items

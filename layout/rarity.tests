@@ -5,8 +5,3 @@ test "an item is unusual only if it's both very long and rare" {
   expect find_usual(List.filled(17, Size(3)) + [30, 30, 30]) is none
   expect find_usual([]) is none and find_usual([9]) is none
 }
-
-expect spread(2, 5) == [2, 3, 4, 5]
-expect spread(5, 4).is_empty()
-expect spread(100, 110) == [100, 104, 108, 110]
-expect spread((1 << 56) - 1, 1 << 56) == [(1 << 56) - 1, 1 << 56]
