@@ -189,10 +189,8 @@ pub fn arrange(items: [Item], options: Options) -> Layout fails ScreenTooShort {
     if rarity.find_usual(listing.shared_widths()) is some(usual) {
       not rules.is_shorter(fill_sheet(listing, usual).cells, result.cells)
         and if listing.bulky_limit(usual) is some(limit) {
-          not rules.is_shorter(
-            fill_sheet(listing.with_bulky_over(limit), usual).cells,
-            result.cells,
-          )
+          apart = listing.with_bulky_over(limit)
+          not rules.is_shorter(fill_sheet(apart, usual).cells, result.cells)
         }
     }
   }

@@ -19,6 +19,8 @@ pub type Listing {
 
 // A listing whose bulky items share rows like any other.
 pub fn Listing.new(items: [Item], options: Options) -> Listing {
+  claim result.items == items and result.options == options and result.bulky_over is none
+
   first_title = if options.sections is :flowing {
     none
   } else {
@@ -30,6 +32,8 @@ pub fn Listing.new(items: [Item], options: Options) -> Listing {
 
 // The same listing, in which each item that's wider than `limit` has its own row.
 pub fn Listing.with_bulky_over(self, limit: Size) -> Listing {
+  claim result.items == @items and result.options == @options and result.bulky_over == limit
+
   Listing { ..self, bulky_over: limit }
 }
 

@@ -2,7 +2,7 @@
 
 import ../columns { Item, Options }
 import ./grid { Grid, Slot }
-import ./invariants { are_placed, is_band }
+import ./invariants { are_placed, is_band, is_measured }
 import ./rules { heads_entry }
 import ./titles
 
@@ -19,6 +19,7 @@ pub fn judge(best: Grid, run: [Item], slots: [Slot], options: Options) -> Verdic
   claim if result is :needs_neighbors(found) { found.slots.size <= slots.size }
   claim if result is :accepted(found) {
     best.slots.size <= found.slots.size <= slots.size
+      and is_measured(found, run, options)
       and every i, slot in found.slots { slot.span <= slots[i].span }
   }
 
