@@ -35,13 +35,19 @@ pub fn try_spilling(edit sheet: Sheet, items: [Item], options: Options) {
     or sheet.bulky_over is none
     or rules.are_bulky_apart(sheet.cells, items, options)
 
+  claim if rules.has_bulky(items, options) {
+    any limit: Size {
+      apart = Listing.new(items, options).with_bulky_over(limit)
+      rules.sets_bulky_apart(limit, items, options)
+        and not is_shorter(fill_sheet(apart, none).cells, sheet.cells)
+    }
+  }
+
   spec together = Listing.new(items, options)
   claim if rarity.find_usual(together.shared_widths()) is some(usual) {
     not is_shorter(fill_sheet(together, usual).cells, sheet.cells)
       and if together.bulky_limit(usual) is some(limit) {
-        apart = together.with_bulky_over(limit)
-        not is_shorter(fill_sheet(apart, none).cells, sheet.cells)
-          and not is_shorter(fill_sheet(apart, usual).cells, sheet.cells)
+        not is_shorter(fill_sheet(together.with_bulky_over(limit), usual).cells, sheet.cells)
       }
   }
 
