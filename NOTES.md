@@ -24,3 +24,10 @@ These hold in all three settings for sections, and with any indent. A repeated t
 - A title that's followed by another title, or by nothing, heads an empty section, and may end a column or a screen. Sections don't nest.
 - When sections flow and reading runs down, a title whose first entry has a row to itself has one too. If a title gets its own row, its entry starts the band below.
 - The widest tenth is rounded up, and items of one width are among it only if all of them are. Of two middle widths, the median is the smaller. Neither is taken again once the bulky items have their rows.
+- The median and the widest tenth leave out the items that have a row to themselves even with spilling off, and those never spill. So a title counts, and can be bulky, only when sections flow and reading runs down.
+- An item that's exactly half of the whole space isn't bulky, whatever the indent.
+- An item that has a row to itself has column 0 and span 1, and its own width unless it's flagged. A bulky entry's row starts at its section's indent.
+- Reading across, a spill may be alone in its row. Reading down, it may take fewer, wider columns to leave room for a neighbor.
+- The indent isn't a column, and no gap is added to it. One that's over the width counts as the width. The entries before the first title aren't indented.
+- Blocks, repeats and the indent are never dropped to save room. Each layout that's compared is measured with its own repeats.
+- A repeat takes no band number.
