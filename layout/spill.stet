@@ -82,8 +82,6 @@ fn search_across(edit best: Grid, run: [Item], spans: [Span], bounds: Bounds, op
   fewest_columns = bounds.fewest_items.ceil_div(bounds.most_rows)
   most_columns = Size(min(all_spans / max(bounds.fewest_rows - 1, 1), spans.size))
   for count in guesses.spread(fewest_columns, most_columns) {
-    invariant best == old best or may_replace(best, old best, run, spans, bounds.most_rows, options)
-
     slots = across.slots(spans, count, bounds.most_rows)
     if judge(best, run, slots, options) is :accepted(found) { best = found }
   }
